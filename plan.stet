@@ -1,0 +1,168 @@
+// What the caller supplies, and the checks on it. Items refer to each other by their positions in
+// the plan's lists, from 0. The fields are plain numbers and not ranged ones, so that a mistake in
+// a drawing comes back as a failure that says where it is, and doesn't stop the C program.
+
+import math { tau }
+
+// A pitch band. `hertz` is its center. `weighting_db` is added to its level when the bands are
+// summed into one loudness, so use the A-weighting for dB(A), or 0 for none.
+pub data Band { hertz: F64, weighting_db: F64 }
+
+// A loss factor for each band. With a factor of x, a part loses 2 pi * hertz * x of its energy a
+// second. 0 loses nothing.
+pub type LossTable = List<F64>
+
+// A room has a volume, in cubic meters. A panel is a wall, a floor or any other solid part.
+pub type Shape = room(F64) | panel
+
+// Something that holds sound. `losses` is what it turns to heat, or loses to the outside.
+pub data Part { shape: Shape, losses: LossTable }
+
+// What a junction carries from its `from` to its `to`, and what it carries back.
+pub data Coupling { forward: LossTable, backward: LossTable }
+
+// Joins two parts. A junction with a `when_open` is a door, and uses that in place of `coupling`
+// while it's open. Doors start closed.
+pub data Junction { from: Int, to: Int, coupling: Coupling, when_open: Coupling? = none }
+
+// Sounds for `ticks` ticks from tick `start`, with a power for each band. The first tick is 0.
+pub data Noise { start: Int, ticks: Int, watts: List<F64> }
+
+// Something that makes noises in a part, such as a stereo in a room or feet on a floor.
+pub data Source { part: Int, noises: List<Noise> }
+
+// A room is disturbed once it has been louder than `decibels` for `ticks` ticks in a row.
+pub data Limit { room: Int, decibels: F64, ticks: Int }
+
+pub data Plan {
+  tick_seconds: F64,
+  bands: List<Band>,
+  parts: List<Part>,
+  junctions: List<Junction> = [],
+  sources: List<Source> = [],
+  limits: List<Limit> = [],
+}
+
+// Where a mistake is. A noise is reported under its source.
+pub type Item = plan | band(Size) | part(Size) | junction(Size) | source(Size) | limit(Size)
+
+pub table Flaw    | message: Str {
+  bad_tick        | "the tick must be a finite time above 0"
+  no_bands        | "there must be at least one band"
+  bad_pitch       | "the pitch must be finite and above 0"
+  bad_decibels    | "decibels must be finite"
+  bad_volume      | "the volume must be finite and above 0"
+  wrong_size      | "a table must have one number for each band"
+  bad_loss_factor | "a loss factor is negative, not a number or too large"
+  bad_power       | "a power is negative, not a number or too large"
+  bad_timing      | "it must last a tick or more, and not start before tick 0"
+  no_such_part    | "it names a part that isn't in the plan"
+  joins_itself    | "it joins a part to itself"
+  not_a_room      | "it must name a room"
+}
+
+pub data BadPlan { item: Item, flaw: Flaw }
+
+// Says what's wrong with a plan, as in "junction 3: it joins a part to itself".
+export fn BadPlan.describe(self) -> Text {
+  place: Text = match @item {
+    :plan => "plan"
+    :band(index) => "band {index}"
+    :part(index) => "part {index}"
+    :junction(index) => "junction {index}"
+    :source(index) => "source {index}"
+    :limit(index) => "limit {index}"
+  }
+
+  "{place}: {@flaw.message}"
+}
+
+// Energy is counted in whole attojoules, so that passing it on can never round it up.
+pub type Energy = Int where it >= 0
+pub const attojoules_per_joule = 1e18
+
+// At a higher rate than this, a tick wouldn't leave one attojoule of a joule.
+const max_rate = attojoules_per_joule
+
+// Turns a loss factor into the multiple of a part's energy that it carries off in a tick.
+pub fn Plan.rate(self, band: Size, loss_factor: F64) -> F64 {
+  tau * @bands[band].hertz * @tick_seconds * loss_factor
+}
+
+// Returns none if the power is negative, or too much to count.
+pub fn Plan.energy_per_tick(self, watts: F64) -> Energy? {
+  if watts < 0.0 { return none }
+  (watts * @tick_seconds * attojoules_per_joule).round().to_int(low: 0)
+}
+
+// Returns none if the part is a panel, or isn't in the plan.
+pub fn Plan.room_volume(self, part: Int) -> F64? {
+  :room(volume) = (try @parts.get(part)).shape else return none
+  volume
+}
+
+// Fails with the first mistake in the plan.
+pub fn Plan.check(self) fails BadPlan {
+  if not is_positive(@tick_seconds) { refuse(:plan, :bad_tick) }
+  if @bands.is_empty() { refuse(:plan, :no_bands) }
+
+  for index, band in @bands { refuse(:band(index), band_flaw(band)) }
+  for index, part in @parts { refuse(:part(index), @part_flaw(part)) }
+  for index, junction in @junctions { refuse(:junction(index), @junction_flaw(junction)) }
+  for index, source in @sources { refuse(:source(index), @source_flaw(source)) }
+  for index, limit in @limits { refuse(:limit(index), @limit_flaw(limit)) }
+}
+
+fn refuse(item: Item, found: Flaw?) fails BadPlan {
+  if found is some(flaw) { fail BadPlan { item, flaw } }
+}
+
+fn is_positive(number: F64) -> Bool { number.is_finite() and number > 0.0 }
+
+fn Plan.has_part(self, part: Int) -> Bool { 0 <= part < @parts.size }
+
+fn band_flaw(band: Band) -> Flaw? {
+  if not is_positive(band.hertz) { return :bad_pitch }
+  if band.weighting_db.is_finite() { none } else { :bad_decibels }
+}
+
+fn Plan.part_flaw(self, part: Part) -> Flaw? {
+  if part.shape is :room(volume) and not is_positive(volume) { return :bad_volume }
+  @table_flaw(part.losses)
+}
+
+fn Plan.junction_flaw(self, junction: Junction) -> Flaw? {
+  if not (@has_part(junction.from) and @has_part(junction.to)) { return :no_such_part }
+  if junction.from == junction.to { return :joins_itself }
+  @coupling_flaw(junction.coupling) else @coupling_flaw(try junction.when_open)
+}
+
+fn Plan.coupling_flaw(self, coupling: Coupling) -> Flaw? {
+  @table_flaw(coupling.forward) else @table_flaw(coupling.backward)
+}
+
+fn Plan.table_flaw(self, losses: [F64]) -> Flaw? {
+  if losses.size != @bands.size { return :wrong_size }
+  for band, factor in losses {
+    if not (factor >= 0.0 and @rate(band, factor) <= max_rate) { return :bad_loss_factor }
+  }
+
+  none
+}
+
+fn Plan.source_flaw(self, source: Source) -> Flaw? {
+  if not @has_part(source.part) { return :no_such_part }
+  for noise in source.noises {
+    if noise.start < 0 or noise.ticks < 1 { return :bad_timing }
+    if noise.watts.size != @bands.size { return :wrong_size }
+    if noise.watts.any(watts => @energy_per_tick(watts) is none) { return :bad_power }
+  }
+
+  none
+}
+
+fn Plan.limit_flaw(self, limit: Limit) -> Flaw? {
+  if @room_volume(limit.room) is none { return :not_a_room }
+  if not limit.decibels.is_finite() { return :bad_decibels }
+  if limit.ticks < 1 { :bad_timing } else { none }
+}
