@@ -1,0 +1,54 @@
+// Spreads energy of one band and one tag through the building.
+
+import ./network { Network, share_of }
+import ./plan { Energy }
+
+// `held` is in the part. `arriving` crossed a junction in the last tick, and lands in the next.
+pub data Cell { held: Energy = 0, arriving: Energy = 0 }
+
+// Has a cell for each part. `total` is the energy in all of them.
+pub type Field { pub readonly cells: List<Cell>, pub readonly total: Energy = 0 }
+
+pub fn Field.new(parts: Size) -> Field { Field { cells: List.filled(parts, Cell {}) } }
+
+// Puts energy on its way to a part.
+pub fn Field.send(edit self, part: Size, energy: Energy) {
+  @cells[part].arriving += energy
+  @total += energy
+}
+
+pub fn Field.step(edit self, network: Network) {
+  if @total == 0 { return }
+  land(edit @cells)
+  @total -= spread(edit @cells, network)
+}
+
+// Everything lands before anything leaves, so energy crosses one junction a tick in whatever order
+// the parts are listed.
+fn land(edit cells: [Cell]) {
+  for edit cell in cells {
+    cell.held += cell.arriving
+    cell.arriving = 0
+  }
+}
+
+// Returns the energy that the parts absorbed.
+fn spread(edit cells: [Cell], network: Network) -> Energy {
+  var absorbed = 0
+  for part, node in network.nodes {
+    var left = cells[part].held
+    if left == 0 { continue }  // In a large building, most parts are out of earshot.
+
+    for outlet in node.outlets {
+      moved = share_of(left, outlet.share)
+      left -= moved
+      cells[outlet.to].arriving += moved
+    }
+
+    kept = share_of(left, node.kept)
+    cells[part].held = kept
+    absorbed += left - kept
+  }
+
+  absorbed
+}
