@@ -17,10 +17,10 @@ pub fn Field.send(edit self, part: Size, energy: Energy) {
   @total += energy
 }
 
-pub fn Field.step(edit self, network: Network) {
+pub fn Field.step(edit self, network: Network, band: Size) {
   if @total == 0 { return }
   land(edit @cells)
-  @total -= spread(edit @cells, network)
+  @total -= spread(edit @cells, network, band)
 }
 
 // Everything lands before anything leaves, so energy crosses one junction a tick in whatever order
@@ -33,19 +33,19 @@ fn land(edit cells: [Cell]) {
 }
 
 // Returns the energy that the parts absorbed.
-fn spread(edit cells: [Cell], network: Network) -> Energy {
+fn spread(edit cells: [Cell], network: Network, band: Size) -> Energy {
   var absorbed = 0
-  for part, node in network.nodes {
+  for part, split in network.splits[band] {
     var left = cells[part].held
     if left == 0 { continue }  // In a large building, most parts are out of earshot.
 
-    for outlet in node.outlets {
-      moved = share_of(left, outlet.share)
+    for index, outlet in network.outlets[part] {
+      moved = share_of(left, split.shares[index])
       left -= moved
       cells[outlet.to].arriving += moved
     }
 
-    kept = share_of(left, node.kept)
+    kept = share_of(left, split.kept)
     cells[part].held = kept
     absorbed += left - kept
   }

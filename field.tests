@@ -5,7 +5,7 @@ fn is_near(energy: Int, expected: F64) -> Bool { (F64(energy) / expected - 1.0).
 test "a part's energy is split in the ratio of its loss factors" {
   var field = Field.new(4)
   field.send(studio, 1_000_000_000_000)
-  field.step(Network.new(two_flats(), 0))
+  field.step(Network.new(two_flats()), 0)
 
   per_factor = 7.853981634  // 2 pi * 125 Hz * 0.01 s
   stays = 1e12 / (1.0 + per_factor * (0.03 + 1e-5 + 4e-5))
@@ -15,29 +15,30 @@ test "a part's energy is split in the ratio of its loss factors" {
 }
 
 test "energy crosses one junction a tick" {
-  network = Network.new(two_flats(), 0)
+  network = Network.new(two_flats())
   var field = Field.new(4)
   field.send(wall, 1_000_000_000_000)
-  field.step(network)
+  field.step(network, 0)
   expect field.cells[studio].held == 0 and field.cells[bedroom].held == 0
-  field.step(network)
+  field.step(network, 0)
   expect field.cells[studio].held > 0 and field.cells[studio] == field.cells[bedroom]
   expect field.cells[floor].held == 0
 }
 
 test "the most energy that can be counted dies away to exactly none" {
-  network = Network.new(two_flats(), each(0, 1))
+  network = Network.new(two_flats())
+  band = each(0, 1)
   var field = Field.new(4)
   field.send(studio, Int.max_value())
-  for _ in 0..1000 { field.step(network) }
+  for _ in 0..1000 { field.step(network, band) }
   expect field.total == 0 and field.cells.all(cell => cell == Cell {})
 }
 
 test "parts that absorb nothing lose nothing to rounding" (energy: Energy) {
   var plan = two_flats(), field = Field.new(4)
   for edit part in plan.parts { part.losses = [0.0, 0.0] }
-  network = Network.new(plan, 1)
+  network = Network.new(plan)
   field.send(floor, energy)
-  for _ in 0..50 { field.step(network) }
+  for _ in 0..50 { field.step(network, 1) }
   expect field.total == energy and field.cells.sum(cell => cell.held + cell.arriving) == energy
 }

@@ -1,4 +1,4 @@
-// The building as one band sees it: what share of each part's energy goes where in a tick.
+// Works out from a plan what share of each part's energy goes where in a tick.
 
 import ./plan { Energy, Junction, Plan }
 
@@ -12,40 +12,49 @@ pub fn share_of(energy: Energy, share: Share) -> Energy {
   Int((i128(energy) * share) >> share_bits)
 }
 
-// A way out of a part. It takes its share of what the outlets before it left, so no set of shares
-// can hand out more than the part holds.
-pub data Outlet { junction: Size, to: Size, share: Share = 0 }
+// A way out of a part, by a junction to another part.
+pub data Outlet { junction: Size, to: Size }
 
-// After the outlets, a part keeps the share `kept` of what's left, and absorbs the rest.
-pub data Node { outlets: List<Outlet> = [], kept: Share = whole }
+// How a part's energy in one band is divided in a tick. Each outlet takes its share of what the
+// outlets before it left, so no set of shares can hand out more than the part holds. The part then
+// keeps the share `kept` of what's left, and absorbs the rest.
+pub data Split { shares: List<Share>, kept: Share }
 
-// Has a node for each part of the plan.
-pub type Network { pub readonly nodes: List<Node> }
+// `outlets` is by part, and `splits` is by band and then by part.
+pub type Network {
+  pub readonly outlets: List<List<Outlet>>,
+  pub readonly splits: List<List<Split>>,
+}
 
 // The plan must have passed its check.
-pub fn Network.new(plan: Plan, band: Size) -> Network {
-  var nodes = List.filled(plan.parts.size, Node {})
+pub fn Network.new(plan: Plan) -> Network {
+  var outlets = List.filled(plan.parts.size, List<Outlet>())
   for index, junction in plan.junctions {
-    nodes[junction.from].outlets.push(Outlet { junction: index, to: junction.to })
-    nodes[junction.to].outlets.push(Outlet { junction: index, to: junction.from })
+    outlets[junction.from].push(Outlet { junction: index, to: junction.to })
+    outlets[junction.to].push(Outlet { junction: index, to: junction.from })
   }
 
-  for part in 0..nodes.size { nodes[part].set_shares(plan, band, part) }
-  Network { nodes }
+  splits = List.filled_by(plan.bands.size, band => {
+    List.filled_by(outlets.size, part => split_for(plan, band, part, outlets[part]))
+  })
+
+  Network { outlets, splits }
 }
 
 // A part's energy is split so that for each 1 that stays, each loss carries off its rate. That's
 // the implicit Euler step: it's stable, and its steady levels are exact, however long the tick is.
-fn Node.set_shares(edit self, plan: Plan, band: Size, part: Size) {
+fn split_for(plan: Plan, band: Size, part: Size, outlets: [Outlet]) -> Split {
   var remaining = 1.0 + plan.rate(band, plan.parts[part].losses[band])
-  @kept = to_share(1.0 / remaining)
+  kept = to_share(1.0 / remaining)
 
-  for index in reverse 0..@outlets.size {
-    junction = plan.junctions[@outlets[index].junction]
-    rate = plan.rate(band, loss_factor(junction, part, band))
+  var shares = List<Share>.filled(outlets.size, 0)
+  for index, outlet in reverse outlets {
+    rate = plan.rate(band, loss_factor(plan.junctions[outlet.junction], part, band))
     remaining += rate
-    @outlets[index].share = to_share(rate / remaining)
+    shares[index] = to_share(rate / remaining)
   }
+
+  Split { shares, kept }
 }
 
 fn loss_factor(junction: Junction, leaving: Size, band: Size) -> F64 {

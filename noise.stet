@@ -1,6 +1,57 @@
 // Steps sound energy through the rooms, walls and floors of a building, for a program in C.
 
-import ./plan { BadPlan, Plan }
+import ./network { Network }
+import ./plan { BadPlan, Energy, Noise, Plan, attojoules_per_joule }
+import ./sound { Sound }
 
-// Fails with the first mistake in the plan.
-export fn check(plan: Plan) fails BadPlan { plan.check() }
+// One band of this source would have more than 9.2 joules in the building, which is too much to
+// count. That's about 140 dB in a bedroom.
+pub data TooLoud { source: Size }
+
+// A building and the sound in it. `sounds` is by source and then by band.
+pub type Simulation { plan: Plan, network: Network, sounds: List<List<Sound>>, tick: Int = 0 }
+
+// Starts with a silent building. The plan is copied, so the caller needn't keep it.
+export fn Simulation.new(plan: Plan) -> Simulation fails BadPlan {
+  plan.check()
+  network = Network.new(plan)
+  sounds = plan.sources.map(source => List.filled(plan.bands.size, Sound.new(network, source.part)))
+  Simulation { plan, network, sounds }
+}
+
+// Returns how many ticks have run, which is also the number of the next one.
+export fn Simulation.ticks_run(self) -> Int { @tick }
+
+// Returns the energy in the whole building.
+export fn Simulation.total_joules(self) -> F64 {
+  to_joules(@sounds.sum(bands => bands.sum(sound => i128(sound.total()))))
+}
+
+// Runs one tick. If it fails, nothing has changed.
+export fn Simulation.step(edit self) fails TooLoud {
+  emissions = List.filled_by(@sounds.size, source => @emission(source))
+  for source, edit bands in @sounds {
+    for band, edit sound in bands { sound.step(@network, band, emissions[source][band]) }
+  }
+
+  @tick += 1
+}
+
+// Returns what a source gives out in each band in the next tick.
+fn Simulation.emission(self, source: Size) -> List<Energy> fails TooLoud {
+  var emitted = List<Energy>.filled(@plan.bands.size, 0)
+  for noise in @plan.sources[source].noises {
+    if not noise.is_playing(@tick) { continue }
+
+    for band, watts in noise.watts {
+      energy = @plan.energy_per_tick(watts) else panic("a checked plan's powers are in range")
+      room_left = Int.max_value() - @sounds[source][band].total() - emitted[band]
+      if energy > room_left { fail TooLoud { source } }
+      emitted[band] += energy
+    }
+  }
+
+  emitted
+}
+
+fn to_joules(attojoules: i128) -> F64 { F64(attojoules) / attojoules_per_joule }

@@ -95,6 +95,8 @@ pub fn Plan.energy_per_tick(self, watts: F64) -> Energy? {
   (watts * @tick_seconds * attojoules_per_joule).round().to_int(low: 0)
 }
 
+pub fn Noise.is_playing(self, tick: Int) -> Bool { @start <= tick and i128(tick) - @start < @ticks }
+
 // Returns none if the part is a panel, or isn't in the plan.
 pub fn Plan.room_volume(self, part: Int) -> F64? {
   :room(volume) = (try @parts.get(part)).shape else return none
