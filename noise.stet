@@ -1,5 +1,6 @@
 // Steps sound energy through the rooms, walls and floors of a building, for a program in C.
 
+import ./decibels
 import ./network { Network }
 import ./plan { BadPlan, Energy, Noise, Plan, attojoules_per_joule }
 import ./sound { Sound }
@@ -7,6 +8,9 @@ import ./sound { Sound }
 // One band of this source would have more than 9.2 joules in the building, which is too much to
 // count. That's about 140 dB in a bedroom.
 pub data TooLoud { source: Size }
+
+// The part is a panel, or isn't in the plan.
+pub data NotARoom { part: Int }
 
 // A building and the sound in it. `sounds` is by source and then by band.
 pub type Simulation { plan: Plan, network: Network, sounds: List<List<Sound>>, tick: Int = 0 }
@@ -25,6 +29,22 @@ export fn Simulation.ticks_run(self) -> Int { @tick }
 // Returns the energy in the whole building.
 export fn Simulation.total_joules(self) -> F64 {
   to_joules(@sounds.sum(bands => bands.sum(sound => i128(sound.total()))))
+}
+
+// Returns a room's sound pressure level in each band, in unweighted decibels. Exact silence is
+// minus infinity.
+export fn Simulation.band_levels(self, room: Int) -> List<F64> fails NotARoom {
+  volume = @plan.room_volume(room) else fail NotARoom { part: room }
+  List.filled_by(@plan.bands.size, band => {
+    decibels.level(@sounds.sum(bands => i128(bands[band].held_in(room))), volume)
+  })
+}
+
+// Returns a room's level over all the bands, in weighted decibels. Exact silence is minus infinity.
+export fn Simulation.loudness(self, room: Int) -> F64 fails NotARoom {
+  var levels = @band_levels(room)
+  for band, edit level in levels { level += @plan.bands[band].weighting_db }
+  decibels.combine(levels)
 }
 
 // Runs one tick. If it fails, nothing has changed.

@@ -1,5 +1,5 @@
-import ./plan { Source }
-import ./samples { bedroom, studio, two_flats, wall }
+import ./plan { Band, Part, Source }
+import ./samples { bedroom, room, studio, two_flats, wall }
 
 fn Simulation.run(edit self, ticks: Int) {
   for _ in 0..ticks { @step() }
@@ -65,4 +65,58 @@ test "a tick with too much energy to count is refused, and changes nothing" {
   before = copy simulation
   expect simulation.step() fails TooLoud { source: 1 }
   expect simulation == before and is_near(simulation.total_joules(), 8.04)
+}
+
+// The textbook level is Lw + 10 log10(4 / A) + 0.14, where A = 0.161 V / T.
+test "a room settles at the textbook level, however long the tick is" {
+  reverberation_seconds = 0.5
+  var simulation = Simulation.new(Plan {
+    tick_seconds: each(0.001, 0.1, 60.0),
+    bands: [Band { hertz: 500.0, weighting_db: -3.0 }],
+    parts: [Part { shape: :room(50.0), losses: [2.2 / (500.0 * reverberation_seconds)] }],
+    sources: [Source { part: 0, noises: [Noise { start: 0, ticks: 1000, watts: [1e-3] }] }],
+  })
+
+  simulation.run(1000)
+  expect simulation.band_levels(0).map(level => level.to_fixed(1)) == ["84.1"]
+  expect simulation.loudness(0).to_fixed(1) == "81.1"
+}
+
+test "a room falls by 60 dB in its reverberation time" {
+  var simulation = Simulation.new(Plan {
+    tick_seconds: 0.001,
+    bands: [Band { hertz: 500.0, weighting_db: 0.0 }],
+    parts: [Part { shape: :room(50.0), losses: [2.2 / 500.0] }],
+    sources: [Source { part: 0, noises: [Noise { start: 0, ticks: 1, watts: [1.0] }] }],
+  })
+
+  simulation.step()
+  start = simulation.loudness(0)
+  simulation.run(1000)
+  expect (start - simulation.loudness(0)).round() == 60.0
+}
+
+test "a band that no source sounds in stays silent" {
+  var plan = two_flats()
+  plan.sources[0].noises[0].watts[0] = 0.0
+  var simulation = Simulation.new(plan)
+  simulation.run(50)
+  levels = simulation.band_levels(bedroom)
+  expect levels[0] == -F64.infinity() and levels[1] > 0.0
+  expect simulation.loudness(bedroom) == levels[1]
+}
+
+test "a room with no junctions stays exactly silent" {
+  var plan = two_flats()
+  plan.parts.push(room())
+  var simulation = Simulation.new(plan)
+  simulation.run(50)
+  expect simulation.loudness(4) == -F64.infinity()
+}
+
+test "only a room has a loudness" {
+  simulation = Simulation.new(two_flats())
+  part = each(wall, -1, 4, Int.max_value())
+  expect simulation.loudness(part) fails NotARoom { part }
+  expect simulation.band_levels(part) fails NotARoom { part }
 }
