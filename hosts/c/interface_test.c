@@ -1,0 +1,99 @@
+// Checks that plans, results and failures cross between C and the library intact.
+#include <math.h>
+#include <stdio.h>
+#include <stdlib.h>
+#include <string.h>
+#include "noise.h"
+
+#define EXPECT(condition) \
+  do { \
+    if (!(condition)) { \
+      fprintf(stderr, "%s:%d: failed: %s\n", __FILE__, __LINE__, #condition); \
+      exit(1); \
+    } \
+  } while (0)
+
+#define LIST(array) {(array), sizeof(array) / sizeof(array)[0], 0}
+
+enum { STUDIO, BEDROOM, SEALED_ROOM, WALL };
+
+// The plan lives on this function's stack, so later calls show that the library kept a copy.
+static noise_SimulationOrBadPlan build(int64_t far_side, double watts) {
+  double losses[] = {0.01}, weak[] = {1e-5}, power[] = {watts};
+  noise_Band bands[] = {{.hertz = 500, .weighting_db = -3}};
+  noise_Part room = {.shape = {.kind = noise_Shape_room, .room = 40}, .losses = LIST(losses)};
+  noise_Part parts[] = {room, room, room, {.shape = {.kind = noise_Shape_panel}, .losses = LIST(losses)}};
+  noise_Junction junctions[] = {
+    {.from = STUDIO, .to = WALL, .coupling = {LIST(weak), LIST(weak)}},
+    {.from = WALL, .to = far_side, .coupling = {LIST(weak), LIST(weak)}},
+  };
+  noise_Noise noises[] = {{.start = 0, .ticks = 200, .watts = LIST(power)}};
+  noise_Source sources[] = {{.part = STUDIO, .noises = LIST(noises)}};
+  noise_Plan plan = {
+    .tick_seconds = 0.01,
+    .bands = LIST(bands),
+    .parts = LIST(parts),
+    .junctions = LIST(junctions),
+    .sources = LIST(sources),
+  };
+  return noise_Simulation_new(&plan);
+}
+
+static noise_Simulation start(double watts) {
+  noise_SimulationOrBadPlan made = build(BEDROOM, watts);
+  EXPECT(made.kind == noise_SimulationOrBadPlan_ok);
+  return made.ok;
+}
+
+static void run(noise_Simulation *simulation, int ticks) {
+  for (int i = 0; i < ticks; i++) EXPECT(noise_Simulation_step(simulation).kind == noise_NothingOrTooLoud_ok);
+}
+
+static double loudness(const noise_Simulation *simulation, int64_t room) {
+  noise_F64OrNotARoom level = noise_Simulation_loudness(simulation, room);
+  EXPECT(level.kind == noise_F64OrNotARoom_ok);
+  return level.ok;
+}
+
+static void test_sound_arrives_and_dies_away(void) {
+  noise_Simulation simulation = start(1e-3);
+  run(&simulation, 100);
+  EXPECT(noise_Simulation_ticks_run(&simulation) == 100);
+
+  // Each of the two junctions passes a thousandth of the energy, which is 30 dB.
+  EXPECT(fabs(loudness(&simulation, STUDIO) - loudness(&simulation, BEDROOM) - 60) < 0.1);
+  EXPECT(loudness(&simulation, SEALED_ROOM) == -INFINITY);
+
+  noise_F64ListOrNotARoom levels = noise_Simulation_band_levels(&simulation, BEDROOM);
+  EXPECT(levels.kind == noise_F64ListOrNotARoom_ok && levels.ok.size == 1);
+  EXPECT(levels.ok.data[0] - 3 == loudness(&simulation, BEDROOM));
+  noise_drop_F64List(&levels.ok);
+
+  run(&simulation, 500);
+  EXPECT(noise_Simulation_total_joules(&simulation) == 0);
+  noise_drop_Simulation(&simulation);
+}
+
+static void test_mistakes_come_back_as_failures(void) {
+  noise_SimulationOrBadPlan made = build(99, 1e-3);
+  EXPECT(made.kind == noise_SimulationOrBadPlan_failed && made.failed.flaw == noise_Flaw_no_such_part);
+  noise_Text text = noise_BadPlan_describe(&made.failed);
+  const char *expected = "junction 1: it names a part that isn't in the plan";
+  EXPECT(text.size == strlen(expected) && memcmp(text.data, expected, text.size) == 0);
+  noise_drop_Text(&text);
+
+  made = build(BEDROOM, NAN);
+  EXPECT(made.kind == noise_SimulationOrBadPlan_failed && made.failed.flaw == noise_Flaw_bad_power);
+
+  noise_Simulation simulation = start(900);
+  EXPECT(noise_Simulation_loudness(&simulation, WALL).kind == noise_F64OrNotARoom_failed);
+  run(&simulation, 1);
+  EXPECT(noise_Simulation_step(&simulation).kind == noise_NothingOrTooLoud_failed);
+  EXPECT(noise_Simulation_ticks_run(&simulation) == 1);
+  noise_drop_Simulation(&simulation);
+}
+
+int main(void) {
+  test_sound_arrives_and_dies_away();
+  test_mistakes_come_back_as_failures();
+}
