@@ -20,8 +20,9 @@ pub data Outlet { junction: Size, to: Size }
 // keeps the share `kept` of what's left, and absorbs the rest.
 pub data Split { shares: List<Share>, kept: Share }
 
-// `outlets` is by part, and `splits` is by band and then by part.
+// `is_open` is by junction, `outlets` is by part, and `splits` is by band and then by part.
 pub type Network {
+  pub readonly is_open: List<Bool>,
   pub readonly outlets: List<List<Outlet>>,
   pub readonly splits: List<List<Split>>,
 }
@@ -34,22 +35,33 @@ pub fn Network.new(plan: Plan) -> Network {
     outlets[junction.to].push(Outlet { junction: index, to: junction.from })
   }
 
+  is_open = List.filled(plan.junctions.size, false)
   splits = List.filled_by(plan.bands.size, band => {
-    List.filled_by(outlets.size, part => split_for(plan, band, part, outlets[part]))
+    List.filled_by(outlets.size, part => split_for(plan, is_open, band, part, outlets[part]))
   })
 
-  Network { outlets, splits }
+  Network { is_open, outlets, splits }
+}
+
+pub fn Network.set_door(edit self, plan: Plan, door: Size, is_open: Bool) {
+  @is_open[door] = is_open
+  for part in [plan.junctions[door].from, plan.junctions[door].to] {
+    for band, edit splits in @splits {
+      splits[part] = split_for(plan, @is_open, band, part, @outlets[part])
+    }
+  }
 }
 
 // A part's energy is split so that for each 1 that stays, each loss carries off its rate. That's
 // the implicit Euler step: it's stable, and its steady levels are exact, however long the tick is.
-fn split_for(plan: Plan, band: Size, part: Size, outlets: [Outlet]) -> Split {
+fn split_for(plan: Plan, is_open: [Bool], band: Size, part: Size, outlets: [Outlet]) -> Split {
   var remaining = 1.0 + plan.rate(band, plan.parts[part].losses[band])
   kept = to_share(1.0 / remaining)
 
   var shares = List<Share>.filled(outlets.size, 0)
   for index, outlet in reverse outlets {
-    rate = plan.rate(band, loss_factor(plan.junctions[outlet.junction], part, band))
+    junction = plan.junctions[outlet.junction]
+    rate = plan.rate(band, loss_factor(junction, is_open[outlet.junction], part, band))
     remaining += rate
     shares[index] = to_share(rate / remaining)
   }
@@ -57,8 +69,8 @@ fn split_for(plan: Plan, band: Size, part: Size, outlets: [Outlet]) -> Split {
   Split { shares, kept }
 }
 
-fn loss_factor(junction: Junction, leaving: Size, band: Size) -> F64 {
-  coupling = junction.coupling
+fn loss_factor(junction: Junction, is_open: Bool, leaving: Size, band: Size) -> F64 {
+  coupling = if is_open and junction.when_open is some(open) { open } else { junction.coupling }
   if leaving == junction.from { coupling.forward[band] } else { coupling.backward[band] }
 }
 

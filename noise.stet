@@ -12,6 +12,9 @@ pub data TooLoud { source: Size }
 // The part is a panel, or isn't in the plan.
 pub data NotARoom { part: Int }
 
+// The junction has no `when_open`, or isn't in the plan.
+pub data NotADoor { junction: Int }
+
 // A building and the sound in it. `sounds` is by source and then by band.
 pub type Simulation { plan: Plan, network: Network, sounds: List<List<Sound>>, tick: Int = 0 }
 
@@ -45,6 +48,12 @@ export fn Simulation.loudness(self, room: Int) -> F64 fails NotARoom {
   var levels = @band_levels(room)
   for band, edit level in levels { level += @plan.bands[band].weighting_db }
   decibels.combine(levels)
+}
+
+// Opens or closes a door, from the next tick on. What has already crossed it still arrives.
+export fn Simulation.set_door(edit self, junction: Int, is_open: Bool) fails NotADoor {
+  if @plan.junctions.get(junction)?.when_open is none { fail NotADoor { junction } }
+  @network.set_door(@plan, junction, is_open)
 }
 
 // Runs one tick. If it fails, nothing has changed.

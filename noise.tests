@@ -1,5 +1,5 @@
 import ./plan { Band, Part, Source }
-import ./samples { bedroom, room, studio, two_flats, wall }
+import ./samples { bedroom, closet, closet_door, room, studio, two_flats, wall, with_closet }
 
 fn Simulation.run(edit self, ticks: Int) {
   for _ in 0..ticks { @step() }
@@ -119,4 +119,35 @@ test "only a room has a loudness" {
   part = each(wall, -1, 4, Int.max_value())
   expect simulation.loudness(part) fails NotARoom { part }
   expect simulation.band_levels(part) fails NotARoom { part }
+}
+
+test "sound passes a sealed door only while it's open" {
+  var simulation = Simulation.new(with_closet())
+  simulation.run(20)
+  expect simulation.loudness(closet) == -F64.infinity()
+
+  simulation.set_door(closet_door, true)
+  simulation.run(30)
+
+  // In a steady state, 1e-3 comes in for the 0.03 + 2e-3 that goes out, which is 15.1 dB less.
+  drop = simulation.band_levels(studio)[0] - simulation.band_levels(closet)[0]
+  expect drop.to_fixed(1) == "15.1"
+
+  simulation.set_door(closet_door, false)
+  simulation.run(150)
+  expect simulation.loudness(closet) == -F64.infinity() and simulation.loudness(studio) > 70.0
+}
+
+test "opening and closing a door between two ticks changes nothing" {
+  var simulation = Simulation.new(with_closet())
+  simulation.run(5)
+  before = copy simulation
+  for is_open in [true, true, false] { simulation.set_door(closet_door, is_open) }
+  expect simulation == before
+}
+
+test "only a door can be opened" {
+  var simulation = Simulation.new(with_closet())
+  junction = each(0, -1, 5, Int.min_value())
+  expect simulation.set_door(junction, true) fails NotADoor { junction }
 }

@@ -34,3 +34,20 @@ pub fn two_flats() -> Plan {
     sources: [Source { part: studio, noises: [music] }],
   }
 }
+
+pub const closet = 4
+pub const closet_door = 4
+
+// Adds a closet off the studio, behind a door that passes nothing while it's closed.
+pub fn with_closet() -> Plan {
+  var plan = two_flats()
+  plan.parts.push(room())
+  plan.junctions.push(Junction {
+    from: closet,
+    to: studio,
+    coupling: both_ways(0.0, 0.0),
+    when_open: both_ways(2e-3, 1e-3),
+  })
+
+  plan
+}
