@@ -1,10 +1,11 @@
 // Spreads energy of one band and one tag through the building.
 
 import ./network { Network, share_of }
-import ./plan { Energy }
+import ./plan { Energy, Tally }
 
 // `held` is in the part. `arriving` crossed a junction in the last tick, and lands in the next.
-pub data Cell { held: Energy = 0, arriving: Energy = 0 }
+// `delivered` is all that has landed.
+pub data Cell { held: Energy = 0, arriving: Energy = 0, delivered: Tally = 0 }
 
 // Has a cell for each part. `total` is the energy in all of them.
 pub type Field { pub readonly cells: List<Cell>, pub readonly total: Energy = 0 }
@@ -23,11 +24,16 @@ pub fn Field.step(edit self, network: Network, band: Size) {
   @total -= spread(edit @cells, network, band)
 }
 
+pub fn Field.clear_tallies(edit self) {
+  for edit cell in @cells { cell.delivered = 0 }
+}
+
 // Everything lands before anything leaves, so energy crosses one junction a tick in whatever order
 // the parts are listed.
 fn land(edit cells: [Cell]) {
   for edit cell in cells {
     cell.held += cell.arriving
+    cell.delivered += cell.arriving
     cell.arriving = 0
   }
 }

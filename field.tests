@@ -31,7 +31,7 @@ test "the most energy that can be counted dies away to exactly none" {
   var field = Field.new(4)
   field.send(studio, Int.max_value())
   for _ in 0..1000 { field.step(network, band) }
-  expect field.total == 0 and field.cells.all(cell => cell == Cell {})
+  expect field.total == 0 and field.cells.all(cell => cell.held == 0 and cell.arriving == 0)
 }
 
 test "parts that absorb nothing lose nothing to rounding" (energy: Energy) {

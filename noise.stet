@@ -2,7 +2,8 @@
 
 import ./decibels
 import ./network { Network }
-import ./plan { BadPlan, Energy, Noise, Plan, attojoules_per_joule }
+import ./plan { BadPlan, Energy, Plan, to_joules }
+import ./ranking { Path }
 import ./sound { Sound }
 
 // One band of this source would have more than 9.2 joules in the building, which is too much to
@@ -50,6 +51,21 @@ export fn Simulation.loudness(self, room: Int) -> F64 fails NotARoom {
   decibels.combine(levels)
 }
 
+// Returns every path that has delivered energy to a room, with the one that delivered most first.
+// It counts from the start, or from the last `restart_ranking`.
+export fn Simulation.ranked_paths(self, room: Int) -> List<Path> fails NotARoom {
+  if @plan.room_volume(room) is none { fail NotARoom { part: room } }
+  ranking.rank(@sounds, @network, room)
+}
+
+// Forgets what the paths have delivered so far, so that a ranking can cover just the time that a
+// door was open, for example. The sound itself carries on.
+export fn Simulation.restart_ranking(edit self) {
+  for edit bands in @sounds {
+    for edit sound in bands { sound.clear_tallies() }
+  }
+}
+
 // Opens or closes a door, from the next tick on. What has already crossed it still arrives.
 export fn Simulation.set_door(edit self, junction: Int, is_open: Bool) fails NotADoor {
   if @plan.junctions.get(junction)?.when_open is none { fail NotADoor { junction } }
@@ -82,5 +98,3 @@ fn Simulation.emission(self, source: Size) -> List<Energy> fails TooLoud {
 
   emitted
 }
-
-fn to_joules(attojoules: i128) -> F64 { F64(attojoules) / attojoules_per_joule }

@@ -1,5 +1,8 @@
-import ./plan { Band, Part, Source }
-import ./samples { bedroom, closet, closet_door, room, studio, two_flats, wall, with_closet }
+import ./plan { Band, Junction, Noise, Part, Source }
+import ./samples {
+  both_ways, studio_to_floor, studio_to_wall, bedroom, closet, closet_door, room, studio, two_flats,
+  wall, with_closet,
+}
 
 fn Simulation.run(edit self, ticks: Int) {
   for _ in 0..ticks { @step() }
@@ -114,11 +117,12 @@ test "a room with no junctions stays exactly silent" {
   expect simulation.loudness(4) == -F64.infinity()
 }
 
-test "only a room has a loudness" {
+test "only a room has a loudness or a ranking" {
   simulation = Simulation.new(two_flats())
   part = each(wall, -1, 4, Int.max_value())
   expect simulation.loudness(part) fails NotARoom { part }
   expect simulation.band_levels(part) fails NotARoom { part }
+  expect simulation.ranked_paths(part) fails NotARoom { part }
 }
 
 test "sound passes a sealed door only while it's open" {
@@ -150,4 +154,70 @@ test "only a door can be opened" {
   var simulation = Simulation.new(with_closet())
   junction = each(0, -1, 5, Int.min_value())
   expect simulation.set_door(junction, true) fails NotADoor { junction }
+}
+
+fn Simulation.order(self, part: Int) -> List<(Size, Size?)> {
+  @ranked_paths(part).map(path => (path.source, path.first_junction))
+}
+
+test "a thicker wall does little when the music comes through the floor" {
+  var plan = two_flats()
+  var before = Simulation.new(plan)
+  plan.junctions[studio_to_wall].coupling = both_ways(1e-7, 1e-6)
+  var after = Simulation.new(plan)
+  before.run(100)
+  after.run(100)
+
+  expect before.order(bedroom) == [(0, studio_to_floor), (0, studio_to_wall)]
+  expect after.ranked_paths(bedroom)[1].joules < before.ranked_paths(bedroom)[1].joules / 90.0
+  expect 0.0 < before.loudness(bedroom) - after.loudness(bedroom) < 0.5
+}
+
+test "a source's own room gets all that it gave out, by no junction" {
+  var simulation = Simulation.new(two_flats())
+  expect simulation.ranked_paths(studio).is_empty()
+
+  simulation.run(300)
+  direct = simulation.ranked_paths(studio)[0]
+  expect direct.first_junction is none and direct.attojoules == 2_200_000_000_000_000
+  expect direct.joules == 2.2e-3 and direct.joules_by_band == [2e-3, 2e-4]
+}
+
+test "an open door takes the lead, and a restarted ranking forgets it once it's closed" {
+  var plan = with_closet()
+  plan.junctions.push(Junction { from: wall, to: closet, coupling: both_ways(1e-4, 1e-5) })
+  var simulation = Simulation.new(plan)
+  simulation.run(20)
+  expect simulation.order(closet) == [(0, studio_to_wall), (0, studio_to_floor)]
+
+  simulation.set_door(closet_door, true)
+  simulation.run(10)
+  simulation.set_door(closet_door, false)
+  simulation.run(150)
+  expect simulation.order(closet) == [(0, closet_door), (0, studio_to_wall), (0, studio_to_floor)]
+
+  loudness = simulation.loudness(closet)
+  simulation.restart_ranking()
+  expect simulation.order(closet).is_empty() and simulation.order(studio).is_empty()
+  expect simulation.loudness(closet) == loudness
+
+  simulation.run(10)
+  expect simulation.order(closet) == [(0, studio_to_wall), (0, studio_to_floor)]
+}
+
+test "paths that tie are in the order of their sources" {
+  var plan = two_flats()
+  plan.sources = [Source { part: wall, noises: [] }, plan.sources[0], plan.sources[0]]
+  var simulation = Simulation.new(plan)
+  simulation.run(50)
+  expect simulation.order(bedroom)
+    == [(1, studio_to_floor), (2, studio_to_floor), (1, studio_to_wall), (2, studio_to_wall)]
+}
+
+test "a path can deliver more over time than the building can hold at once" {
+  var plan = two_flats()
+  plan.sources[0].noises[0].watts = [20.0, 20.0]
+  var simulation = Simulation.new(plan)
+  simulation.run(200)
+  expect simulation.ranked_paths(studio)[0].joules == 80.0
 }

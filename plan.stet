@@ -81,6 +81,11 @@ export fn BadPlan.describe(self) -> Text {
 pub type Energy = Int where it >= 0
 pub const attojoules_per_joule = 1e18
 
+// Energy that's added up over many ticks or sources.
+pub type Tally = i128 where it >= 0
+
+pub fn to_joules(attojoules: Tally) -> F64 { F64(attojoules) / attojoules_per_joule }
+
 // At a higher rate than this, a tick wouldn't leave one attojoule of a joule.
 const max_rate = attojoules_per_joule
 

@@ -2,13 +2,15 @@
 
 import ./field { Field }
 import ./network { Network, share_of }
-import ./plan { Energy }
+import ./plan { Energy, Tally }
 
 // `direct` has never left the source's `part`. The rest is in `routes`, which has a field for each
-// of that part's outlets. Energy stays in its field for good, even if it comes back.
+// of that part's outlets. Energy stays in its field for good, even if it comes back. `emitted` is
+// all that the source has given out.
 pub type Sound {
   pub readonly part: Size,
   pub readonly direct: Energy = 0,
+  pub readonly emitted: Tally = 0,
   pub readonly routes: List<Field>,
 }
 
@@ -36,4 +38,10 @@ pub fn Sound.step(edit self, network: Network, band: Size, emitted: Energy) {
   }
 
   @direct = share_of(left, split.kept)
+  @emitted += emitted
+}
+
+pub fn Sound.clear_tallies(edit self) {
+  @emitted = 0
+  for edit field in @routes { field.clear_tallies() }
 }

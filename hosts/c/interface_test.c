@@ -74,6 +74,21 @@ static void test_sound_arrives_and_dies_away(void) {
   noise_drop_Simulation(&simulation);
 }
 
+static void test_paths_are_ranked(void) {
+  noise_Simulation simulation = start(1e-3);
+  run(&simulation, 100);
+  noise_PathListOrNotARoom paths = noise_Simulation_ranked_paths(&simulation, STUDIO);
+  EXPECT(paths.kind == noise_PathListOrNotARoom_ok && paths.ok.size == 2);
+
+  const noise_Path *direct = &paths.ok.data[0], *echo = &paths.ok.data[1];
+  EXPECT(!direct->first_junction.is_some && direct->joules == 1e-3);
+  EXPECT(direct->attojoules.high == 0 && direct->attojoules.low == 1000000000000000);
+  EXPECT(echo->first_junction.is_some && echo->first_junction.value == 0);
+  EXPECT(echo->joules_by_band.size == 1 && echo->joules_by_band.data[0] == echo->joules);
+  noise_drop_PathList(&paths.ok);
+  noise_drop_Simulation(&simulation);
+}
+
 static void test_mistakes_come_back_as_failures(void) {
   noise_SimulationOrBadPlan made = build(99, 1e-3);
   EXPECT(made.kind == noise_SimulationOrBadPlan_failed && made.failed.flaw == noise_Flaw_no_such_part);
@@ -87,6 +102,7 @@ static void test_mistakes_come_back_as_failures(void) {
 
   noise_Simulation simulation = start(900);
   EXPECT(noise_Simulation_loudness(&simulation, WALL).kind == noise_F64OrNotARoom_failed);
+  EXPECT(noise_Simulation_set_door(&simulation, 0, true).kind == noise_NothingOrNotADoor_failed);
   run(&simulation, 1);
   EXPECT(noise_Simulation_step(&simulation).kind == noise_NothingOrTooLoud_failed);
   EXPECT(noise_Simulation_ticks_run(&simulation) == 1);
@@ -95,5 +111,6 @@ static void test_mistakes_come_back_as_failures(void) {
 
 int main(void) {
   test_sound_arrives_and_dies_away();
+  test_paths_are_ranked();
   test_mistakes_come_back_as_failures();
 }
