@@ -2,9 +2,14 @@
 
 import ./decibels
 import ./network { Network }
-import ./plan { BadPlan, Energy, Plan, to_joules }
+import ./plan { BadPlan, Energy, Limit, Plan, to_joules }
 import ./ranking { Path }
 import ./sound { Sound }
+import ./watch { Watch }
+
+// A room has been over a limit at every tick from `first_tick` to the one that just ran, when it
+// was at `decibels`. `limit` is the limit's position in the plan.
+pub data Disturbance { limit: Size, room: Int, first_tick: Int, decibels: F64 }
 
 // One band of this source would have more than 9.2 joules in the building, which is too much to
 // count. That's about 140 dB in a bedroom.
@@ -17,14 +22,20 @@ pub data NotARoom { part: Int }
 pub data NotADoor { junction: Int }
 
 // A building and the sound in it. `sounds` is by source and then by band.
-pub type Simulation { plan: Plan, network: Network, sounds: List<List<Sound>>, tick: Int = 0 }
+pub type Simulation {
+  plan: Plan,
+  network: Network,
+  sounds: List<List<Sound>>,
+  watches: List<Watch>,
+  tick: Int = 0,
+}
 
 // Starts with a silent building. The plan is copied, so the caller needn't keep it.
 export fn Simulation.new(plan: Plan) -> Simulation fails BadPlan {
   plan.check()
   network = Network.new(plan)
   sounds = plan.sources.map(source => List.filled(plan.bands.size, Sound.new(network, source.part)))
-  Simulation { plan, network, sounds }
+  Simulation { plan, network, sounds, watches: plan.limits.map(limit => Watch.new(limit)) }
 }
 
 // Returns how many ticks have run, which is also the number of the next one.
@@ -72,14 +83,29 @@ export fn Simulation.set_door(edit self, junction: Int, is_open: Bool) fails Not
   @network.set_door(@plan, junction, is_open)
 }
 
-// Runs one tick. If it fails, nothing has changed.
-export fn Simulation.step(edit self) fails TooLoud {
+// Runs one tick, and returns the disturbances that have just lasted long enough to report. If it
+// fails, nothing has changed.
+export fn Simulation.step(edit self) -> List<Disturbance> fails TooLoud {
   emissions = List.filled_by(@sounds.size, source => @emission(source))
   for source, edit bands in @sounds {
     for band, edit sound in bands { sound.step(@network, band, emissions[source][band]) }
   }
 
   @tick += 1
+  @watch_rooms()
+}
+
+fn Simulation.watch_rooms(edit self) -> List<Disturbance> {
+  var found = List<Disturbance>()
+  for index in 0..@watches.size {
+    Limit { room, ticks, .. } = @watches[index].limit
+    level = @loudness(room) catch _ { panic("a checked plan's limits name rooms") }
+    if @watches[index].observe(level) {
+      found.push(Disturbance { limit: index, room, first_tick: @tick - ticks, decibels: level })
+    }
+  }
+
+  found
 }
 
 // Returns what a source gives out in each band in the next tick.

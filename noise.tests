@@ -5,7 +5,7 @@ import ./samples {
 }
 
 fn Simulation.run(edit self, ticks: Int) {
-  for _ in 0..ticks { @step() }
+  for _ in 0..ticks { _ = @step() }
 }
 
 fn is_near(number: F64, expected: F64) -> Bool { (number / expected - 1.0).abs() < 1e-6 }
@@ -29,7 +29,7 @@ test "noises play for just their ticks, in any order, and add up where they over
   ]))
 
   for joules in [0.0, 0.0, 1.0, 2.25, 3.25, 3.25] {
-    simulation.step()
+    _ = simulation.step()
     expect simulation.total_joules() == joules
   }
 
@@ -43,7 +43,7 @@ test "once the music stops, the total falls at every tick until it's exactly non
 
   while simulation.total_joules() > 0.0 {
     before = simulation.total_joules()
-    simulation.step()
+    _ = simulation.step()
     expect simulation.total_joules() < before
   }
 }
@@ -93,7 +93,7 @@ test "a room falls by 60 dB in its reverberation time" {
     sources: [Source { part: 0, noises: [Noise { start: 0, ticks: 1, watts: [1.0] }] }],
   })
 
-  simulation.step()
+  _ = simulation.step()
   start = simulation.loudness(0)
   simulation.run(1000)
   expect (start - simulation.loudness(0)).round() == 60.0
@@ -220,4 +220,27 @@ test "a path can deliver more over time than the building can hold at once" {
   var simulation = Simulation.new(plan)
   simulation.run(200)
   expect simulation.ranked_paths(studio)[0].joules == 80.0
+}
+
+test "each limit reports each long run in its own room" {
+  var plan = two_flats()
+  plan.sources[0].noises = [(0, 2), (100, 50), (300, 50)].map(((start, ticks)) => {
+    Noise { start, ticks, watts: [1e-3, 1e-4] }
+  })
+
+  plan.limits = [
+    Limit { room: bedroom, decibels: 70.0, ticks: 1 },
+    Limit { room: studio, decibels: 60.0, ticks: 30 },
+    Limit { room: studio, decibels: 60.0, ticks: 100 },
+  ]
+
+  var simulation = Simulation.new(plan), reports = List<(Int, Int, Int)>()
+  for tick in 0..500 {
+    for disturbance in simulation.step() {
+      expect disturbance.room == studio and disturbance.decibels == simulation.loudness(studio)
+      reports.push((disturbance.limit, disturbance.first_tick, tick))
+    }
+  }
+
+  expect reports == [(1, 100, 129), (1, 300, 329)]
 }

@@ -29,12 +29,14 @@ static noise_SimulationOrBadPlan build(int64_t far_side, double watts) {
   };
   noise_Noise noises[] = {{.start = 0, .ticks = 200, .watts = LIST(power)}};
   noise_Source sources[] = {{.part = STUDIO, .noises = LIST(noises)}};
+  noise_Limit limits[] = {{.room = STUDIO, .decibels = 50, .ticks = 150}};
   noise_Plan plan = {
     .tick_seconds = 0.01,
     .bands = LIST(bands),
     .parts = LIST(parts),
     .junctions = LIST(junctions),
     .sources = LIST(sources),
+    .limits = LIST(limits),
   };
   return noise_Simulation_new(&plan);
 }
@@ -46,7 +48,11 @@ static noise_Simulation start(double watts) {
 }
 
 static void run(noise_Simulation *simulation, int ticks) {
-  for (int i = 0; i < ticks; i++) EXPECT(noise_Simulation_step(simulation).kind == noise_NothingOrTooLoud_ok);
+  for (int i = 0; i < ticks; i++) {
+    noise_DisturbanceListOrTooLoud reports = noise_Simulation_step(simulation);
+    EXPECT(reports.kind == noise_DisturbanceListOrTooLoud_ok);
+    noise_drop_DisturbanceList(&reports.ok);
+  }
 }
 
 static double loudness(const noise_Simulation *simulation, int64_t room) {
@@ -89,6 +95,19 @@ static void test_paths_are_ranked(void) {
   noise_drop_Simulation(&simulation);
 }
 
+static void test_a_disturbance_is_reported(void) {
+  noise_Simulation simulation = start(1e-3);
+  run(&simulation, 149);
+  noise_DisturbanceListOrTooLoud reports = noise_Simulation_step(&simulation);
+  EXPECT(reports.kind == noise_DisturbanceListOrTooLoud_ok && reports.ok.size == 1);
+
+  const noise_Disturbance *report = &reports.ok.data[0];
+  EXPECT(report->limit == 0 && report->room == STUDIO && report->first_tick == 0);
+  EXPECT(report->decibels == loudness(&simulation, STUDIO));
+  noise_drop_DisturbanceList(&reports.ok);
+  noise_drop_Simulation(&simulation);
+}
+
 static void test_mistakes_come_back_as_failures(void) {
   noise_SimulationOrBadPlan made = build(99, 1e-3);
   EXPECT(made.kind == noise_SimulationOrBadPlan_failed && made.failed.flaw == noise_Flaw_no_such_part);
@@ -104,7 +123,7 @@ static void test_mistakes_come_back_as_failures(void) {
   EXPECT(noise_Simulation_loudness(&simulation, WALL).kind == noise_F64OrNotARoom_failed);
   EXPECT(noise_Simulation_set_door(&simulation, 0, true).kind == noise_NothingOrNotADoor_failed);
   run(&simulation, 1);
-  EXPECT(noise_Simulation_step(&simulation).kind == noise_NothingOrTooLoud_failed);
+  EXPECT(noise_Simulation_step(&simulation).kind == noise_DisturbanceListOrTooLoud_failed);
   EXPECT(noise_Simulation_ticks_run(&simulation) == 1);
   noise_drop_Simulation(&simulation);
 }
@@ -112,5 +131,6 @@ static void test_mistakes_come_back_as_failures(void) {
 int main(void) {
   test_sound_arrives_and_dies_away();
   test_paths_are_ranked();
+  test_a_disturbance_is_reported();
   test_mistakes_come_back_as_failures();
 }
