@@ -244,3 +244,28 @@ test "each limit reports each long run in its own room" {
 
   expect reports == [(1, 100, 129), (1, 300, 329)]
 }
+
+const extremes = [0.0, 5e-324, 1e-300, 1e-9, 1.0, 1e9, 1e17, 1e300, F64.max_value()]
+type Extreme = Int where 0 <= it < extremes.size
+
+test "extreme numbers are refused or give sane answers" (
+  tick: Extreme,
+  hertz: Extreme,
+  volume: Extreme,
+  factor: Extreme,
+  watts: Extreme,
+  weighting: Extreme,
+) {
+  var plan = with_closet()
+  plan.tick_seconds = extremes[tick]
+  plan.bands[0] = Band { hertz: extremes[hertz], weighting_db: extremes[weighting] }
+  plan.parts[closet].shape = :room(extremes[volume])
+  plan.junctions[closet_door].when_open = both_ways(extremes[factor], extremes[factor])
+  plan.sources[0].noises[0].watts = [extremes[watts], extremes[watts]]
+
+  var simulation = Simulation.new(plan) catch _ { return }
+  simulation.set_door(closet_door, true)
+  simulation.run(5) catch _ {}
+  expect simulation.loudness(closet) < F64.infinity() and simulation.total_joules().is_finite()
+  expect simulation.ranked_paths(closet).all(path => path.joules.is_finite())
+}

@@ -1,0 +1,197 @@
+// Runs random buildings through the library and through a plain model in floats, which shares none
+// of its code.
+
+import math { pi }
+import random
+import ../noise { Simulation }
+import ../plan { Band, Coupling, Junction, Limit, Noise, Part, Plan, Source }
+
+// Says whose energy it is, and where it is.
+data Tag { source: Int, first_junction: Int?, band: Int, part: Int }
+
+// Its amounts are in joules.
+type Model {
+  plan: Plan,
+  open_doors: Set<Int> = Set(),
+  held: Map<Tag, F64> = Map(),
+  arriving: Map<Tag, F64> = Map(),
+  delivered: Map<Tag, F64> = Map(),
+}
+
+fn add(edit amounts: Map<Tag, F64>, tag: Tag, joules: F64) {
+  if joules > 0.0 { amounts.get_or_insert(tag, 0.0) += joules }
+}
+
+// Returns the junction, the far part and the loss factor of each way out.
+fn Model.exits(self, tag: Tag) -> List<(Int, Int, F64)> {
+  var exits = List<(Int, Int, F64)>()
+  for index, junction in @plan.junctions {
+    var coupling = junction.coupling
+    if @open_doors.has(index) { coupling = junction.when_open else panic("it's a door") }
+    if junction.from == tag.part { exits.push((index, junction.to, coupling.forward[tag.band])) }
+    if junction.to == tag.part {
+      exits.push((index, junction.from, coupling.backward[tag.band]))
+    }
+  }
+
+  exits
+}
+
+// Returns whether any noise played.
+fn Model.step(edit self, tick: Int) -> Bool {
+  var has_played = false
+  for index, source in @plan.sources {
+    for noise in source.noises.filter(noise => noise.start <= tick < noise.start + noise.ticks) {
+      has_played = true
+      for band, watts in noise.watts {
+        tag = Tag { source: index, first_junction: none, band, part: source.part }
+        add(edit @arriving, tag, watts * @plan.tick_seconds)
+      }
+    }
+  }
+
+  for tag, joules in replace(edit @arriving, Map()) {
+    add(edit @held, tag, joules)
+    add(edit @delivered, tag, joules)
+  }
+
+  for tag, joules in replace(edit @held, Map()) {
+    radians = 2.0 * pi * @plan.bands[tag.band].hertz * @plan.tick_seconds
+    exits = @exits(tag)
+    var losses = @plan.parts[tag.part].losses[tag.band]
+    for (_, _, factor) in exits { losses += factor }
+
+    stays = joules / (1.0 + radians * losses)
+    add(edit @held, tag, stays)
+    for (junction, part, factor) in exits {
+      moved = Tag { ..tag, first_junction: tag.first_junction else junction, part }
+      add(edit @arriving, moved, stays * radians * factor)
+    }
+  }
+
+  has_played
+}
+
+fn total(amounts: Map<Tag, F64>, is_wanted: fn(Tag) -> Bool) -> F64 {
+  var sum = 0.0
+  for tag, joules in amounts {
+    if is_wanted(tag) { sum += joules }
+  }
+
+  sum
+}
+
+// The library rounds each transfer by up to an attojoule, and this allows for 10,000 of those. But
+// where the model has none, the library must have exactly none.
+fn expect_close(joules: F64, expected: F64) {
+  slack = if expected == 0.0 { 0.0 } else { 1e-14 + 1e-9 * expected }
+  expect (joules - expected).abs() <= slack
+}
+
+fn Model.compare_room(self, simulation: Simulation, room: Int, volume: F64) {
+  joules_at_0_db = 4e-10 * volume / (1.204 * 343.0 * 343.0)
+  for band, level in simulation.band_levels(room) {
+    expected = total(@held, tag => tag.part == room and tag.band == band)
+    expect_close(joules_at_0_db * F64(10).pow(level / 10.0), expected)
+  }
+
+  paths = simulation.ranked_paths(room)
+  var listed = 0.0
+  for rank, path in paths {
+    expect path.joules > 0.0 and (rank == 0 or paths[rank - 1].joules >= path.joules)
+    listed += path.joules
+    for band, joules in path.joules_by_band {
+      tag = Tag { source: path.source, first_junction: path.first_junction, band, part: room }
+      expect_close(joules, @delivered.get(tag) else 0.0)
+    }
+  }
+
+  expect_close(listed, total(@delivered, tag => tag.part == room))
+}
+
+// A quarter of the numbers are 0, and the rest spread over three powers of ten below `most`.
+fn random_table(edit rng: random.Rng, most: F64) -> List<F64> {
+  List.filled_by(2, _ => if rng.below(4) == 0 { 0.0 } else { most / F64(1000).pow(rng.float()) })
+}
+
+fn random_coupling(edit rng: random.Rng) -> Coupling {
+  Coupling { forward: random_table(edit rng, 0.1), backward: random_table(edit rng, 0.1) }
+}
+
+// The first two parts are rooms. Parts may be cut off, or joined more than once.
+fn random_plan(edit rng: random.Rng) -> Plan {
+  size = 2 + rng.below(5)
+  parts = List.filled_by(size, index => Part {
+    shape: if index < 2 or rng.below(2) == 0 { :room(1.0 + 99.0 * rng.float()) } else { :panel },
+    losses: random_table(edit rng, 0.1),
+  })
+
+  junctions = List.filled_by(rng.below(9), _ => {
+    from = rng.below(size)
+    to = (from + 1 + rng.below(size - 1)) % size
+    when_open: Coupling? = if rng.below(2) == 0 { random_coupling(edit rng) } else { none }
+    Junction { from, to, coupling: random_coupling(edit rng), when_open }
+  })
+
+  sources = List.filled_by(1 + rng.below(3), _ => Source {
+    part: rng.below(size),
+    noises: List.filled_by(rng.below(4), _ => {
+      Noise { start: rng.below(20), ticks: 1 + rng.below(8), watts: random_table(edit rng, 0.1) }
+    }),
+  })
+
+  limits = List.filled_by(3, _ => {
+    Limit { room: rng.below(2), decibels: F64(40 + rng.below(50)), ticks: 1 + rng.below(6) }
+  })
+
+  bands = [Band { hertz: 63.0, weighting_db: -26.2 }, Band { hertz: 2000.0, weighting_db: 1.2 }]
+  Plan { tick_seconds: 0.1 / F64(100).pow(rng.float()), bands, parts, junctions, sources, limits }
+}
+
+// Returns whether the last levels make a run over the limit that's exactly as long as it asks for.
+fn is_due(limit: Limit, levels: [F64]) -> Bool {
+  run = levels.size - 1 - (levels.find_last_where(level => level <= limit.decibels) else -1)
+  run == limit.ticks
+}
+
+test "a random building behaves as the model does" (seed: u32) {
+  var rng = random.new(seed)
+  plan = random_plan(edit rng)
+  var simulation = Simulation.new(plan), model = Model { plan }
+  var levels = List.filled(2, List<F64>())
+
+  for tick in 0..30 {
+    for door, junction in plan.junctions {
+      if junction.when_open is none or rng.below(6) > 0 { continue }
+      is_open = rng.below(2) == 0
+      simulation.set_door(door, is_open)
+      if is_open {
+        model.open_doors.add(door)
+      } else {
+        model.open_doors.retain(each => each != door)
+      }
+    }
+
+    if rng.below(20) == 0 {
+      simulation.restart_ranking()
+      model.delivered.clear()
+    }
+
+    before = simulation.total_joules()
+    reported = simulation.step().map(disturbance => disturbance.limit)
+    if not model.step(tick) { expect simulation.total_joules() <= before }
+    expect_close(
+      simulation.total_joules(),
+      total(model.held, _ => true) + total(model.arriving, _ => true),
+    )
+
+    for room, part in plan.parts {
+      if part.shape is :room(volume) { model.compare_room(simulation, room, volume) }
+    }
+
+    for room in 0..2 { levels[room].push(simulation.loudness(room)) }
+    for index, limit in plan.limits {
+      expect reported.has(index) == is_due(limit, levels[limit.room])
+    }
+  }
+}
