@@ -10,3 +10,7 @@ compile() {
 
 compile interface_test
 dist/interface_test
+
+compile demo
+dist/demo > dist/demo.txt
+diff hosts/c/demo.expected dist/demo.txt
