@@ -14,3 +14,6 @@ dist/interface_test
 compile demo
 dist/demo > dist/demo.txt
 diff hosts/c/demo.expected dist/demo.txt
+
+compile tower
+dist/tower
