@@ -9,6 +9,8 @@ pub type Share = Int where 0 <= it <= whole
 
 // Rounds down, so the result is never more than the energy.
 pub fn share_of(energy: Energy, share: Share) -> Energy {
+  claim result <= energy
+
   Int((i128(energy) * share) >> share_bits)
 }
 

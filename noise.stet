@@ -2,7 +2,7 @@
 
 import ./decibels
 import ./network { Network }
-import ./plan { BadPlan, Energy, Limit, Plan, to_joules }
+import ./plan { BadPlan, Energy, Limit, Plan, Source, to_joules }
 import ./ranking { Path }
 import ./sound { Sound }
 import ./watch { Watch }
@@ -29,6 +29,19 @@ pub type Simulation {
   watches: List<Watch>,
   tick: Int = 0,
 }
+  // **Silence.** Only a tick can change the energy.
+  claim every pub method except [step] { energy_in(@sounds) == energy_in(old @sounds) }
+
+spec fn energy_of(bands: [Sound]) -> Int { bands.sum(sound => sound.energy()) }
+spec fn energy_in(sounds: [List<Sound>]) -> Int { sounds.sum(bands => energy_of(bands)) }
+
+spec fn is_nothing(emitted: [Energy]) -> Bool {
+  every energy in emitted { energy == 0 }
+}
+
+spec fn is_silent(source: Source, tick: Int) -> Bool {
+  every noise in source.noises { not noise.start <= tick < noise.start + noise.ticks }
+}
 
 // Starts with a silent building. The plan is copied, so the caller needn't keep it.
 export fn Simulation.new(plan: Plan) -> Simulation fails BadPlan {
@@ -43,6 +56,8 @@ export fn Simulation.ticks_run(self) -> Int { @tick }
 
 // Returns the energy in the whole building.
 export fn Simulation.total_joules(self) -> F64 {
+  claim identical(result, to_joules(i128(energy_in(@sounds))))
+
   to_joules(@sounds.sum(bands => bands.sum(sound => i128(sound.total()))))
 }
 
@@ -86,13 +101,39 @@ export fn Simulation.set_door(edit self, junction: Int, is_open: Bool) fails Not
 // Runs one tick, and returns the disturbances that have just lasted long enough to report. If it
 // fails, nothing has changed.
 export fn Simulation.step(edit self) -> List<Disturbance> fails TooLoud {
-  emissions = List.filled_by(@sounds.size, source => @emission(source))
-  for source, edit bands in @sounds {
-    for band, edit sound in bands { sound.step(@network, band, emissions[source][band]) }
+  // **Silence.** With all sources silent, the tick runs, and total energy doesn't rise.
+  claim if every source in @plan.sources { is_silent(source, old @tick) } {
+    succeeds and energy_in(@sounds) <= energy_in(old @sounds)
   }
 
+  claim if fails { identical(self, old self) } else { @tick == old @tick + 1 }
+
+  emissions = @emissions()
+  step_sounds(edit @sounds, @network, emissions)
   @tick += 1
   @watch_rooms()
+}
+
+fn step_sounds(edit sounds: [List<Sound>], network: Network, emissions: [List<Energy>]) {
+  spec is_quiet = every emitted in emissions { is_nothing(emitted) }
+  claim if is_quiet { energy_in(sounds) <= energy_in(old sounds) }
+
+  for source, edit bands in sounds {
+    invariant if is_quiet { energy_in(sounds) <= energy_in(old sounds) }
+
+    step_bands(edit bands, network, emissions[source])
+  }
+}
+
+fn step_bands(edit bands: [Sound], network: Network, emitted: [Energy]) {
+  spec is_quiet = is_nothing(emitted)
+  claim if is_quiet { energy_of(bands) <= energy_of(old bands) }
+
+  for band, edit sound in bands {
+    invariant if is_quiet { energy_of(bands) <= energy_of(old bands) }
+
+    sound.step(network, band, emitted[band])
+  }
 }
 
 fn Simulation.watch_rooms(edit self) -> List<Disturbance> {
@@ -108,8 +149,28 @@ fn Simulation.watch_rooms(edit self) -> List<Disturbance> {
   found
 }
 
-// Returns what a source gives out in each band in the next tick.
+// Returns what each source gives out in each band in the next tick.
+fn Simulation.emissions(self) -> List<List<Energy>> fails TooLoud {
+  spec all_silent = every source in @plan.sources { is_silent(source, @tick) }
+  claim if all_silent {
+    succeeds and every emitted in result { is_nothing(emitted) }
+  }
+
+  var all = List<List<Energy>>()
+  for source in 0..@plan.sources.size {
+    invariant if all_silent {
+      every emitted in all { is_nothing(emitted) }
+    }
+
+    all.push(@emission(source))
+  }
+
+  all
+}
+
 fn Simulation.emission(self, source: Size) -> List<Energy> fails TooLoud {
+  claim if is_silent(@plan.sources[source], @tick) { succeeds and is_nothing(result) }
+
   var emitted = List<Energy>.filled(@plan.bands.size, 0)
   for noise in @plan.sources[source].noises {
     if not noise.is_playing(@tick) { continue }

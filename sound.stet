@@ -19,7 +19,13 @@ pub fn Sound.new(network: Network, part: Size) -> Sound {
   Sound { part, routes }
 }
 
-pub fn Sound.total(self) -> Energy { @direct + @routes.sum(field => field.total) }
+pub spec fn Sound.energy(self) -> Int { @direct + @routes.sum(field => field.total) }
+
+pub fn Sound.total(self) -> Energy {
+  claim result == @energy()
+
+  @direct + @routes.sum(field => field.total)
+}
 
 pub fn Sound.held_in(self, part: Size) -> Energy {
   crossed = @routes.sum(field => field.cells[part].held)
@@ -28,9 +34,13 @@ pub fn Sound.held_in(self, part: Size) -> Energy {
 
 // Runs a tick in which the source gives out `emitted`.
 pub fn Sound.step(edit self, network: Network, band: Size, emitted: Energy) {
+  claim @energy() <= old @energy() + emitted
+
   split = network.splits[band][@part]
   var left = @direct + emitted
   for index, outlet in network.outlets[@part] {
+    invariant left + @routes.sum(field => field.total) <= old @energy() + emitted
+
     moved = share_of(left, split.shares[index])
     left -= moved
     @routes[index].step(network, band)
@@ -42,6 +52,8 @@ pub fn Sound.step(edit self, network: Network, band: Size, emitted: Energy) {
 }
 
 pub fn Sound.clear_tallies(edit self) {
+  claim @energy() == old @energy()
+
   @emitted = 0
   for edit field in @routes { field.clear_tallies() }
 }
