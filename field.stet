@@ -13,11 +13,31 @@ pub type Field { pub readonly cells: List<Cell>, pub readonly total: Energy = 0 
 
 spec fn energy_in(cells: [Cell]) -> Int { cells.sum(cell => cell.held + cell.arriving) }
 
-pub fn Field.new(parts: Size) -> Field { Field { cells: List.filled(parts, Cell {}) } }
+// Says whether the parts in `zone` hold nothing, have nothing on its way, and have had nothing.
+pub spec fn is_untouched(cells: [Cell], zone: Set<Int>) -> Bool {
+  every part, cell in cells { not zone.has(part) or cell == Cell {} }
+}
+
+spec fn keeps_out(network: Network, band: Int, before: [Cell], after: [Cell]) -> Bool {
+  every zone: Set<Int> {
+    if network.seals(band, zone) and is_untouched(before, zone) { is_untouched(after, zone) }
+  }
+}
+
+pub fn Field.new(parts: Size) -> Field {
+  claim every zone: Set<Int> { is_untouched(result.cells, zone) }
+
+  Field { cells: List.filled(parts, Cell {}) }
+}
 
 // Puts energy on its way to a part.
 pub fn Field.send(edit self, part: Size, energy: Energy) {
   claim @total == old @total + energy
+  claim every zone: Set<Int> {
+    if is_untouched(old @cells, zone) and (energy == 0 or not zone.has(part)) {
+      is_untouched(@cells, zone)
+    }
+  }
 
   @cells[part].arriving += energy
   @total += energy
@@ -25,6 +45,7 @@ pub fn Field.send(edit self, part: Size, energy: Energy) {
 
 pub fn Field.step(edit self, network: Network, band: Size) {
   claim @total <= old @total
+  claim keeps_out(network, band, old @cells, @cells)
 
   if @total == 0 { return }
   land(edit @cells)
@@ -33,6 +54,9 @@ pub fn Field.step(edit self, network: Network, band: Size) {
 
 pub fn Field.clear_tallies(edit self) {
   claim @total == old @total
+  claim every zone: Set<Int> {
+    if is_untouched(old @cells, zone) { is_untouched(@cells, zone) }
+  }
 
   for edit cell in @cells { cell.delivered = 0 }
 }
@@ -41,6 +65,9 @@ pub fn Field.clear_tallies(edit self) {
 // the parts are listed.
 fn land(edit cells: [Cell]) {
   claim energy_in(cells) == energy_in(old cells)
+  claim every zone: Set<Int> {
+    if is_untouched(old cells, zone) { is_untouched(cells, zone) }
+  }
 
   for edit cell in cells {
     cell.held += cell.arriving
@@ -52,16 +79,19 @@ fn land(edit cells: [Cell]) {
 // Returns the energy that the parts absorbed.
 fn spread(edit cells: [Cell], network: Network, band: Size) -> Energy {
   claim energy_in(cells) + result == energy_in(old cells)
+  claim keeps_out(network, band, old cells, cells)
 
   var absorbed = 0
   for part, split in network.splits[band] {
     invariant energy_in(cells) + absorbed == energy_in(old cells)
+    invariant keeps_out(network, band, old cells, cells)
 
     var left = cells[part].held
     if left == 0 { continue }  // In a large building, most parts are out of earshot.
 
     for index, outlet in network.outlets[part] {
       invariant energy_in(cells) - cells[part].held + left + absorbed == energy_in(old cells)
+      invariant keeps_out(network, band, old cells, cells)
 
       moved = share_of(left, split.shares[index])
       left -= moved

@@ -10,6 +10,7 @@ pub type Share = Int where 0 <= it <= whole
 // Rounds down, so the result is never more than the energy.
 pub fn share_of(energy: Energy, share: Share) -> Energy {
   claim result <= energy
+  claim if share == 0 { result == 0 }
 
   Int((i128(energy) * share) >> share_bits)
 }
@@ -29,14 +30,80 @@ pub type Network {
   pub readonly splits: List<List<Split>>,
 }
 
+// Says whether every outlet is one of the plan's junctions, and only has a share where that
+// carries.
+pub spec fn Network.follows(self, plan: Plan) -> Bool {
+  @is_open.size == plan.junctions.size
+    and (every part, outlets in @outlets {
+      every outlet in outlets { outlet.leaves(plan, part) }
+    })
+    and every band, splits in @splits { all_follow(splits, plan, @is_open, band, @outlets) }
+}
+
+spec fn all_follow(
+  splits: [Split],
+  plan: Plan,
+  is_open: [Bool],
+  band: Int,
+  outlets: [List<Outlet>],
+) -> Bool {
+  splits.size == outlets.size
+    and every part, split in splits { split.follows(plan, is_open, band, part, outlets[part]) }
+}
+
+spec fn Outlet.leaves(self, plan: Plan, part: Int) -> Bool {
+  if @junction >= plan.junctions.size { return false }
+  junction = plan.junctions[@junction]
+  (part == junction.from and @to == junction.to) or (part == junction.to and @to == junction.from)
+}
+
+spec fn Outlet.carries(self, plan: Plan, is_open: [Bool], band: Int, part: Int) -> Bool {
+  @junction < plan.junctions.size
+    and @junction < is_open.size
+    and plan.junctions[@junction].carries(is_open[@junction], band, part, @to)
+}
+
+spec fn Split.follows(
+  self,
+  plan: Plan,
+  is_open: [Bool],
+  band: Int,
+  part: Int,
+  outlets: [Outlet],
+) -> Bool {
+  @shares.size == outlets.size and every index, outlet in outlets {
+    @shares[index] == 0 or outlet.carries(plan, is_open, band, part)
+  }
+}
+
+// Says whether every outlet that leads into `zone` from outside has no share of a band.
+pub spec fn Network.seals(self, band: Int, zone: Set<Int>) -> Bool {
+  0 <= band < @splits.size
+    and @splits[band].size == @outlets.size
+    and every part, split in @splits[band] { zone.has(part) or split.avoids(@outlets[part], zone) }
+}
+
+pub spec fn Split.avoids(self, outlets: [Outlet], zone: Set<Int>) -> Bool {
+  @shares.size == outlets.size
+    and every index, outlet in outlets { @shares[index] == 0 or not zone.has(outlet.to) }
+}
+
+pub proof fn Network.keeps_seals(self, plan: Plan) {
+  require @follows(plan)
+
+  claim every band in 0..@splits.size {
+    every zone: Set<Int> {
+      if plan.seals(@is_open, band, zone) { @seals(band, zone) }
+    }
+  }
+}
+
 // The plan must have passed its check.
 pub fn Network.new(plan: Plan) -> Network {
-  var outlets = List.filled(plan.parts.size, List<Outlet>())
-  for index, junction in plan.junctions {
-    outlets[junction.from].push(Outlet { junction: index, to: junction.to })
-    outlets[junction.to].push(Outlet { junction: index, to: junction.from })
-  }
+  claim result.follows(plan) and result.splits.size == plan.bands.size
+  claim every is_open in result.is_open { not is_open }
 
+  outlets = outlets_of(plan)
   is_open = List.filled(plan.junctions.size, false)
   splits = List.filled_by(plan.bands.size, band => {
     List.filled_by(outlets.size, part => split_for(plan, is_open, band, part, outlets[part]))
@@ -45,25 +112,62 @@ pub fn Network.new(plan: Plan) -> Network {
   Network { is_open, outlets, splits }
 }
 
+fn outlets_of(plan: Plan) -> List<List<Outlet>> {
+  claim every part, outlets in result {
+    every outlet in outlets { outlet.leaves(plan, part) }
+  }
+
+  var by_part = List.filled(plan.parts.size, List<Outlet>())
+  for index, junction in plan.junctions {
+    by_part[junction.from].push(Outlet { junction: index, to: junction.to })
+    by_part[junction.to].push(Outlet { junction: index, to: junction.from })
+  }
+
+  by_part
+}
+
 pub fn Network.set_door(edit self, plan: Plan, door: Size, is_open: Bool) {
+  proved require @follows(plan)
+  claim @follows(plan) and @splits.size == old @splits.size
+  claim @is_open == (old @is_open).with_item_at(door, is_open)
+
   @is_open[door] = is_open
-  for part in [plan.junctions[door].from, plan.junctions[door].to] {
-    for band, edit splits in @splits {
-      splits[part] = split_for(plan, @is_open, band, part, @outlets[part])
+  junction = plan.junctions[door]
+  for band in 0..@splits.size {
+    invariant @splits.size == old @splits.size and @splits[band..] == (old @splits)[band..]
+    invariant every done in 0..band { all_follow(@splits[done], plan, @is_open, done, @outlets) }
+
+    for_from = split_for(plan, @is_open, band, junction.from, @outlets[junction.from])
+    for_to = split_for(plan, @is_open, band, junction.to, @outlets[junction.to])
+    prove all_follow(@splits[band], plan, old @is_open, band, @outlets)
+    prove every part, split in @splits[band] {
+      part == junction.from
+        or part == junction.to
+        or split.follows(plan, @is_open, band, part, @outlets[part])
     }
+
+    @splits[band][junction.from] = for_from
+    @splits[band][junction.to] = for_to
   }
 }
 
 // A part's energy is split so that for each 1 that stays, each loss carries off its rate. That's
 // the implicit Euler step: it's stable, and its steady levels are exact, however long the tick is.
 fn split_for(plan: Plan, is_open: [Bool], band: Size, part: Size, outlets: [Outlet]) -> Split {
+  claim if every outlet in outlets { outlet.leaves(plan, part) } {
+    result.follows(plan, is_open, band, part, outlets)
+  }
+
   var remaining = 1.0 + plan.rate(band, plan.parts[part].losses[band])
   kept = to_share(1.0 / remaining)
 
   var shares = List<Share>.filled(outlets.size, 0)
   for index, outlet in reverse outlets {
     junction = plan.junctions[outlet.junction]
-    rate = plan.rate(band, loss_factor(junction, is_open[outlet.junction], part, band))
+    factor = loss_factor(junction, is_open[outlet.junction], part, band)
+    if factor == 0.0 { continue }
+
+    rate = plan.rate(band, factor)
     remaining += rate
     shares[index] = to_share(rate / remaining)
   }

@@ -29,8 +29,29 @@ pub type Simulation {
   watches: List<Watch>,
   tick: Int = 0,
 }
+  claim @network.follows(@plan) and @network.splits.size == @plan.bands.size
+  claim @sounds.size == @plan.sources.size
+    and every bands in @sounds { bands.size == @plan.bands.size }
+  claim every pub method { identical(@plan, old @plan) }
+  claim every pub method except [set_door] { @network == old @network }
+
+  // **Isolation.** A source's energy never gets into a zone that's sealed in its band.
+  claim every pub method { stays_out(old self, self) }
+
   // **Silence.** Only a tick can change the energy.
   claim every pub method except [step] { energy_in(@sounds) == energy_in(old @sounds) }
+
+spec fn stays_out(before: Simulation, after: Simulation) -> Bool {
+  after.sounds.size == before.sounds.size and every source, bands in before.sounds {
+    after.sounds[source].size == bands.size and every band, sound in bands {
+      every zone: Set<Int> {
+        if before.plan.seals(before.network.is_open, band, zone) and sound.avoids(zone) {
+          after.sounds[source][band].avoids(zone)
+        }
+      }
+    }
+  }
+}
 
 spec fn energy_of(bands: [Sound]) -> Int { bands.sum(sound => sound.energy()) }
 spec fn energy_in(sounds: [List<Sound>]) -> Int { sounds.sum(bands => energy_of(bands)) }
@@ -45,6 +66,19 @@ spec fn is_silent(source: Source, tick: Int) -> Bool {
 
 // Starts with a silent building. The plan is copied, so the caller needn't keep it.
 export fn Simulation.new(plan: Plan) -> Simulation fails BadPlan {
+  claim if succeeds {
+    identical(result.plan, plan) and not result.network.is_open.has(true)
+  }
+
+  // **Isolation.** Each source starts with nothing in any zone that it's outside.
+  claim if succeeds {
+    every source, bands in result.sounds {
+      every sound in bands {
+        every zone: Set<Int> { zone.has(plan.sources[source].part) or sound.avoids(zone) }
+      }
+    }
+  }
+
   plan.check()
   network = Network.new(plan)
   sounds = plan.sources.map(source => List.filled(plan.bands.size, Sound.new(network, source.part)))
@@ -64,6 +98,17 @@ export fn Simulation.total_joules(self) -> F64 {
 // Returns a room's sound pressure level in each band, in unweighted decibels. Exact silence is
 // minus infinity.
 export fn Simulation.band_levels(self, room: Int) -> List<F64> fails NotARoom {
+  // **Isolation.** A band reads as no energy at all in a zone that every source has stayed out of.
+  claim if succeeds and @plan.room_volume(room) is some(volume) {
+    every band, level in result {
+      every zone: Set<Int> {
+        if zone.has(room) and every bands in @sounds { bands[band].avoids(zone) } {
+          identical(level, decibels.level(0, volume))
+        }
+      }
+    }
+  }
+
   volume = @plan.room_volume(room) else fail NotARoom { part: room }
   List.filled_by(@plan.bands.size, band => {
     decibels.level(@sounds.sum(bands => i128(bands[band].held_in(room))), volume)
@@ -94,6 +139,12 @@ export fn Simulation.restart_ranking(edit self) {
 
 // Opens or closes a door, from the next tick on. What has already crossed it still arrives.
 export fn Simulation.set_door(edit self, junction: Int, is_open: Bool) fails NotADoor {
+  claim if fails {
+    identical(self, old self)
+  } else {
+    @network.is_open == (old @network.is_open).with_item_at(junction, is_open)
+  }
+
   if @plan.junctions.get(junction)?.when_open is none { fail NotADoor { junction } }
   @network.set_door(@plan, junction, is_open)
 }
@@ -108,15 +159,22 @@ export fn Simulation.step(edit self) -> List<Disturbance> fails TooLoud {
 
   claim if fails { identical(self, old self) } else { @tick == old @tick + 1 }
 
+  proof @network.keeps_seals(@plan)
   emissions = @emissions()
   step_sounds(edit @sounds, @network, emissions)
   @tick += 1
   @watch_rooms()
 }
 
+spec fn respect_seals(bands: [Sound], before: [Sound], network: Network) -> Bool {
+  bands.size == before.size
+    and every band, sound in bands { sound.respects_seals(before[band], network, band) }
+}
+
 fn step_sounds(edit sounds: [List<Sound>], network: Network, emissions: [List<Energy>]) {
   spec is_quiet = every emitted in emissions { is_nothing(emitted) }
   claim if is_quiet { energy_in(sounds) <= energy_in(old sounds) }
+  claim every source, bands in sounds { respect_seals(bands, (old sounds)[source], network) }
 
   for source, edit bands in sounds {
     invariant if is_quiet { energy_in(sounds) <= energy_in(old sounds) }
@@ -128,6 +186,7 @@ fn step_sounds(edit sounds: [List<Sound>], network: Network, emissions: [List<En
 fn step_bands(edit bands: [Sound], network: Network, emitted: [Energy]) {
   spec is_quiet = is_nothing(emitted)
   claim if is_quiet { energy_of(bands) <= energy_of(old bands) }
+  claim respect_seals(bands, old bands, network)
 
   for band, edit sound in bands {
     invariant if is_quiet { energy_of(bands) <= energy_of(old bands) }

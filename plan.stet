@@ -108,6 +108,27 @@ pub fn Plan.room_volume(self, part: Int) -> F64? {
   volume
 }
 
+// Says whether a junction can carry any of a band from one part to another.
+pub spec fn Junction.carries(self, is_open: Bool, band: Int, from: Int, to: Int) -> Bool {
+  coupling = if is_open and @when_open is some(open) { open } else { @coupling }
+  (from == @from and to == @to and not is_zero_at(coupling.forward, band))
+    or (from == @to and to == @from and not is_zero_at(coupling.backward, band))
+}
+
+spec fn is_zero_at(losses: [F64], band: Int) -> Bool {
+  0 <= band < losses.size and losses[band] == 0.0
+}
+
+// Says whether no junction can carry a band into `zone` from a part outside it. So a room has no
+// connecting path from a source just if some sealed zone has the room and not the source.
+pub spec fn Plan.seals(self, is_open: [Bool], band: Int, zone: Set<Int>) -> Bool {
+  is_open.size == @junctions.size and every index, junction in @junctions {
+    every (from, to) in [(junction.from, junction.to), (junction.to, junction.from)] {
+      zone.has(from) or not zone.has(to) or not junction.carries(is_open[index], band, from, to)
+    }
+  }
+}
+
 // Fails with the first mistake in the plan.
 pub fn Plan.check(self) fails BadPlan {
   if not is_positive(@tick_seconds) { refuse(:plan, :bad_tick) }

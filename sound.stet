@@ -1,6 +1,6 @@
 // The energy that one source has put into one band, tagged by the first junction that it crossed.
 
-import ./field { Field }
+import ./field { Field, is_untouched }
 import ./network { Network, share_of }
 import ./plan { Energy, Tally }
 
@@ -15,11 +15,25 @@ pub type Sound {
 }
 
 pub fn Sound.new(network: Network, part: Size) -> Sound {
+  claim result.part == part and result.energy() == 0
+  claim every zone: Set<Int> { zone.has(part) or result.avoids(zone) }
+
   routes = List.filled(network.outlets[part].size, Field.new(network.outlets.size))
   Sound { part, routes }
 }
 
 pub spec fn Sound.energy(self) -> Int { @direct + @routes.sum(field => field.total) }
+
+// Says whether the source is outside `zone`, and none of its energy has got in.
+pub spec fn Sound.avoids(self, zone: Set<Int>) -> Bool {
+  not zone.has(@part) and every field in @routes { is_untouched(field.cells, zone) }
+}
+
+pub spec fn Sound.respects_seals(self, before: Sound, network: Network, band: Int) -> Bool {
+  every zone: Set<Int> {
+    if network.seals(band, zone) and before.avoids(zone) { @avoids(zone) }
+  }
+}
 
 pub fn Sound.total(self) -> Energy {
   claim result == @energy()
@@ -28,18 +42,24 @@ pub fn Sound.total(self) -> Energy {
 }
 
 pub fn Sound.held_in(self, part: Size) -> Energy {
+  claim every zone: Set<Int> {
+    if @avoids(zone) and zone.has(part) { result == 0 }
+  }
+
   crossed = @routes.sum(field => field.cells[part].held)
   if part == @part { crossed + @direct } else { crossed }
 }
 
 // Runs a tick in which the source gives out `emitted`.
 pub fn Sound.step(edit self, network: Network, band: Size, emitted: Energy) {
-  claim @energy() <= old @energy() + emitted
+  claim @part == old @part and @energy() <= old @energy() + emitted
+  claim @respects_seals(old self, network, band)
 
   split = network.splits[band][@part]
   var left = @direct + emitted
   for index, outlet in network.outlets[@part] {
     invariant left + @routes.sum(field => field.total) <= old @energy() + emitted
+    invariant @respects_seals(old self, network, band)
 
     moved = share_of(left, split.shares[index])
     left -= moved
@@ -53,6 +73,9 @@ pub fn Sound.step(edit self, network: Network, band: Size, emitted: Energy) {
 
 pub fn Sound.clear_tallies(edit self) {
   claim @energy() == old @energy()
+  claim every zone: Set<Int> {
+    if (old self).avoids(zone) { @avoids(zone) }
+  }
 
   @emitted = 0
   for edit field in @routes { field.clear_tallies() }
