@@ -24,6 +24,11 @@ spec fn keeps_out(network: Network, band: Int, before: [Cell], after: [Cell]) ->
   }
 }
 
+spec fn counts_arrivals(before: [Cell], after: [Cell]) -> Bool {
+  after.size == before.size
+    and every part, cell in before { after[part].delivered == cell.delivered + cell.arriving }
+}
+
 pub fn Field.new(parts: Size) -> Field {
   claim every zone: Set<Int> { is_untouched(result.cells, zone) }
 
@@ -46,6 +51,7 @@ pub fn Field.send(edit self, part: Size, energy: Energy) {
 pub fn Field.step(edit self, network: Network, band: Size) {
   claim @total <= old @total
   claim keeps_out(network, band, old @cells, @cells)
+  claim counts_arrivals(old @cells, @cells)
 
   if @total == 0 { return }
   land(edit @cells)
@@ -65,6 +71,7 @@ pub fn Field.clear_tallies(edit self) {
 // the parts are listed.
 fn land(edit cells: [Cell]) {
   claim energy_in(cells) == energy_in(old cells)
+  claim counts_arrivals(old cells, cells)
   claim every zone: Set<Int> {
     if is_untouched(old cells, zone) { is_untouched(cells, zone) }
   }
@@ -80,6 +87,7 @@ fn land(edit cells: [Cell]) {
 fn spread(edit cells: [Cell], network: Network, band: Size) -> Energy {
   claim energy_in(cells) + result == energy_in(old cells)
   claim keeps_out(network, band, old cells, cells)
+  claim every part, cell in cells { cell.delivered == (old cells)[part].delivered }
 
   var absorbed = 0
   for part, split in network.splits[band] {

@@ -125,6 +125,10 @@ export fn Simulation.loudness(self, room: Int) -> F64 fails NotARoom {
 // Returns every path that has delivered energy to a room, with the one that delivered most first.
 // It counts from the start, or from the last `restart_ranking`.
 export fn Simulation.ranked_paths(self, room: Int) -> List<Path> fails NotARoom {
+  // **Ranking.**
+  claim fails == (@plan.room_volume(room) is none)
+  claim if succeeds { ranking.is_ranking(result, @sounds, @network, room) }
+
   if @plan.room_volume(room) is none { fail NotARoom { part: room } }
   ranking.rank(@sounds, @network, room)
 }

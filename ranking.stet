@@ -15,11 +15,69 @@ pub data Path {
   joules_by_band: List<F64>,
 }
 
-// `sounds` is by source and then by band. The sort is stable, so equal paths stay in the plan's
-// order.
+// Says whether `paths` has just the paths that have delivered anything to the room, with their true
+// amounts, and none above one that delivered more.
+pub spec fn is_ranking(paths: [Path], sounds: [List<Sound>], network: Network, room: Int) -> Bool {
+  (every rank in 1..paths.size { paths[rank - 1].attojoules >= paths[rank].attojoules })
+    and (every path in paths { path.attojoules > 0 and is_true(path, sounds, network, room) })
+    and every source, bands in sounds { has_all_from(paths, source, bands, network, room) }
+}
+
+spec fn is_true(path: Path, sounds: [List<Sound>], network: Network, room: Int) -> Bool {
+  path.source < sounds.size and is_true_of(path, sounds[path.source], network, room)
+}
+
+spec fn is_true_of(path: Path, bands: [Sound], network: Network, room: Int) -> Bool {
+  if bands.size == 0 or bands[0].part >= network.outlets.size { return false }
+  if path.first_junction is none {
+    return bands[0].part == room and path.attojoules == emitted(bands)
+  }
+
+  any index, outlet in network.outlets[bands[0].part] {
+    path.first_junction == outlet.junction and path.attojoules == delivered(bands, index, room)
+  }
+}
+
+spec fn has_all_from(
+  paths: [Path],
+  source: Int,
+  bands: [Sound],
+  network: Network,
+  room: Int,
+) -> Bool {
+  if bands.size == 0 or bands[0].part >= network.outlets.size { return false }
+
+  (bands[0].part != room or has(paths, source, none, emitted(bands)))
+    and every index, outlet in network.outlets[bands[0].part] {
+      has(paths, source, outlet.junction, delivered(bands, index, room))
+    }
+}
+
+spec fn has(paths: [Path], source: Int, first_junction: Size?, attojoules: Int) -> Bool {
+  attojoules <= 0 or any path in paths {
+    path.source == source
+      and path.first_junction == first_junction
+      and path.attojoules == attojoules
+  }
+}
+
+spec fn emitted(bands: [Sound]) -> Int { bands.sum(sound => sound.emitted) }
+
+spec fn delivered(bands: [Sound], outlet: Int, room: Int) -> Int {
+  bands.sum(sound => sound.delivered(outlet, room))
+}
+
+// `sounds` is by source and then by band. The sort is stable, so ties stay in the plan's order.
 pub fn rank(sounds: [List<Sound>], network: Network, room: Size) -> List<Path> {
+  claim is_ranking(result, sounds, network, room)
+
   var paths = List<Path>()
-  for source, bands in sounds { paths.append(paths_from(source, bands, network, room)) }
+  for source, bands in sounds {
+    invariant every path in paths { is_true(path, sounds, network, room) }
+    invariant every done in 0..source { has_all_from(paths, done, sounds[done], network, room) }
+
+    paths.append(paths_from(source, bands, network, room))
+  }
 
   paths.retain(path => path.attojoules > 0)
   paths.sort_with((a, b) => a.attojoules > b.attojoules)
@@ -27,6 +85,12 @@ pub fn rank(sounds: [List<Sound>], network: Network, room: Size) -> List<Path> {
 }
 
 fn paths_from(source: Size, bands: [Sound], network: Network, room: Size) -> List<Path> {
+  claim every path in result {
+    path.source == source and is_true_of(path, bands, network, room)
+  }
+
+  claim has_all_from(result, source, bands, network, room)
+
   part = bands[0].part
   var paths = List<Path>()
   if part == room {
@@ -34,7 +98,17 @@ fn paths_from(source: Size, bands: [Sound], network: Network, room: Size) -> Lis
   }
 
   for index, outlet in network.outlets[part] {
+    invariant every path in paths {
+      path.source == source and is_true_of(path, bands, network, room)
+    }
+
+    invariant part != room or has(paths, source, none, emitted(bands))
+    invariant every done in 0..index {
+      has(paths, source, network.outlets[part][done].junction, delivered(bands, done, room))
+    }
+
     by_band = bands.map(sound => sound.routes[index].cells[room].delivered)
+    prove by_band.sum() == delivered(bands, index, room)
     paths.push(path_of(source, outlet.junction, by_band))
   }
 
