@@ -2,14 +2,10 @@
 
 import ./decibels
 import ./network { Network }
-import ./plan { BadPlan, Energy, Limit, Plan, Source, to_joules }
+import ./plan { BadPlan, Energy, Plan, Source, to_joules }
 import ./ranking { Path }
 import ./sound { Sound }
-import ./watch { Watch }
-
-// A room has been over a limit at every tick from `first_tick` to the one that just ran, when it
-// was at `decibels`. `limit` is the limit's position in the plan.
-pub data Disturbance { limit: Size, room: Int, first_tick: Int, decibels: F64 }
+import ./watch { Disturbance, Watch }
 
 // One band of this source would have more than 9.2 joules in the building, which is too much to
 // count. That's about 140 dB in a bedroom.
@@ -37,6 +33,13 @@ pub type Simulation {
 
   // **Isolation.** A source's energy never gets into a zone that's sealed in its band.
   claim every pub method { stays_out(old self, self) }
+
+  // **Disturbance.** Each limit has a watch, which has seen one level for each tick.
+  claim @watches.size == @plan.limits.size and every index, each in @watches {
+    identical(each.limit, @plan.limits[index]) and each.history.size == @tick
+  }
+
+  claim every pub method except [step] { identical(@watches, old @watches) }
 
   // **Silence.** Only a tick can change the energy.
   claim every pub method except [step] { energy_in(@sounds) == energy_in(old @sounds) }
@@ -161,13 +164,26 @@ export fn Simulation.step(edit self) -> List<Disturbance> fails TooLoud {
     succeeds and energy_in(@sounds) <= energy_in(old @sounds)
   }
 
+  // **Disturbance.** Each watch sees its room's loudness, and just those that are due are reported.
+  claim if succeeds {
+    every index, each in @watches {
+      each.has_seen((old @watches)[index], @loudness(each.limit.room))
+    }
+  }
+
+  claim if succeeds { watch.reports_those_due(result, @watches, @tick) }
   claim if fails { identical(self, old self) } else { @tick == old @tick + 1 }
 
   proof @network.keeps_seals(@plan)
   emissions = @emissions()
   step_sounds(edit @sounds, @network, emissions)
+
+  levels = @plan.limits.map(limit => @loudness(limit.room) catch _ {
+    panic("a checked plan's limits name rooms")
+  })
+
   @tick += 1
-  @watch_rooms()
+  watch.observe_all(edit @watches, levels, @tick)
 }
 
 spec fn respect_seals(bands: [Sound], before: [Sound], network: Network) -> Bool {
@@ -197,19 +213,6 @@ fn step_bands(edit bands: [Sound], network: Network, emitted: [Energy]) {
 
     sound.step(network, band, emitted[band])
   }
-}
-
-fn Simulation.watch_rooms(edit self) -> List<Disturbance> {
-  var found = List<Disturbance>()
-  for index in 0..@watches.size {
-    Limit { room, ticks, .. } = @watches[index].limit
-    level = @loudness(room) catch _ { panic("a checked plan's limits name rooms") }
-    if @watches[index].observe(level) {
-      found.push(Disturbance { limit: index, room, first_tick: @tick - ticks, decibels: level })
-    }
-  }
-
-  found
 }
 
 // Returns what each source gives out in each band in the next tick.

@@ -1,4 +1,4 @@
-import ./plan { Band, Junction, Noise, Part, Source }
+import ./plan { Band, Junction, Limit, Noise, Part, Source }
 import ./samples {
   both_ways, studio_to_floor, studio_to_wall, bedroom, closet, closet_door, room, studio, two_flats,
   wall, with_closet,
@@ -6,6 +6,13 @@ import ./samples {
 
 fn Simulation.run(edit self, ticks: Int) {
   for _ in 0..ticks { _ = @step() }
+}
+
+fn Simulation.is_same_as(self, other: Simulation) -> Bool {
+  @plan == other.plan
+    and @network == other.network
+    and @sounds == other.sounds
+    and @tick == other.tick
 }
 
 fn is_near(number: F64, expected: F64) -> Bool { (number / expected - 1.0).abs() < 1e-6 }
@@ -67,7 +74,7 @@ test "a tick with too much energy to count is refused, and changes nothing" {
   simulation.run(2)
   before = copy simulation
   expect simulation.step() fails TooLoud { source: 1 }
-  expect simulation == before and is_near(simulation.total_joules(), 8.04)
+  expect simulation.is_same_as(before) and is_near(simulation.total_joules(), 8.04)
 }
 
 // The textbook level is Lw + 10 log10(4 / A) + 0.14, where A = 0.161 V / T.
@@ -147,7 +154,7 @@ test "opening and closing a door between two ticks changes nothing" {
   simulation.run(5)
   before = copy simulation
   for is_open in [true, true, false] { simulation.set_door(closet_door, is_open) }
-  expect simulation == before
+  expect simulation.is_same_as(before)
 }
 
 test "only a door can be opened" {
