@@ -91,8 +91,8 @@ fn spread(edit cells: [Cell], network: Network, band: Size) -> Energy {
 
   var absorbed = 0
   for part, split in network.splits[band] {
+    // Every attojoule is in a cell or has been absorbed.
     invariant energy_in(cells) + absorbed == energy_in(old cells)
-    invariant keeps_out(network, band, old cells, cells)
 
     var left = cells[part].held
     if left == 0 { continue }  // In a large building, most parts are out of earshot.

@@ -134,17 +134,8 @@ pub fn Network.set_door(edit self, plan: Plan, door: Size, is_open: Bool) {
   @is_open[door] = is_open
   junction = plan.junctions[door]
   for band in 0..@splits.size {
-    invariant @splits.size == old @splits.size and @splits[band..] == (old @splits)[band..]
-    invariant every done in 0..band { all_follow(@splits[done], plan, @is_open, done, @outlets) }
-
     for_from = split_for(plan, @is_open, band, junction.from, @outlets[junction.from])
     for_to = split_for(plan, @is_open, band, junction.to, @outlets[junction.to])
-    prove all_follow(@splits[band], plan, old @is_open, band, @outlets)
-    prove every part, split in @splits[band] {
-      part == junction.from
-        or part == junction.to
-        or split.follows(plan, @is_open, band, part, @outlets[part])
-    }
 
     @splits[band][junction.from] = for_from
     @splits[band][junction.to] = for_to

@@ -196,11 +196,7 @@ fn step_sounds(edit sounds: [List<Sound>], network: Network, emissions: [List<En
   claim if is_quiet { energy_in(sounds) <= energy_in(old sounds) }
   claim every source, bands in sounds { respect_seals(bands, (old sounds)[source], network) }
 
-  for source, edit bands in sounds {
-    invariant if is_quiet { energy_in(sounds) <= energy_in(old sounds) }
-
-    step_bands(edit bands, network, emissions[source])
-  }
+  for source, edit bands in sounds { step_bands(edit bands, network, emissions[source]) }
 }
 
 fn step_bands(edit bands: [Sound], network: Network, emitted: [Energy]) {
@@ -208,11 +204,7 @@ fn step_bands(edit bands: [Sound], network: Network, emitted: [Energy]) {
   claim if is_quiet { energy_of(bands) <= energy_of(old bands) }
   claim respect_seals(bands, old bands, network)
 
-  for band, edit sound in bands {
-    invariant if is_quiet { energy_of(bands) <= energy_of(old bands) }
-
-    sound.step(network, band, emitted[band])
-  }
+  for band, edit sound in bands { sound.step(network, band, emitted[band]) }
 }
 
 // Returns what each source gives out in each band in the next tick.
@@ -223,14 +215,7 @@ fn Simulation.emissions(self) -> List<List<Energy>> fails TooLoud {
   }
 
   var all = List<List<Energy>>()
-  for source in 0..@plan.sources.size {
-    invariant if all_silent {
-      every emitted in all { is_nothing(emitted) }
-    }
-
-    all.push(@emission(source))
-  }
-
+  for source in 0..@plan.sources.size { all.push(@emission(source)) }
   all
 }
 

@@ -108,7 +108,6 @@ fn paths_from(source: Size, bands: [Sound], network: Network, room: Size) -> Lis
     }
 
     by_band = bands.map(sound => sound.routes[index].cells[room].delivered)
-    prove by_band.sum() == delivered(bands, index, room)
     paths.push(path_of(source, outlet.junction, by_band))
   }
 

@@ -68,7 +68,6 @@ pub fn Sound.step(edit self, network: Network, band: Size, emitted: Energy) {
   var left = @direct + emitted
   for index, outlet in network.outlets[@part] {
     invariant left + @routes.sum(field => field.total) <= old @energy() + emitted
-    invariant @respects_seals(old self, network, band)
 
     moved = share_of(left, split.shares[index])
     left -= moved

@@ -72,8 +72,6 @@ pub fn observe_all(edit watches: [Watch], levels: [F64], ticks_run: Int) -> List
 
   var found = List<Disturbance>()
   for index, edit watch in watches {
-    invariant reports_those_due(found, watches[..index], ticks_run)
-
     if watch.observe(levels[index]) {
       Limit { room, ticks, .. } = watch.limit
       found.push(Disturbance {
