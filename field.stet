@@ -60,6 +60,7 @@ pub fn Field.step(edit self, network: Network, band: Size) {
 
 pub fn Field.clear_tallies(edit self) {
   claim @total == old @total
+  claim every cell in @cells { cell.delivered == 0 }
   claim every zone: Set<Int> {
     if is_untouched(old @cells, zone) { is_untouched(@cells, zone) }
   }

@@ -11,6 +11,7 @@ pub type Share = Int where 0 <= it <= whole
 pub fn share_of(energy: Energy, share: Share) -> Energy {
   claim result <= energy
   claim if share == 0 { result == 0 }
+  claim result * whole <= energy * share < (result + 1) * whole
 
   Int((i128(energy) * share) >> share_bits)
 }

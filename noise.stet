@@ -101,6 +101,9 @@ export fn Simulation.total_joules(self) -> F64 {
 // Returns a room's sound pressure level in each band, in unweighted decibels. Exact silence is
 // minus infinity.
 export fn Simulation.band_levels(self, room: Int) -> List<F64> fails NotARoom {
+  claim fails == (@plan.room_volume(room) is none)
+  claim if succeeds { result.size == @plan.bands.size }
+
   // **Isolation.** A band reads as no energy at all in a zone that every source has stayed out of.
   claim if succeeds and @plan.room_volume(room) is some(volume) {
     every band, level in result {

@@ -276,3 +276,17 @@ test "extreme numbers are refused or give sane answers" (
   expect simulation.loudness(closet) < F64.infinity() and simulation.total_joules().is_finite()
   expect simulation.ranked_paths(closet).all(path => path.joules.is_finite())
 }
+
+fn bedroom_level(watts: F64) -> F64 {
+  var plan = Plan { ..two_flats(), tick_seconds: 0.001 }
+  plan.sources[0].noises = [Noise { start: 0, ticks: 1000, watts: [watts, watts] }]
+  var simulation = Simulation.new(plan)
+  simulation.run(1000)
+  simulation.loudness(bedroom)
+}
+
+test "with 1 ms ticks, rounding costs under 0.1 dB at the threshold of hearing" {
+  faint = bedroom_level(1e-9)
+  expect faint < 0.0
+  expect (bedroom_level(1e-3) - 60.0 - faint).abs() < 0.1
+}

@@ -61,7 +61,8 @@ pub fn Sound.held_in(self, part: Size) -> Energy {
 
 // Runs a tick in which the source gives out `emitted`.
 pub fn Sound.step(edit self, network: Network, band: Size, emitted: Energy) {
-  claim @part == old @part and @energy() <= old @energy() + emitted
+  claim @part == old @part and @emitted == old @emitted + emitted
+  claim @energy() <= old @energy() + emitted
   claim @respects_seals(old self, network, band)
 
   split = network.splits[band][@part]
@@ -80,7 +81,7 @@ pub fn Sound.step(edit self, network: Network, band: Size, emitted: Energy) {
 }
 
 pub fn Sound.clear_tallies(edit self) {
-  claim @energy() == old @energy()
+  claim @energy() == old @energy() and @emitted == 0
   claim every zone: Set<Int> {
     if (old self).avoids(zone) { @avoids(zone) }
   }

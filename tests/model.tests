@@ -90,10 +90,14 @@ fn expect_close(joules: F64, expected: F64) {
 
 fn Model.compare_room(self, simulation: Simulation, room: Int, volume: F64) {
   joules_at_0_db = 4e-10 * volume / (1.204 * 343.0 * 343.0)
+  var weighted = 0.0
   for band, level in simulation.band_levels(room) {
+    weighted += joules_at_0_db * F64(10).pow((level + @plan.bands[band].weighting_db) / 10.0)
     expected = total(@held, tag => tag.part == room and tag.band == band)
     expect_close(joules_at_0_db * F64(10).pow(level / 10.0), expected)
   }
+
+  expect_close(joules_at_0_db * F64(10).pow(simulation.loudness(room) / 10.0), weighted)
 
   paths = simulation.ranked_paths(room)
   var listed = 0.0
