@@ -12,3 +12,15 @@
 4. A disturbance is reported only after the limit has been exceeded for the chosen number of ticks, and then it is reported, once.
 5. Energy is blamed on the source that made it and the first junction that it crossed, and stays in its band.
 6. A mistake in a plan or a call is refused, changes nothing and doesn't crash the tool.
+
+## Other rules
+- Energy takes one tick to cross a junction. In between it counts in the total, but in no room's loudness or ranking.
+- Energy is counted in whole attojoules, and rounded down. With 1 ms ticks that costs under 0.1 dB at 0 dB. Fainter sounds read too low, and a tick that's ten times shorter moves that point up by 10 dB.
+- One band of one source can have at most 9.2 joules in the building. A tick that would add more fails with `TooLoud`, and keeps failing, so the tool has to start again with a quieter plan. A noise that gives out more than that in a single tick is refused with the plan.
+- A loss factor is refused if 2π × hertz × factor × tick is over 1e18, since nothing of a joule would be left to count.
+- A junction's two directions are taken as given. Nothing checks that they agree physically.
+- Two parts may be joined by several junctions, and each is a path of its own.
+- A source's noises may be in any order, and add up where they overlap.
+- Paths that tie are in the order of their sources, and then of their junctions. What a source gave straight to its own room comes before its other paths in a tie.
+- A level that's exactly at a limit isn't over it. Disturbances in the same tick are in the order of their limits.
+- Levels are for air at 20 °C.
