@@ -221,6 +221,37 @@ test "paths that tie are in the order of their sources" {
     == [(1, studio_to_floor), (2, studio_to_floor), (1, studio_to_wall), (2, studio_to_wall)]
 }
 
+test "a source's paths that tie are in the order of their junctions" {
+  var plan = two_flats(), gap = both_ways(1e-3, 1e-3)
+
+  // Junctions 4 to 6 are alike. The middle one is drawn from the other end.
+  for (from, to) in [(studio, bedroom), (bedroom, studio), (studio, bedroom)] {
+    plan.junctions.push(Junction { from, to, coupling: gap })
+  }
+
+  // So little is given out that rounding leaves each the same whole number of attojoules.
+  plan.sources[0].noises = [Noise { start: 0, ticks: 1, watts: [1e-13, 0.0] }]
+  var simulation = Simulation.new(plan)
+  simulation.run(2)
+  expect simulation.order(bedroom) == [(0, 4), (0, 5), (0, 6)]
+  expect simulation.ranked_paths(bedroom).map(path => path.attojoules) == [6, 6, 6]
+}
+
+test "in a tie, a direct path comes before its source's others, and after an earlier source's" {
+  // This junction passes everything in one tick, so a clap comes back whole.
+  clap = Source { part: 0, noises: [Noise { start: 0, ticks: 1, watts: [1.0, 1.0] }] }
+  var simulation = Simulation.new(Plan {
+    ..two_flats(),
+    parts: List.filled(2, Part { ..room(), losses: [0.0, 0.0] }),
+    junctions: [Junction { from: 0, to: 1, coupling: both_ways(1e16, 1e16) }],
+    sources: [clap, clap],
+  })
+
+  simulation.run(3)
+  expect simulation.order(0) == [(0, none), (0, 0), (1, none), (1, 0)]
+  expect simulation.ranked_paths(0).all(path => path.attojoules == 20_000_000_000_000_000)
+}
+
 test "a path can deliver more over time than the building can hold at once" {
   var plan = two_flats()
   plan.sources[0].noises[0].watts = [20.0, 20.0]

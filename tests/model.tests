@@ -5,6 +5,7 @@ import math { pi }
 import random
 import ../noise { Simulation }
 import ../plan { Band, Coupling, Junction, Limit, Noise, Part, Plan, Source }
+import ../watch { Disturbance }
 
 // Says whose energy it is, and where it is.
 data Tag { source: Int, first_junction: Int?, band: Int, part: Int }
@@ -100,9 +101,14 @@ fn Model.compare_room(self, simulation: Simulation, room: Int, volume: F64) {
   expect_close(joules_at_0_db * F64(10).pow(simulation.loudness(room) / 10.0), weighted)
 
   paths = simulation.ranked_paths(room)
+  places = paths.map(path => (-path.attojoules, path.source, Int(path.first_junction else -1)))
+  expect places.is_sorted()
+  expect Set.of(paths.map(path => (path.source, path.first_junction))).size == paths.size
+
   var listed = 0.0
   for rank, path in paths {
     expect path.joules > 0.0 and (rank == 0 or paths[rank - 1].joules >= path.joules)
+    expect path.joules_by_band.size == @plan.bands.size
     listed += path.joules
     for band, joules in path.joules_by_band {
       tag = Tag { source: path.source, first_junction: path.first_junction, band, part: room }
@@ -182,7 +188,7 @@ test "a random building behaves as the model does" (seed: u32) {
     }
 
     before = simulation.total_joules()
-    reported = simulation.step().map(disturbance => disturbance.limit)
+    reports = simulation.step()
     if not model.step(tick) { expect simulation.total_joules() <= before }
     expect_close(
       simulation.total_joules(),
@@ -194,8 +200,17 @@ test "a random building behaves as the model does" (seed: u32) {
     }
 
     for room in 0..2 { levels[room].push(simulation.loudness(room)) }
+    var due = List<Disturbance>()
     for index, limit in plan.limits {
-      expect reported.has(index) == is_due(limit, levels[limit.room])
+      if not is_due(limit, levels[limit.room]) { continue }
+      due.push(Disturbance {
+        limit: index,
+        room: limit.room,
+        first_tick: tick + 1 - limit.ticks,
+        decibels: levels[limit.room][tick],
+      })
     }
+
+    expect reports == due
   }
 }
