@@ -25,6 +25,7 @@ pub type Simulation {
   watches: List<Watch>,
   tick: Int = 0,
 }
+  claim @plan.is_valid()
   claim @network.follows(@plan) and @network.splits.size == @plan.bands.size
   claim @sounds.size == @plan.sources.size
     and every bands in @sounds { bands.size == @plan.bands.size }
@@ -69,6 +70,9 @@ spec fn is_silent(source: Source, tick: Int) -> Bool {
 
 // Starts with a silent building. The plan is copied, so the caller needn't keep it.
 export fn Simulation.new(plan: Plan) -> Simulation fails BadPlan {
+  // **Mistakes.** A plan is refused just if it has one, and the failure says where.
+  claim succeeds == plan.is_valid()
+  claim if fails BadPlan(problem) { plan.has_mistake_at(problem.item) }
   claim if succeeds {
     identical(result.plan, plan) and not result.network.is_open.has(true)
   }
@@ -101,7 +105,7 @@ export fn Simulation.total_joules(self) -> F64 {
 // Returns a room's sound pressure level in each band, in unweighted decibels. Exact silence is
 // minus infinity.
 export fn Simulation.band_levels(self, room: Int) -> List<F64> fails NotARoom {
-  claim fails == (@plan.room_volume(room) is none)
+  claim succeeds == @plan.is_room(room)
   claim if succeeds { result.size == @plan.bands.size }
 
   // **Isolation.** A band reads as no energy at all in a zone that every source has stayed out of.
@@ -132,7 +136,7 @@ export fn Simulation.loudness(self, room: Int) -> F64 fails NotARoom {
 // It counts from the start, or from the last `restart_ranking`.
 export fn Simulation.ranked_paths(self, room: Int) -> List<Path> fails NotARoom {
   // **Ranking.**
-  claim fails == (@plan.room_volume(room) is none)
+  claim succeeds == @plan.is_room(room)
   claim if succeeds { ranking.is_ranking(result, @sounds, @network, room) }
 
   if @plan.room_volume(room) is none { fail NotARoom { part: room } }
@@ -149,6 +153,7 @@ export fn Simulation.restart_ranking(edit self) {
 
 // Opens or closes a door, from the next tick on. What has already crossed it still arrives.
 export fn Simulation.set_door(edit self, junction: Int, is_open: Bool) fails NotADoor {
+  claim succeeds == @plan.is_door(junction)
   claim if fails {
     identical(self, old self)
   } else {

@@ -104,6 +104,8 @@ pub fn Noise.is_playing(self, tick: Int) -> Bool { @start <= tick and i128(tick)
 
 // Returns none if the part is a panel, or isn't in the plan.
 pub fn Plan.room_volume(self, part: Int) -> F64? {
+  claim (result is not none) == @is_room(part)
+
   :room(volume) = (try @parts.get(part)).shape else return none
   volume
 }
@@ -129,8 +131,83 @@ pub spec fn Plan.seals(self, is_open: [Bool], band: Int, zone: Set<Int>) -> Bool
   }
 }
 
+// Says whether a plan has no mistakes. It's written apart from `check`, so that a slip in one shows
+// against the other.
+pub spec fn Plan.is_valid(self) -> Bool {
+  @has_valid_basics()
+    and (every band in @bands { band.is_valid() })
+    and (every part in @parts { part.is_valid(self) })
+    and (every junction in @junctions { junction.is_valid(self) })
+    and (every source in @sources { source.is_valid(self) })
+    and every limit in @limits { limit.is_valid(self) }
+}
+
+pub spec fn Plan.has_mistake_at(self, item: Item) -> Bool {
+  match item {
+    :plan => not @has_valid_basics()
+    :band(index) => index < @bands.size and not @bands[index].is_valid()
+    :part(index) => index < @parts.size and not @parts[index].is_valid(self)
+    :junction(index) => index < @junctions.size and not @junctions[index].is_valid(self)
+    :source(index) => index < @sources.size and not @sources[index].is_valid(self)
+    :limit(index) => index < @limits.size and not @limits[index].is_valid(self)
+  }
+}
+
+pub spec fn Plan.is_room(self, part: Int) -> Bool {
+  0 <= part < @parts.size and @parts[part].shape is :room(_)
+}
+
+pub spec fn Plan.is_door(self, junction: Int) -> Bool {
+  0 <= junction < @junctions.size and @junctions[junction].when_open is not none
+}
+
+spec fn Plan.has_valid_basics(self) -> Bool {
+  0.0 < @tick_seconds < F64.infinity() and @bands.size > 0
+}
+
+spec fn Band.is_valid(self) -> Bool { 0.0 < @hertz < F64.infinity() and @weighting_db.is_finite() }
+
+spec fn Part.is_valid(self, plan: Plan) -> Bool {
+  plan.is_valid_table(@losses) and if @shape is :room(volume) { 0.0 < volume < F64.infinity() }
+}
+
+spec fn Junction.is_valid(self, plan: Plan) -> Bool {
+  0 <= @from < plan.parts.size
+    and 0 <= @to < plan.parts.size
+    and @from != @to
+    and @coupling.is_valid(plan)
+    and if @when_open is some(open) { open.is_valid(plan) }
+}
+
+spec fn Coupling.is_valid(self, plan: Plan) -> Bool {
+  plan.is_valid_table(@forward) and plan.is_valid_table(@backward)
+}
+
+spec fn Plan.is_valid_table(self, losses: [F64]) -> Bool {
+  losses.size == @bands.size
+    and every band in 0..@bands.size { losses[band] >= 0.0 and @rate(band, losses[band]) <= 1e18 }
+}
+
+spec fn Source.is_valid(self, plan: Plan) -> Bool {
+  0 <= @part < plan.parts.size and every noise in @noises { noise.is_valid(plan) }
+}
+
+spec fn Noise.is_valid(self, plan: Plan) -> Bool {
+  @start >= 0
+    and @ticks >= 1
+    and @watts.size == plan.bands.size
+    and every watts in @watts { plan.energy_per_tick(watts) is not none }
+}
+
+spec fn Limit.is_valid(self, plan: Plan) -> Bool {
+  plan.is_room(@room) and @decibels.is_finite() and @ticks >= 1
+}
+
 // Fails with the first mistake in the plan.
 pub fn Plan.check(self) fails BadPlan {
+  claim succeeds == @is_valid()
+  claim if fails BadPlan(problem) { @has_mistake_at(problem.item) }
+
   if not is_positive(@tick_seconds) { refuse(:plan, :bad_tick) }
   if @bands.is_empty() { refuse(:plan, :no_bands) }
 
@@ -150,16 +227,22 @@ fn is_positive(number: F64) -> Bool { number.is_finite() and number > 0.0 }
 fn Plan.has_part(self, part: Int) -> Bool { 0 <= part < @parts.size }
 
 fn band_flaw(band: Band) -> Flaw? {
+  claim (result is none) == band.is_valid()
+
   if not is_positive(band.hertz) { return :bad_pitch }
   if band.weighting_db.is_finite() { none } else { :bad_decibels }
 }
 
 fn Plan.part_flaw(self, part: Part) -> Flaw? {
+  claim (result is none) == part.is_valid(self)
+
   if part.shape is :room(volume) and not is_positive(volume) { return :bad_volume }
   @table_flaw(part.losses)
 }
 
 fn Plan.junction_flaw(self, junction: Junction) -> Flaw? {
+  claim (result is none) == junction.is_valid(self)
+
   if not (@has_part(junction.from) and @has_part(junction.to)) { return :no_such_part }
   if junction.from == junction.to { return :joins_itself }
   @coupling_flaw(junction.coupling) else @coupling_flaw(try junction.when_open)
@@ -170,6 +253,8 @@ fn Plan.coupling_flaw(self, coupling: Coupling) -> Flaw? {
 }
 
 fn Plan.table_flaw(self, losses: [F64]) -> Flaw? {
+  claim (result is none) == @is_valid_table(losses)
+
   if losses.size != @bands.size { return :wrong_size }
   for band, factor in losses {
     if not (factor >= 0.0 and @rate(band, factor) <= max_rate) { return :bad_loss_factor }
@@ -179,6 +264,8 @@ fn Plan.table_flaw(self, losses: [F64]) -> Flaw? {
 }
 
 fn Plan.source_flaw(self, source: Source) -> Flaw? {
+  claim (result is none) == source.is_valid(self)
+
   if not @has_part(source.part) { return :no_such_part }
   for noise in source.noises {
     if noise.start < 0 or noise.ticks < 1 { return :bad_timing }
@@ -190,6 +277,8 @@ fn Plan.source_flaw(self, source: Source) -> Flaw? {
 }
 
 fn Plan.limit_flaw(self, limit: Limit) -> Flaw? {
+  claim (result is none) == limit.is_valid(self)
+
   if @room_volume(limit.room) is none { return :not_a_room }
   if not limit.decibels.is_finite() { return :bad_decibels }
   if limit.ticks < 1 { :bad_timing } else { none }

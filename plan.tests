@@ -89,3 +89,10 @@ test "a limit needs a room, a level and at least one tick" {
 
 expect BadPlan { item: :junction(3), flaw: :joins_itself }.describe()
   == "junction 3: it joins a part to itself"
+
+test "a description begins with where the mistake is" {
+  items = [Item.plan, :band(1), :part(2), :source(4), :limit(5)]
+  for index, place in ["plan", "band 1", "part 2", "source 4", "limit 5"] {
+    expect BadPlan { item: items[index], flaw: :bad_tick }.describe().starts_with("{place}: ")
+  }
+}
