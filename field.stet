@@ -30,13 +30,22 @@ spec fn counts_arrivals(before: [Cell], after: [Cell]) -> Bool {
 }
 
 pub fn Field.new(parts: Size) -> Field {
+  claim result.cells.size == parts and result.total == 0
   claim every zone: Set<Int> { is_untouched(result.cells, zone) }
 
   Field { cells: List.filled(parts, Cell {}) }
 }
 
+pub fn Field.held_in(self, part: Size) -> Energy {
+  proved require part < @cells.size
+  claim result == @cells[part].held and result <= @total
+
+  @cells[part].held
+}
+
 // Puts energy on its way to a part.
 pub fn Field.send(edit self, part: Size, energy: Energy) {
+  proved require part < @cells.size and @total + energy <= Int.max_value()
   claim @total == old @total + energy
   claim every zone: Set<Int> {
     if is_untouched(old @cells, zone) and (energy == 0 or not zone.has(part)) {
@@ -49,6 +58,7 @@ pub fn Field.send(edit self, part: Size, energy: Energy) {
 }
 
 pub fn Field.step(edit self, network: Network, band: Size) {
+  proved require @cells.size == network.outlets.size and band < network.splits.size
   claim @total <= old @total
   claim keeps_out(network, band, old @cells, @cells)
   claim counts_arrivals(old @cells, @cells)
@@ -71,6 +81,7 @@ pub fn Field.clear_tallies(edit self) {
 // Everything lands before anything leaves, so energy crosses one junction a tick in whatever order
 // the parts are listed.
 fn land(edit cells: [Cell]) {
+  proved require energy_in(cells) <= Int.max_value()
   claim energy_in(cells) == energy_in(old cells)
   claim counts_arrivals(old cells, cells)
   claim every zone: Set<Int> {
@@ -86,6 +97,8 @@ fn land(edit cells: [Cell]) {
 
 // Returns the energy that the parts absorbed.
 fn spread(edit cells: [Cell], network: Network, band: Size) -> Energy {
+  proved require cells.size == network.outlets.size and band < network.splits.size
+  proved require energy_in(cells) <= Int.max_value()
   claim energy_in(cells) + result == energy_in(old cells)
   claim keeps_out(network, band, old cells, cells)
   claim every part, cell in cells { cell.delivered == (old cells)[part].delivered }
@@ -104,6 +117,10 @@ fn spread(edit cells: [Cell], network: Network, band: Size) -> Energy {
 
       moved = share_of(left, split.shares[index])
       left -= moved
+      prove cells[outlet.to].arriving + cells[part].held <= energy_in(cells) by {
+        two_at_most_all(cells, part, outlet.to)
+      }
+
       cells[outlet.to].arriving += moved
     }
 
@@ -113,4 +130,11 @@ fn spread(edit cells: [Cell], network: Network, band: Size) -> Energy {
   }
 
   absorbed
+}
+
+proof fn two_at_most_all(cells: [Cell], from: Int, to: Int) {
+  require 0 <= from < cells.size, 0 <= to < cells.size
+  claim cells[from].held + cells[to].arriving <= energy_in(cells)
+
+  prove energy_in(cells.with_item_at(from, Cell { ..cells[from], held: 0 })) >= cells[to].arriving
 }

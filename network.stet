@@ -30,11 +30,20 @@ pub type Network {
   pub readonly outlets: List<List<Outlet>>,
   pub readonly splits: List<List<Split>>,
 }
+  claim every outlets in @outlets {
+    every outlet in outlets { outlet.to < @outlets.size }
+  }
+  claim every splits in @splits {
+    splits.size == @outlets.size
+      and every part, split in splits { split.shares.size == @outlets[part].size }
+  }
 
 // Says whether every outlet is one of the plan's junctions, and only has a share where that
 // carries.
 pub spec fn Network.follows(self, plan: Plan) -> Bool {
   @is_open.size == plan.junctions.size
+    and @outlets.size == plan.parts.size
+    and @splits.size == plan.bands.size
     and (every part, outlets in @outlets {
       every outlet in outlets { outlet.leaves(plan, part) }
     })
@@ -99,9 +108,9 @@ pub proof fn Network.keeps_seals(self, plan: Plan) {
   }
 }
 
-// The plan must have passed its check.
 pub fn Network.new(plan: Plan) -> Network {
-  claim result.follows(plan) and result.splits.size == plan.bands.size
+  proved require plan.is_valid()
+  claim result.follows(plan)
   claim every is_open in result.is_open { not is_open }
 
   outlets = outlets_of(plan)
@@ -114,6 +123,8 @@ pub fn Network.new(plan: Plan) -> Network {
 }
 
 fn outlets_of(plan: Plan) -> List<List<Outlet>> {
+  proved require plan.is_valid()
+  claim result.size == plan.parts.size
   claim every part, outlets in result {
     every outlet in outlets { outlet.leaves(plan, part) }
   }
@@ -128,8 +139,8 @@ fn outlets_of(plan: Plan) -> List<List<Outlet>> {
 }
 
 pub fn Network.set_door(edit self, plan: Plan, door: Size, is_open: Bool) {
-  proved require @follows(plan)
-  claim @follows(plan) and @splits.size == old @splits.size
+  proved require plan.is_valid() and @follows(plan) and door < plan.junctions.size
+  claim @follows(plan) and @outlets == old @outlets
   claim @is_open == (old @is_open).with_item_at(door, is_open)
 
   @is_open[door] = is_open
@@ -146,15 +157,18 @@ pub fn Network.set_door(edit self, plan: Plan, door: Size, is_open: Bool) {
 // A part's energy is split so that for each 1 that stays, each loss carries off its rate. That's
 // the implicit Euler step: it's stable, and its steady levels are exact, however long the tick is.
 fn split_for(plan: Plan, is_open: [Bool], band: Size, part: Size, outlets: [Outlet]) -> Split {
-  claim if every outlet in outlets { outlet.leaves(plan, part) } {
-    result.follows(plan, is_open, band, part, outlets)
-  }
+  proved require plan.is_valid() and is_open.size == plan.junctions.size
+  proved require band < plan.bands.size and part < plan.parts.size
+  proved require every outlet in outlets { outlet.leaves(plan, part) }
+  claim result.follows(plan, is_open, band, part, outlets)
 
   var remaining = 1.0 + plan.rate(band, plan.parts[part].losses[band])
   kept = to_share(1.0 / remaining)
 
   var shares = List<Share>.filled(outlets.size, 0)
   for index, outlet in reverse outlets {
+    invariant remaining >= 1.0
+
     junction = plan.junctions[outlet.junction]
     factor = loss_factor(junction, is_open[outlet.junction], part, band)
     if factor == 0.0 { continue }
@@ -167,11 +181,13 @@ fn split_for(plan: Plan, is_open: [Bool], band: Size, part: Size, outlets: [Outl
   Split { shares, kept }
 }
 
-fn loss_factor(junction: Junction, is_open: Bool, leaving: Size, band: Size) -> F64 {
+inline fn loss_factor(junction: Junction, is_open: Bool, leaving: Size, band: Size) -> F64 {
   coupling = if is_open and junction.when_open is some(open) { open } else { junction.coupling }
   if leaving == junction.from { coupling.forward[band] } else { coupling.backward[band] }
 }
 
 fn to_share(fraction: F64) -> Share {
-  (fraction * F64(whole)).to_int(0, whole) else panic("a checked plan's rates are in range")
+  proved require 0.0 <= fraction <= 1.0
+
+  (fraction * F64(whole)).to_int(0, whole) else never
 }

@@ -1,10 +1,14 @@
 // Steps sound energy through the rooms, walls and floors of a building, for a program in C.
 
+// A panic would abort the tool, so every index and sum here and in the imports has to be proved.
+must only panic explicitly
+
 import ./decibels
+import ./meter
 import ./network { Network }
-import ./plan { BadPlan, Energy, Plan, Source, to_joules }
+import ./plan { BadPlan, Energy, Plan, Source, Tally, to_joules }
 import ./ranking { Path }
-import ./sound { Sound }
+import ./sound { Sound, all_fit }
 import ./watch { Disturbance, Watch }
 
 // One band of this source would have more than 9.2 joules in the building, which is too much to
@@ -25,10 +29,12 @@ pub type Simulation {
   watches: List<Watch>,
   tick: Int = 0,
 }
-  claim @plan.is_valid()
-  claim @network.follows(@plan) and @network.splits.size == @plan.bands.size
-  claim @sounds.size == @plan.sources.size
-    and every bands in @sounds { bands.size == @plan.bands.size }
+  claim @plan.is_valid() and @tick >= 0
+  claim @network.follows(@plan)
+  claim @sounds.size == @plan.sources.size and every source, bands in @sounds {
+    all_fit(bands, @network) and every sound in bands { sound.part == @plan.sources[source].part }
+  }
+
   claim every pub method { identical(@plan, old @plan) }
   claim every pub method except [set_door] { @network == old @network }
 
@@ -99,7 +105,18 @@ export fn Simulation.ticks_run(self) -> Int { @tick }
 export fn Simulation.total_joules(self) -> F64 {
   claim identical(result, to_joules(i128(energy_in(@sounds))))
 
-  to_joules(@sounds.sum(bands => bands.sum(sound => i128(sound.total()))))
+  var total: Tally = 0
+  for source, bands in @sounds {
+    invariant total == energy_in(@sounds[..source])
+
+    for band, sound in bands {
+      invariant total == energy_in(@sounds[..source]) + energy_of(bands[..band])
+
+      total += sound.total()
+    }
+  }
+
+  to_joules(total)
 }
 
 // Returns a room's sound pressure level in each band, in unweighted decibels. Exact silence is
@@ -119,17 +136,21 @@ export fn Simulation.band_levels(self, room: Int) -> List<F64> fails NotARoom {
     }
   }
 
-  volume = @plan.room_volume(room) else fail NotARoom { part: room }
-  List.filled_by(@plan.bands.size, band => {
-    decibels.level(@sounds.sum(bands => i128(bands[band].held_in(room))), volume)
-  })
+  @check_room(room)
+  meter.band_levels(@plan, @sounds, room)
 }
 
 // Returns a room's level over all the bands, in weighted decibels. Exact silence is minus infinity.
 export fn Simulation.loudness(self, room: Int) -> F64 fails NotARoom {
-  var levels = @band_levels(room)
-  for band, edit level in levels { level += @plan.bands[band].weighting_db }
-  decibels.combine(levels)
+  claim succeeds == @plan.is_room(room)
+  claim if succeeds { identical(result, meter.loudness(@plan, @sounds, room)) }
+
+  @check_room(room)
+  meter.loudness(@plan, @sounds, room)
+}
+
+fn Simulation.check_room(self, part: Int) fails NotARoom {
+  if @plan.room_volume(part) is none { fail NotARoom { part } }
 }
 
 // Returns every path that has delivered energy to a room, with the one that delivered most first.
@@ -139,7 +160,7 @@ export fn Simulation.ranked_paths(self, room: Int) -> List<Path> fails NotARoom 
   claim succeeds == @plan.is_room(room)
   claim if succeeds { ranking.is_ranking(result, @sounds, @network, room) }
 
-  if @plan.room_volume(room) is none { fail NotARoom { part: room } }
+  @check_room(room)
   ranking.rank(@sounds, @network, room)
 }
 
@@ -175,7 +196,7 @@ export fn Simulation.step(edit self) -> List<Disturbance> fails TooLoud {
   // **Disturbance.** Each watch sees its room's loudness, and just those that are due are reported.
   claim if succeeds {
     every index, each in @watches {
-      each.has_seen((old @watches)[index], @loudness(each.limit.room))
+      each.has_seen((old @watches)[index], meter.loudness(@plan, @sounds, each.limit.room))
     }
   }
 
@@ -186,9 +207,7 @@ export fn Simulation.step(edit self) -> List<Disturbance> fails TooLoud {
   emissions = @emissions()
   step_sounds(edit @sounds, @network, emissions)
 
-  levels = @plan.limits.map(limit => @loudness(limit.room) catch _ {
-    panic("a checked plan's limits name rooms")
-  })
+  levels = @plan.limits.map(limit => meter.loudness(@plan, @sounds, limit.room))
 
   @tick += 1
   watch.observe_all(edit @watches, levels, @tick)
@@ -199,7 +218,24 @@ spec fn respect_seals(bands: [Sound], before: [Sound], network: Network) -> Bool
     and every band, sound in bands { sound.respects_seals(before[band], network, band) }
 }
 
+// Says whether each band can take what's emitted into it, and still be counted.
+spec fn have_room(bands: [Sound], emitted: [Energy]) -> Bool {
+  emitted.size == bands.size and every band, sound in bands { sound.has_room_for(emitted[band]) }
+}
+
+spec fn all_have_room(sounds: [List<Sound>], emissions: [List<Energy>]) -> Bool {
+  emissions.size == sounds.size
+    and every source, bands in sounds { have_room(bands, emissions[source]) }
+}
+
 fn step_sounds(edit sounds: [List<Sound>], network: Network, emissions: [List<Energy>]) {
+  proved require all_have_room(sounds, emissions)
+    and every bands in sounds { all_fit(bands, network) }
+  claim every source, bands in sounds {
+    all_fit(bands, network)
+      and every band, sound in bands { sound.part == (old sounds)[source][band].part }
+  }
+
   spec is_quiet = every emitted in emissions { is_nothing(emitted) }
   claim if is_quiet { energy_in(sounds) <= energy_in(old sounds) }
   claim every source, bands in sounds { respect_seals(bands, (old sounds)[source], network) }
@@ -208,6 +244,10 @@ fn step_sounds(edit sounds: [List<Sound>], network: Network, emissions: [List<En
 }
 
 fn step_bands(edit bands: [Sound], network: Network, emitted: [Energy]) {
+  proved require all_fit(bands, network) and have_room(bands, emitted)
+  claim all_fit(bands, network)
+    and every band, sound in bands { sound.part == (old bands)[band].part }
+
   spec is_quiet = is_nothing(emitted)
   claim if is_quiet { energy_of(bands) <= energy_of(old bands) }
   claim respect_seals(bands, old bands, network)
@@ -217,6 +257,8 @@ fn step_bands(edit bands: [Sound], network: Network, emitted: [Energy]) {
 
 // Returns what each source gives out in each band in the next tick.
 fn Simulation.emissions(self) -> List<List<Energy>> fails TooLoud {
+  claim if succeeds { all_have_room(@sounds, result) }
+
   spec all_silent = every source in @plan.sources { is_silent(source, @tick) }
   claim if all_silent {
     succeeds and every emitted in result { is_nothing(emitted) }
@@ -228,6 +270,8 @@ fn Simulation.emissions(self) -> List<List<Energy>> fails TooLoud {
 }
 
 fn Simulation.emission(self, source: Size) -> List<Energy> fails TooLoud {
+  proved require source < @sounds.size
+  claim if succeeds { have_room(@sounds[source], result) }
   claim if is_silent(@plan.sources[source], @tick) { succeeds and is_nothing(result) }
 
   var emitted = List<Energy>.filled(@plan.bands.size, 0)
@@ -235,7 +279,7 @@ fn Simulation.emission(self, source: Size) -> List<Energy> fails TooLoud {
     if not noise.is_playing(@tick) { continue }
 
     for band, watts in noise.watts {
-      energy = @plan.energy_per_tick(watts) else panic("a checked plan's powers are in range")
+      energy = @plan.energy_per_tick(watts) else never
       room_left = Int.max_value() - @sounds[source][band].total() - emitted[band]
       if energy > room_left { fail TooLoud { source } }
       emitted[band] += energy

@@ -91,6 +91,8 @@ const max_rate = attojoules_per_joule
 
 // Turns a loss factor into the multiple of a part's energy that it carries off in a tick.
 pub fn Plan.rate(self, band: Size, loss_factor: F64) -> F64 {
+  require band < @bands.size
+
   tau * @bands[band].hertz * @tick_seconds * loss_factor
 }
 

@@ -2,7 +2,7 @@
 
 import ./network { Network }
 import ./plan { Tally, to_joules }
-import ./sound { Sound }
+import ./sound { Sound, all_fit }
 
 // A source and the first junction that its energy crossed, with what it has delivered to a room.
 // `first_junction` is none for what a source gave straight to the room that it's in. `attojoules`
@@ -69,6 +69,7 @@ spec fn delivered(bands: [Sound], outlet: Int, room: Int) -> Int {
 
 // `sounds` is by source and then by band. The sort is stable, so ties stay in the plan's order.
 pub fn rank(sounds: [List<Sound>], network: Network, room: Size) -> List<Path> {
+  proved require room < network.outlets.size and every bands in sounds { all_fit(bands, network) }
   claim is_ranking(result, sounds, network, room)
 
   var paths = List<Path>()
@@ -85,6 +86,7 @@ pub fn rank(sounds: [List<Sound>], network: Network, room: Size) -> List<Path> {
 }
 
 fn paths_from(source: Size, bands: [Sound], network: Network, room: Size) -> List<Path> {
+  proved require room < network.outlets.size and all_fit(bands, network)
   claim every path in result {
     path.source == source and is_true_of(path, bands, network, room)
   }
@@ -115,7 +117,17 @@ fn paths_from(source: Size, bands: [Sound], network: Network, room: Size) -> Lis
 }
 
 fn path_of(source: Size, first_junction: Size?, by_band: [Tally]) -> Path {
-  attojoules = by_band.sum()
+  claim result.source == source and result.first_junction == first_junction
+  claim result.attojoules == by_band.sum()
+
+  var attojoules: Tally = 0
+  for band, tally in by_band {
+    invariant attojoules == by_band[..band].sum()
+
+    // A tick adds under 2^63 to a band's tally.
+    attojoules = attojoules.checked_add(tally) else panic("no run steps 2^64 bands")
+  }
+
   joules_by_band = by_band.map(tally => to_joules(tally))
   Path { source, first_junction, attojoules, joules: to_joules(attojoules), joules_by_band }
 }

@@ -13,8 +13,33 @@ pub type Sound {
   pub readonly emitted: Tally = 0,
   pub readonly routes: List<Field>,
 }
+  claim @direct + @routes.sum(field => field.total) <= Int.max_value()
+
+// Says whether the sound has a route for each outlet of its part, and a cell for each part.
+pub spec fn Sound.fits(self, network: Network) -> Bool {
+  @part < network.outlets.size
+    and @routes.size == network.outlets[@part].size
+    and every field in @routes { field.cells.size == network.outlets.size }
+}
+
+// Says whether `bands` has a sound for each band, and all come from one part.
+pub spec fn all_fit(bands: [Sound], network: Network) -> Bool {
+  bands.size == network.splits.size
+    and bands.size > 0
+    and every sound in bands { sound.fits(network) and sound.part == bands[0].part }
+}
+
+pub spec fn Sound.has_part(self, part: Int) -> Bool {
+  every field in @routes { part < field.cells.size }
+}
+
+pub spec fn Sound.has_room_for(self, emitted: Int) -> Bool {
+  @energy() + emitted <= Int.max_value()
+}
 
 pub fn Sound.new(network: Network, part: Size) -> Sound {
+  proved require part < network.outlets.size
+  claim result.fits(network)
   claim result.part == part and result.energy() == 0
   claim every zone: Set<Int> { zone.has(part) or result.avoids(zone) }
 
@@ -47,20 +72,36 @@ pub spec fn Sound.delivered(self, outlet: Int, part: Int) -> Int {
 pub fn Sound.total(self) -> Energy {
   claim result == @energy()
 
-  @direct + @routes.sum(field => field.total)
+  var total = @direct
+  for index, field in @routes {
+    invariant total + @routes[index..].sum(each => each.total) == @energy()
+
+    total += field.total
+  }
+
+  total
 }
 
 pub fn Sound.held_in(self, part: Size) -> Energy {
+  proved require @has_part(part)
   claim every zone: Set<Int> {
     if @avoids(zone) and zone.has(part) { result == 0 }
   }
 
-  crossed = @routes.sum(field => field.cells[part].held)
-  if part == @part { crossed + @direct } else { crossed }
+  var held = if part == @part { @direct } else { 0 }
+  for index, field in @routes {
+    invariant held + @routes[index..].sum(each => each.total) <= @energy()
+
+    held += field.held_in(part)
+  }
+
+  held
 }
 
 // Runs a tick in which the source gives out `emitted`.
 pub fn Sound.step(edit self, network: Network, band: Size, emitted: Energy) {
+  proved require @fits(network) and band < network.splits.size and @has_room_for(emitted)
+  claim @fits(network)
   claim @part == old @part and @emitted == old @emitted + emitted
   claim @energy() <= old @energy() + emitted
   claim @respects_seals(old self, network, band)
@@ -81,6 +122,8 @@ pub fn Sound.step(edit self, network: Network, band: Size, emitted: Energy) {
 }
 
 pub fn Sound.clear_tallies(edit self) {
+  claim @part == old @part and @routes.size == old @routes.size
+  claim every index, field in @routes { field.cells.size == (old @routes)[index].cells.size }
   claim @energy() == old @energy() and @emitted == 0
   claim every zone: Set<Int> {
     if (old self).avoids(zone) { @avoids(zone) }

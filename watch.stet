@@ -46,7 +46,7 @@ pub fn Watch.observe(edit self, decibels: F64) -> Bool {
   claim if result { decibels > @limit.decibels and not (old self).is_due() }
 
   @history = proof_only(@history + [decibels])
-  @loud_ticks = if decibels > @limit.decibels { @loud_ticks + 1 } else { 0 }
+  if decibels > @limit.decibels { @loud_ticks += 1 } else { @loud_ticks = 0 }
   @loud_ticks == @limit.ticks
 }
 
@@ -67,6 +67,7 @@ spec fn Watch.justifies(self, report: Disturbance, ticks_run: Int) -> Bool {
 
 // `levels` has the loudness of each watch's room, after `ticks_run` ticks.
 pub fn observe_all(edit watches: [Watch], levels: [F64], ticks_run: Int) -> List<Disturbance> {
+  proved require levels.size == watches.size and ticks_run >= 0
   claim every index, watch in watches { watch.has_seen((old watches)[index], levels[index]) }
   claim reports_those_due(result, watches, ticks_run)
 
