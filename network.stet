@@ -33,10 +33,18 @@ pub type Network {
   claim every outlets in @outlets {
     every outlet in outlets { outlet.to < @outlets.size }
   }
+  claim every outlets in @outlets { are_in_order(outlets) }
   claim every splits in @splits {
     splits.size == @outlets.size
       and every part, split in splits { split.shares.size == @outlets[part].size }
   }
+
+// Says whether outlets are in the order of their junctions, with none twice.
+pub spec fn are_in_order(outlets: [Outlet]) -> Bool {
+  every later in 0..outlets.size {
+    every earlier in 0..later { outlets[earlier].junction < outlets[later].junction }
+  }
+}
 
 // Says whether every outlet is one of the plan's junctions, and only has a share where that
 // carries.
@@ -124,13 +132,17 @@ pub fn Network.new(plan: Plan) -> Network {
 
 fn outlets_of(plan: Plan) -> List<List<Outlet>> {
   proved require plan.is_valid()
-  claim result.size == plan.parts.size
+  claim result.size == plan.parts.size and every outlets in result { are_in_order(outlets) }
   claim every part, outlets in result {
     every outlet in outlets { outlet.leaves(plan, part) }
   }
 
   var by_part = List.filled(plan.parts.size, List<Outlet>())
   for index, junction in plan.junctions {
+    invariant every outlets in by_part {
+      are_in_order(outlets) and every outlet in outlets { outlet.junction < index }
+    }
+
     by_part[junction.from].push(Outlet { junction: index, to: junction.to })
     by_part[junction.to].push(Outlet { junction: index, to: junction.from })
   }

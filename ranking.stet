@@ -16,11 +16,33 @@ pub data Path {
 }
 
 // Says whether `paths` has just the paths that have delivered anything to the room, with their true
-// amounts, and none above one that delivered more.
+// amounts, each once and in order.
 pub spec fn is_ranking(paths: [Path], sounds: [List<Sound>], network: Network, room: Int) -> Bool {
-  (every rank in 1..paths.size { paths[rank - 1].attojoules >= paths[rank].attojoules })
+  (every lower in 0..paths.size {
+    every higher in 0..lower { outranks(paths[higher], paths[lower]) }
+  })
     and (every path in paths { path.attojoules > 0 and is_true(path, sounds, network, room) })
     and every source, bands in sounds { has_all_from(paths, source, bands, network, room) }
+}
+
+// Says whether two paths are different ones, and the first belongs above the second.
+spec fn outranks(a: Path, b: Path) -> Bool {
+  (a.source != b.source or a.first_junction != b.first_junction)
+    and (a.attojoules > b.attojoules or (a.attojoules == b.attojoules and wins_tie(a, b)))
+}
+
+spec fn wins_tie(a: Path, b: Path) -> Bool {
+  a.source < b.source or (a.source == b.source and junction_or_first(a) < junction_or_first(b))
+}
+
+spec fn junction_or_first(path: Path) -> Int {
+  if path.first_junction is some(junction) { junction } else { -1 }
+}
+
+spec fn are_in_tie_order(paths: [Path]) -> Bool {
+  every later in 0..paths.size {
+    every earlier in 0..later { wins_tie(paths[earlier], paths[later]) }
+  }
 }
 
 spec fn is_true(path: Path, sounds: [List<Sound>], network: Network, room: Int) -> Bool {
@@ -29,12 +51,22 @@ spec fn is_true(path: Path, sounds: [List<Sound>], network: Network, room: Int) 
 
 spec fn is_true_of(path: Path, bands: [Sound], network: Network, room: Int) -> Bool {
   if bands.size == 0 or bands[0].part >= network.outlets.size { return false }
+  if path.joules_by_band.size != bands.size { return false }
+  if not identical(path.joules, to_joules(path.attojoules)) { return false }
   if path.first_junction is none {
-    return bands[0].part == room and path.attojoules == emitted(bands)
+    return bands[0].part == room
+      and path.attojoules == emitted(bands)
+      and every band, sound in bands {
+        identical(path.joules_by_band[band], to_joules(sound.emitted))
+      }
   }
 
   any index, outlet in network.outlets[bands[0].part] {
-    path.first_junction == outlet.junction and path.attojoules == delivered(bands, index, room)
+    path.first_junction == outlet.junction
+      and path.attojoules == delivered(bands, index, room)
+      and every band, sound in bands {
+        identical(path.joules_by_band[band], to_joules(sound.delivered(index, room)))
+      }
   }
 }
 
@@ -74,13 +106,18 @@ pub fn rank(sounds: [List<Sound>], network: Network, room: Size) -> List<Path> {
 
   var paths = List<Path>()
   for source, bands in sounds {
-    invariant every path in paths { is_true(path, sounds, network, room) }
+    invariant every path in paths {
+      is_true(path, sounds, network, room) and path.source < source
+    }
+
+    invariant are_in_tie_order(paths)
     invariant every done in 0..source { has_all_from(paths, done, sounds[done], network, room) }
 
     paths.append(paths_from(source, bands, network, room))
   }
 
   paths.retain(path => path.attojoules > 0)
+  prove are_in_tie_order(paths)
   paths.sort_with((a, b) => a.attojoules > b.attojoules)
   paths
 }
@@ -92,6 +129,7 @@ fn paths_from(source: Size, bands: [Sound], network: Network, room: Size) -> Lis
   }
 
   claim has_all_from(result, source, bands, network, room)
+  claim are_in_tie_order(result)
 
   part = bands[0].part
   var paths = List<Path>()
@@ -102,6 +140,13 @@ fn paths_from(source: Size, bands: [Sound], network: Network, room: Size) -> Lis
   for index, outlet in network.outlets[part] {
     invariant every path in paths {
       path.source == source and is_true_of(path, bands, network, room)
+    }
+
+    invariant are_in_tie_order(paths)
+    invariant every path in paths {
+      every next in index..network.outlets[part].size {
+        junction_or_first(path) < network.outlets[part][next].junction
+      }
     }
 
     invariant part != room or has(paths, source, none, emitted(bands))
@@ -119,6 +164,9 @@ fn paths_from(source: Size, bands: [Sound], network: Network, room: Size) -> Lis
 fn path_of(source: Size, first_junction: Size?, by_band: [Tally]) -> Path {
   claim result.source == source and result.first_junction == first_junction
   claim result.attojoules == by_band.sum()
+    and identical(result.joules, to_joules(result.attojoules))
+  claim result.joules_by_band.size == by_band.size
+    and every band, tally in by_band { identical(result.joules_by_band[band], to_joules(tally)) }
 
   var attojoules: Tally = 0
   for band, tally in by_band {

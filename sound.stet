@@ -61,7 +61,7 @@ pub spec fn Sound.respects_seals(self, before: Sound, network: Network, band: In
 }
 
 // Returns what has landed in a part, of the energy that first left by one of the source's outlets.
-pub spec fn Sound.delivered(self, outlet: Int, part: Int) -> Int {
+pub spec fn Sound.delivered(self, outlet: Int, part: Int) -> Tally {
   if 0 <= outlet < @routes.size and 0 <= part < @routes[outlet].cells.size {
     @routes[outlet].cells[part].delivered
   } else {
