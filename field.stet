@@ -1,6 +1,6 @@
 // Spreads energy of one band and one tag through the building.
 
-import ./network { Network, share_of }
+import ./network { Network, Split, share_of }
 import ./plan { Energy, Tally }
 
 // `held` is in the part. `arriving` crossed a junction in the last tick, and lands in the next.
@@ -24,13 +24,28 @@ spec fn keeps_out(network: Network, band: Int, before: [Cell], after: [Cell]) ->
   }
 }
 
-spec fn counts_arrivals(before: [Cell], after: [Cell]) -> Bool {
+// Says whether each part's tally has grown by just what was on its way there.
+pub spec fn counts_arrivals(before: [Cell], after: [Cell]) -> Bool {
   after.size == before.size
     and every part, cell in before { after[part].delivered == cell.delivered + cell.arriving }
 }
 
+// Says whether each part holds its share of what it had and what was on its way, and so of nothing
+// that its tally left out.
+pub spec fn holds_arrivals(before: [Cell], after: [Cell], splits: [Split]) -> Bool {
+  after.size == before.size and splits.size == before.size and every part, cell in before {
+    after[part].held == splits[part].keeps(cell.held + cell.arriving)
+  }
+}
+
+pub spec fn is_cleared(before: [Cell], after: [Cell]) -> Bool {
+  after.size == before.size
+    and every part, cell in before { after[part] == Cell { ..cell, delivered: 0 } }
+}
+
 pub fn Field.new(parts: Size) -> Field {
   claim result.cells.size == parts and result.total == 0
+  claim every cell in result.cells { cell == Cell {} }
   claim every zone: Set<Int> { is_untouched(result.cells, zone) }
 
   Field { cells: List.filled(parts, Cell {}) }
@@ -47,6 +62,11 @@ pub fn Field.held_in(self, part: Size) -> Energy {
 pub fn Field.send(edit self, part: Size, energy: Energy) {
   proved require part < @cells.size and @total + energy <= Int.max_value()
   claim @total == old @total + energy
+  claim @cells.size == old @cells.size and every index, cell in old @cells {
+    @cells[index]
+      == Cell { ..cell, arriving: cell.arriving + if index == part { energy } else { 0 } }
+  }
+
   claim every zone: Set<Int> {
     if is_untouched(old @cells, zone) and (energy == 0 or not zone.has(part)) {
       is_untouched(@cells, zone)
@@ -62,6 +82,7 @@ pub fn Field.step(edit self, network: Network, band: Size) {
   claim @total <= old @total
   claim keeps_out(network, band, old @cells, @cells)
   claim counts_arrivals(old @cells, @cells)
+  claim holds_arrivals(old @cells, @cells, network.splits[band])
 
   if @total == 0 { return }
   land(edit @cells)
@@ -70,7 +91,7 @@ pub fn Field.step(edit self, network: Network, band: Size) {
 
 pub fn Field.clear_tallies(edit self) {
   claim @total == old @total
-  claim every cell in @cells { cell.delivered == 0 }
+  claim is_cleared(old @cells, @cells)
   claim every zone: Set<Int> {
     if is_untouched(old @cells, zone) { is_untouched(@cells, zone) }
   }
@@ -84,6 +105,10 @@ fn land(edit cells: [Cell]) {
   proved require energy_in(cells) <= Int.max_value()
   claim energy_in(cells) == energy_in(old cells)
   claim counts_arrivals(old cells, cells)
+  claim every part, cell in old cells {
+    cells[part].held == cell.held + cell.arriving and cells[part].arriving == 0
+  }
+
   claim every zone: Set<Int> {
     if is_untouched(old cells, zone) { is_untouched(cells, zone) }
   }
@@ -102,11 +127,15 @@ fn spread(edit cells: [Cell], network: Network, band: Size) -> Energy {
   claim energy_in(cells) + result == energy_in(old cells)
   claim keeps_out(network, band, old cells, cells)
   claim every part, cell in cells { cell.delivered == (old cells)[part].delivered }
+  claim every part, cell in cells {
+    cell.held == network.splits[band][part].keeps((old cells)[part].held)
+  }
 
   var absorbed = 0
   for part, split in network.splits[band] {
     // Every attojoule is in a cell or has been absorbed.
     invariant energy_in(cells) + absorbed == energy_in(old cells)
+    invariant has_kept(old cells, cells, network.splits[band], part)
 
     var left = cells[part].held
     if left == 0 { continue }  // In a large building, most parts are out of earshot.
@@ -114,6 +143,8 @@ fn spread(edit cells: [Cell], network: Network, band: Size) -> Energy {
     for index, outlet in network.outlets[part] {
       invariant energy_in(cells) - cells[part].held + left + absorbed == energy_in(old cells)
       invariant keeps_out(network, band, old cells, cells)
+      invariant has_kept(old cells, cells, network.splits[band], part)
+      invariant left == split.left_after((old cells)[part].held, index)
 
       moved = share_of(left, split.shares[index])
       left -= moved
@@ -130,6 +161,13 @@ fn spread(edit cells: [Cell], network: Network, band: Size) -> Energy {
   }
 
   absorbed
+}
+
+// Says whether the first `done` parts hold their shares, and the rest hold what they did.
+spec fn has_kept(before: [Cell], after: [Cell], splits: [Split], done: Int) -> Bool {
+  after.size == before.size and splits.size == before.size and every part, cell in before {
+    after[part].held == if part < done { splits[part].keeps(cell.held) } else { cell.held }
+  }
 }
 
 proof fn two_at_most_all(cells: [Cell], from: Int, to: Int) {

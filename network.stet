@@ -12,6 +12,7 @@ pub fn share_of(energy: Energy, share: Share) -> Energy {
   claim result <= energy
   claim if share == 0 { result == 0 }
   claim result * whole <= energy * share < (result + 1) * whole
+  claim result == rounded_share(energy, share)
 
   Int((i128(energy) * share) >> share_bits)
 }
@@ -23,6 +24,28 @@ pub data Outlet { junction: Size, to: Size }
 // outlets before it left, so no set of shares can hand out more than the part holds. The part then
 // keeps the share `kept` of what's left, and absorbs the rest.
 pub data Split { shares: List<Share>, kept: Share }
+
+// Returns what's left of a part's energy once its first `outlets` outlets have taken their shares.
+pub spec fn Split.left_after(self, energy: Int, outlets: Int) -> Int {
+  claim if energy >= 0 { 0 <= result <= energy }
+
+  if not 0 < outlets <= @shares.size { return energy }
+  left = @left_after(energy, outlets - 1)
+  left - rounded_share(left, @shares[outlets - 1])
+}
+
+// Returns what a part still holds after a tick, of the energy that it had.
+pub spec fn Split.keeps(self, energy: Int) -> Int {
+  claim if energy >= 0 { 0 <= result <= energy }
+
+  rounded_share(@left_after(energy, @shares.size), @kept)
+}
+
+spec fn rounded_share(energy: Int, share: Share) -> Int {
+  claim if energy >= 0 { 0 <= result <= energy }
+
+  energy * share / whole
+}
 
 // `is_open` is by junction, `outlets` is by part, and `splits` is by band and then by part.
 pub type Network {

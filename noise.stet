@@ -83,6 +83,13 @@ export fn Simulation.new(plan: Plan) -> Simulation fails BadPlan {
     identical(result.plan, plan) and not result.network.is_open.has(true)
   }
 
+  // **Ranking.** No path has delivered anything yet.
+  claim if succeeds {
+    result.tick == 0 and every bands in result.sounds {
+      every sound in bands { sound.energy() == 0 and sound.has_no_tallies() }
+    }
+  }
+
   // **Isolation.** Each source starts with nothing in any zone that it's outside.
   claim if succeeds {
     every source, bands in result.sounds {
@@ -167,6 +174,12 @@ export fn Simulation.ranked_paths(self, room: Int) -> List<Path> fails NotARoom 
 // Forgets what the paths have delivered so far, so that a ranking can cover just the time that a
 // door was open, for example. The sound itself carries on.
 export fn Simulation.restart_ranking(edit self) {
+  // **Ranking.** Every tally goes back to 0, and nothing else changes.
+  claim identical(self, Simulation { ..old self, sounds: @sounds })
+  claim every source, bands in @sounds {
+    every band, sound in bands { sound.is_cleared_from((old @sounds)[source][band]) }
+  }
+
   for edit bands in @sounds {
     for edit sound in bands { sound.clear_tallies() }
   }
@@ -175,6 +188,9 @@ export fn Simulation.restart_ranking(edit self) {
 // Opens or closes a door, from the next tick on. What has already crossed it still arrives.
 export fn Simulation.set_door(edit self, junction: Int, is_open: Bool) fails NotADoor {
   claim succeeds == @plan.is_door(junction)
+
+  // **Ranking.** A door changes no tally, and moves no energy until the next tick.
+  claim identical(self, Simulation { ..old self, network: @network })
   claim if fails {
     identical(self, old self)
   } else {
@@ -191,6 +207,20 @@ export fn Simulation.step(edit self) -> List<Disturbance> fails TooLoud {
   // **Silence.** With all sources silent, the tick runs, and total energy doesn't rise.
   claim if every source in @plan.sources { is_silent(source, old @tick) } {
     succeeds and energy_in(@sounds) <= energy_in(old @sounds)
+  }
+
+  // **Ranking.** Each tally grows by just the energy that enters its part by its path.
+  claim if succeeds {
+    every source, bands in @sounds {
+      every band, sound in bands {
+        sound.tallies_arrivals(
+          (old @sounds)[source][band],
+          @network,
+          band,
+          @plan.given_out(@plan.sources[source], band, old @tick),
+        )
+      }
+    }
   }
 
   // **Disturbance.** Each watch sees its room's loudness, and just those that are due are reported.
@@ -218,6 +248,13 @@ spec fn respect_seals(bands: [Sound], before: [Sound], network: Network) -> Bool
     and every band, sound in bands { sound.respects_seals(before[band], network, band) }
 }
 
+spec fn have_stepped(bands: [Sound], before: [Sound], network: Network, emitted: [Energy]) -> Bool {
+  bands.size == before.size and bands.size == emitted.size and every band, sound in bands {
+    sound.part == before[band].part
+      and sound.tallies_arrivals(before[band], network, band, emitted[band])
+  }
+}
+
 // Says whether each band can take what's emitted into it, and still be counted.
 spec fn have_room(bands: [Sound], emitted: [Energy]) -> Bool {
   emitted.size == bands.size and every band, sound in bands { sound.has_room_for(emitted[band]) }
@@ -233,7 +270,7 @@ fn step_sounds(edit sounds: [List<Sound>], network: Network, emissions: [List<En
     and every bands in sounds { all_fit(bands, network) }
   claim every source, bands in sounds {
     all_fit(bands, network)
-      and every band, sound in bands { sound.part == (old sounds)[source][band].part }
+      and have_stepped(bands, (old sounds)[source], network, emissions[source])
   }
 
   spec is_quiet = every emitted in emissions { is_nothing(emitted) }
@@ -245,8 +282,7 @@ fn step_sounds(edit sounds: [List<Sound>], network: Network, emissions: [List<En
 
 fn step_bands(edit bands: [Sound], network: Network, emitted: [Energy]) {
   proved require all_fit(bands, network) and have_room(bands, emitted)
-  claim all_fit(bands, network)
-    and every band, sound in bands { sound.part == (old bands)[band].part }
+  claim all_fit(bands, network) and have_stepped(bands, old bands, network, emitted)
 
   spec is_quiet = is_nothing(emitted)
   claim if is_quiet { energy_of(bands) <= energy_of(old bands) }
@@ -255,9 +291,18 @@ fn step_bands(edit bands: [Sound], network: Network, emitted: [Energy]) {
   for band, edit sound in bands { sound.step(network, band, emitted[band]) }
 }
 
+spec fn Simulation.gives_out(self, source: Int, emitted: [Energy]) -> Bool {
+  0 <= source < @plan.sources.size and every band, energy in emitted {
+    energy == @plan.given_out(@plan.sources[source], band, @tick)
+  }
+}
+
 // Returns what each source gives out in each band in the next tick.
 fn Simulation.emissions(self) -> List<List<Energy>> fails TooLoud {
   claim if succeeds { all_have_room(@sounds, result) }
+  claim if succeeds {
+    every source, emitted in result { @gives_out(source, emitted) }
+  }
 
   spec all_silent = every source in @plan.sources { is_silent(source, @tick) }
   claim if all_silent {
@@ -271,14 +316,27 @@ fn Simulation.emissions(self) -> List<List<Energy>> fails TooLoud {
 
 fn Simulation.emission(self, source: Size) -> List<Energy> fails TooLoud {
   proved require source < @sounds.size
-  claim if succeeds { have_room(@sounds[source], result) }
+  claim if succeeds {
+    have_room(@sounds[source], result) and @gives_out(source, result)
+  }
+
   claim if is_silent(@plan.sources[source], @tick) { succeeds and is_nothing(result) }
 
   var emitted = List<Energy>.filled(@plan.bands.size, 0)
-  for noise in @plan.sources[source].noises {
+  noises = @plan.sources[source].noises
+  for index, noise in noises {
+    invariant every band, energy in emitted {
+      energy == noises[..index].sum(done => @plan.given_by(done, band, @tick))
+    }
+
     if not noise.is_playing(@tick) { continue }
 
+    spec before = emitted
     for band, watts in noise.watts {
+      invariant every each, energy in emitted {
+        energy == before[each] + if each < band { @plan.given_by(noise, each, @tick) } else { 0 }
+      }
+
       energy = @plan.energy_per_tick(watts) else never
       room_left = Int.max_value() - @sounds[source][band].total() - emitted[band]
       if energy > room_left { fail TooLoud { source } }

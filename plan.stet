@@ -104,6 +104,19 @@ pub fn Plan.energy_per_tick(self, watts: F64) -> Energy? {
 
 pub fn Noise.is_playing(self, tick: Int) -> Bool { @start <= tick and i128(tick) - @start < @ticks }
 
+// Returns the attojoules that a source's noises give out in one band in one tick.
+pub spec fn Plan.given_out(self, source: Source, band: Int, tick: Int) -> Int {
+  source.noises.sum(noise => @given_by(noise, band, tick))
+}
+
+pub spec fn Plan.given_by(self, noise: Noise, band: Int, tick: Int) -> Int {
+  if noise.start <= tick < noise.start + noise.ticks and 0 <= band < noise.watts.size {
+    @energy_per_tick(noise.watts[band]) else 0
+  } else {
+    0
+  }
+}
+
 // Returns none if the part is a panel, or isn't in the plan.
 pub fn Plan.room_volume(self, part: Int) -> F64? {
   claim (result is not none) == @is_room(part)

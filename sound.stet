@@ -1,6 +1,6 @@
 // The energy that one source has put into one band, tagged by the first junction that it crossed.
 
-import ./field { Field, is_untouched }
+import ./field { Field, counts_arrivals, holds_arrivals, is_cleared, is_untouched }
 import ./network { Network, share_of }
 import ./plan { Energy, Tally }
 
@@ -40,7 +40,7 @@ pub spec fn Sound.has_room_for(self, emitted: Int) -> Bool {
 pub fn Sound.new(network: Network, part: Size) -> Sound {
   proved require part < network.outlets.size
   claim result.fits(network)
-  claim result.part == part and result.energy() == 0
+  claim result.part == part and result.energy() == 0 and result.has_no_tallies()
   claim every zone: Set<Int> { zone.has(part) or result.avoids(zone) }
 
   routes = List.filled(network.outlets[part].size, Field.new(network.outlets.size))
@@ -67,6 +67,39 @@ pub spec fn Sound.delivered(self, outlet: Int, part: Int) -> Tally {
   } else {
     0
   }
+}
+
+// Says whether, in the tick since `before`, the tallies grew by just the energy that entered each
+// part: `emitted` from the source, and what was on its way in each route.
+pub spec fn Sound.tallies_arrivals(
+  self,
+  before: Sound,
+  network: Network,
+  band: Int,
+  emitted: Int,
+) -> Bool {
+  0 <= band < network.splits.size
+    and @emitted == before.emitted + emitted
+    and @routes.size == before.routes.size
+    and every index, field in @routes {
+      counts_arrivals(before.routes[index].cells, field.cells)
+        and holds_arrivals(before.routes[index].cells, field.cells, network.splits[band])
+    }
+}
+
+pub spec fn Sound.has_no_tallies(self) -> Bool {
+  @emitted == 0 and every field in @routes {
+    every cell in field.cells { cell.delivered == 0 }
+  }
+}
+
+// Says whether it has the same energy as `before` in each place, and no tallies.
+pub spec fn Sound.is_cleared_from(self, before: Sound) -> Bool {
+  @has_no_tallies()
+    and @part == before.part
+    and @direct == before.direct
+    and @routes.size == before.routes.size
+    and every index, field in @routes { is_cleared(before.routes[index].cells, field.cells) }
 }
 
 pub fn Sound.total(self) -> Energy {
@@ -102,7 +135,7 @@ pub fn Sound.held_in(self, part: Size) -> Energy {
 pub fn Sound.step(edit self, network: Network, band: Size, emitted: Energy) {
   proved require @fits(network) and band < network.splits.size and @has_room_for(emitted)
   claim @fits(network)
-  claim @part == old @part and @emitted == old @emitted + emitted
+  claim @part == old @part and @tallies_arrivals(old self, network, band, emitted)
   claim @energy() <= old @energy() + emitted
   claim @respects_seals(old self, network, band)
 
@@ -122,9 +155,7 @@ pub fn Sound.step(edit self, network: Network, band: Size, emitted: Energy) {
 }
 
 pub fn Sound.clear_tallies(edit self) {
-  claim @part == old @part and @routes.size == old @routes.size
-  claim every index, field in @routes { field.cells.size == (old @routes)[index].cells.size }
-  claim @energy() == old @energy() and @emitted == 0
+  claim @is_cleared_from(old self) and @energy() == old @energy()
   claim every zone: Set<Int> {
     if (old self).avoids(zone) { @avoids(zone) }
   }
