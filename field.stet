@@ -38,6 +38,24 @@ pub spec fn holds_arrivals(before: [Cell], after: [Cell], splits: [Split]) -> Bo
   }
 }
 
+// Returns what the first `done` parts pass to the part `to` in a tick that starts from `cells`.
+pub spec fn passed_to(cells: [Cell], network: Network, band: Int, to: Int, done: Int) -> Int {
+  if not (0 < done <= cells.size
+      and cells.size == network.outlets.size
+      and 0 <= band < network.splits.size) {
+    return 0
+  }
+
+  from = done - 1
+  outlets = network.outlets[from]
+  passed_to(cells, network, band, to, from) + network.splits[band][from].passes_to(
+    cells[from].held + cells[from].arriving,
+    outlets,
+    to,
+    outlets.size,
+  )
+}
+
 pub spec fn is_cleared(before: [Cell], after: [Cell]) -> Bool {
   after.size == before.size
     and every part, cell in before { after[part] == Cell { ..cell, delivered: 0 } }
@@ -83,9 +101,28 @@ pub fn Field.step(edit self, network: Network, band: Size) {
   claim keeps_out(network, band, old @cells, @cells)
   claim counts_arrivals(old @cells, @cells)
   claim holds_arrivals(old @cells, @cells, network.splits[band])
+  claim every part, cell in @cells {
+    cell.arriving == passed_to(old @cells, network, band, part, @cells.size)
+  }
 
-  if @total == 0 { return }
+  if @total == 0 {
+    prove every part in 0..@cells.size {
+      passed_to(@cells, network, band, part, @cells.size) == 0
+    } by {
+      nothing_passes(@cells, network, band, part, @cells.size)
+    }
+
+    return
+  }
+
   land(edit @cells)
+  prove every part in 0..@cells.size {
+    passed_to(@cells, network, band, part, @cells.size)
+      == passed_to(old @cells, network, band, part, @cells.size)
+  } by {
+    landing_passes_the_same(old @cells, @cells, network, band, part, @cells.size)
+  }
+
   @total -= spread(edit @cells, network, band)
 }
 
@@ -123,7 +160,7 @@ fn land(edit cells: [Cell]) {
 // Returns the energy that the parts absorbed.
 fn spread(edit cells: [Cell], network: Network, band: Size) -> Energy {
   proved require cells.size == network.outlets.size and band < network.splits.size
-  proved require energy_in(cells) <= Int.max_value()
+  proved require energy_in(cells) <= Int.max_value() and every cell in cells { cell.arriving == 0 }
   claim energy_in(cells) + result == energy_in(old cells)
   claim keeps_out(network, band, old cells, cells)
   claim every part, cell in cells { cell.delivered == (old cells)[part].delivered }
@@ -131,11 +168,18 @@ fn spread(edit cells: [Cell], network: Network, band: Size) -> Energy {
     cell.held == network.splits[band][part].keeps((old cells)[part].held)
   }
 
+  claim every part, cell in cells {
+    cell.arriving == passed_to(old cells, network, band, part, cells.size)
+  }
+
   var absorbed = 0
   for part, split in network.splits[band] {
     // Every attojoule is in a cell or has been absorbed.
     invariant energy_in(cells) + absorbed == energy_in(old cells)
     invariant has_kept(old cells, cells, network.splits[band], part)
+    invariant every to, cell in cells {
+      cell.arriving == passed_to(old cells, network, band, to, part)
+    }
 
     var left = cells[part].held
     if left == 0 { continue }  // In a large building, most parts are out of earshot.
@@ -145,6 +189,11 @@ fn spread(edit cells: [Cell], network: Network, band: Size) -> Energy {
       invariant keeps_out(network, band, old cells, cells)
       invariant has_kept(old cells, cells, network.splits[band], part)
       invariant left == split.left_after((old cells)[part].held, index)
+      invariant every to, cell in cells {
+        cell.arriving
+          == passed_to(old cells, network, band, to, part)
+            + split.passes_to((old cells)[part].held, network.outlets[part], to, index)
+      }
 
       moved = share_of(left, split.shares[index])
       left -= moved
@@ -175,4 +224,25 @@ proof fn two_at_most_all(cells: [Cell], from: Int, to: Int) {
   claim cells[from].held + cells[to].arriving <= energy_in(cells)
 
   prove energy_in(cells.with_item_at(from, Cell { ..cells[from], held: 0 })) >= cells[to].arriving
+}
+
+proof fn nothing_passes(cells: [Cell], network: Network, band: Int, to: Int, done: Int) {
+  require every cell in cells { cell.held + cell.arriving == 0 }
+  claim passed_to(cells, network, band, to, done) == 0
+}
+
+proof fn landing_passes_the_same(
+  before: [Cell],
+  after: [Cell],
+  network: Network,
+  band: Int,
+  to: Int,
+  done: Int,
+) {
+  require after.size == before.size
+  require every part, cell in before {
+    after[part].held + after[part].arriving == cell.held + cell.arriving
+  }
+
+  claim passed_to(after, network, band, to, done) == passed_to(before, network, band, to, done)
 }

@@ -34,6 +34,26 @@ pub spec fn Split.left_after(self, energy: Int, outlets: Int) -> Int {
   left - rounded_share(left, @shares[outlets - 1])
 }
 
+// Returns what leaves by one outlet in a tick, of the energy that a part had.
+pub spec fn Split.passes(self, energy: Int, outlet: Int) -> Int {
+  claim if energy >= 0 { 0 <= result <= energy }
+
+  if 0 <= outlet < @shares.size {
+    rounded_share(@left_after(energy, outlet), @shares[outlet])
+  } else {
+    0
+  }
+}
+
+// Returns what leaves for the part `to` by the first `done` of a part's outlets.
+pub spec fn Split.passes_to(self, energy: Int, outlets: [Outlet], to: Int, done: Int) -> Int {
+  claim if energy == 0 { result == 0 }
+
+  if not 0 < done <= outlets.size { return 0 }
+  last = if outlets[done - 1].to == to { @passes(energy, done - 1) } else { 0 }
+  @passes_to(energy, outlets, to, done - 1) + last
+}
+
 // Returns what a part still holds after a tick, of the energy that it had.
 pub spec fn Split.keeps(self, energy: Int) -> Int {
   claim if energy >= 0 { 0 <= result <= energy }
@@ -69,8 +89,8 @@ pub spec fn are_in_order(outlets: [Outlet]) -> Bool {
   }
 }
 
-// Says whether every outlet is one of the plan's junctions, and only has a share where that
-// carries.
+// Says whether the outlets are just the ends of the plan's junctions, and only have a share where
+// those carry.
 pub spec fn Network.follows(self, plan: Plan) -> Bool {
   @is_open.size == plan.junctions.size
     and @outlets.size == plan.parts.size
@@ -78,7 +98,20 @@ pub spec fn Network.follows(self, plan: Plan) -> Bool {
     and (every part, outlets in @outlets {
       every outlet in outlets { outlet.leaves(plan, part) }
     })
+    and has_both_ends(@outlets, plan.junctions, plan.junctions.size)
     and every band, splits in @splits { all_follow(splits, plan, @is_open, band, @outlets) }
+}
+
+// Says whether each of the first `done` junctions is an outlet of both its parts.
+spec fn has_both_ends(outlets: [List<Outlet>], junctions: [Junction], done: Int) -> Bool {
+  every index, junction in junctions {
+    index >= done
+      or (has_end(outlets, junction.from, index) and has_end(outlets, junction.to, index))
+  }
+}
+
+spec fn has_end(outlets: [List<Outlet>], part: Int, junction: Int) -> Bool {
+  0 <= part < outlets.size and any outlet in outlets[part] { outlet.junction == junction }
 }
 
 spec fn all_follow(
@@ -156,12 +189,14 @@ pub fn Network.new(plan: Plan) -> Network {
 fn outlets_of(plan: Plan) -> List<List<Outlet>> {
   proved require plan.is_valid()
   claim result.size == plan.parts.size and every outlets in result { are_in_order(outlets) }
+  claim has_both_ends(result, plan.junctions, plan.junctions.size)
   claim every part, outlets in result {
     every outlet in outlets { outlet.leaves(plan, part) }
   }
 
   var by_part = List.filled(plan.parts.size, List<Outlet>())
   for index, junction in plan.junctions {
+    invariant has_both_ends(by_part, plan.junctions, index)
     invariant every outlets in by_part {
       are_in_order(outlets) and every outlet in outlets { outlet.junction < index }
     }

@@ -211,14 +211,37 @@ export fn Simulation.step(edit self) -> List<Disturbance> fails TooLoud {
 
   // **Ranking.** Each tally grows by just the energy that enters its part by its path.
   claim if succeeds {
-    every source, bands in @sounds {
-      every band, sound in bands {
-        sound.tallies_arrivals(
-          (old @sounds)[source][band],
+    every source, bands in old @sounds {
+      every band, before in bands {
+        @sounds[source][band].tallies_arrivals(
+          before,
           @network,
           band,
-          @plan.given_out(@plan.sources[source], band, old @tick),
+          (old self).next_output(source, band),
         )
+      }
+    }
+  }
+
+  // **Blame.** Energy takes the tag of the first junction that it crosses, and keeps it.
+  claim if succeeds {
+    every source, bands in old @sounds {
+      every band, before in bands {
+        @sounds[source][band].keeps_tags(
+          before,
+          @network,
+          band,
+          (old self).next_output(source, band),
+        )
+      }
+    }
+  }
+
+  // **Blame.** No source gains more energy in a band than its own noises gave out in that band.
+  claim if succeeds {
+    every source, bands in old @sounds {
+      every band, before in bands {
+        @sounds[source][band].energy() <= before.energy() + (old self).next_output(source, band)
       }
     }
   }
@@ -250,7 +273,8 @@ spec fn respect_seals(bands: [Sound], before: [Sound], network: Network) -> Bool
 
 spec fn have_stepped(bands: [Sound], before: [Sound], network: Network, emitted: [Energy]) -> Bool {
   bands.size == before.size and bands.size == emitted.size and every band, sound in bands {
-    sound.part == before[band].part
+    sound.energy() <= before[band].energy() + emitted[band]
+      and sound.keeps_tags(before[band], network, band, emitted[band])
       and sound.tallies_arrivals(before[band], network, band, emitted[band])
   }
 }
@@ -291,10 +315,17 @@ fn step_bands(edit bands: [Sound], network: Network, emitted: [Energy]) {
   for band, edit sound in bands { sound.step(network, band, emitted[band]) }
 }
 
-spec fn Simulation.gives_out(self, source: Int, emitted: [Energy]) -> Bool {
-  0 <= source < @plan.sources.size and every band, energy in emitted {
-    energy == @plan.given_out(@plan.sources[source], band, @tick)
+// Returns what a source's noises give out in one band in the next tick.
+spec fn Simulation.next_output(self, source: Int, band: Int) -> Int {
+  if 0 <= source < @plan.sources.size {
+    @plan.given_out(@plan.sources[source], band, @tick)
+  } else {
+    0
   }
+}
+
+spec fn Simulation.gives_out(self, source: Int, emitted: [Energy]) -> Bool {
+  every band, energy in emitted { energy == @next_output(source, band) }
 }
 
 // Returns what each source gives out in each band in the next tick.

@@ -1,6 +1,6 @@
 // The energy that one source has put into one band, tagged by the first junction that it crossed.
 
-import ./field { Field, counts_arrivals, holds_arrivals, is_cleared, is_untouched }
+import ./field { Field, counts_arrivals, holds_arrivals, is_cleared, is_untouched, passed_to }
 import ./network { Network, share_of }
 import ./plan { Energy, Tally }
 
@@ -87,6 +87,51 @@ pub spec fn Sound.tallies_arrivals(
     }
 }
 
+// Says whether, in the tick since `before`, energy changed its tag only by leaving the source's
+// part for the first time, when it took the tag of the outlet that it left by.
+pub spec fn Sound.keeps_tags(
+  self,
+  before: Sound,
+  network: Network,
+  band: Int,
+  emitted: Int,
+) -> Bool {
+  if not (before.fits(network) and 0 <= band < network.splits.size) { return false }
+  split = network.splits[band][before.part]
+  untagged = before.direct + emitted
+
+  @part == before.part
+    and @direct == split.keeps(untagged)
+    and @routes.size == before.routes.size
+    and every index, outlet in network.outlets[@part] {
+      is_fed(
+        before.routes[index],
+        @routes[index],
+        network,
+        band,
+        outlet.to,
+        split.passes(untagged, index),
+      )
+    }
+}
+
+// Says whether all that's on its way in a route came from its own cells, but for `crossing`, which
+// is on its way to the part `entry`.
+spec fn is_fed(
+  before: Field,
+  after: Field,
+  network: Network,
+  band: Int,
+  entry: Int,
+  crossing: Int,
+) -> Bool {
+  after.total <= before.total + crossing and every part, cell in after.cells {
+    cell.arriving
+      == passed_to(before.cells, network, band, part, before.cells.size)
+        + if part == entry { crossing } else { 0 }
+  }
+}
+
 pub spec fn Sound.has_no_tallies(self) -> Bool {
   @emitted == 0 and every field in @routes {
     every cell in field.cells { cell.delivered == 0 }
@@ -135,7 +180,8 @@ pub fn Sound.held_in(self, part: Size) -> Energy {
 pub fn Sound.step(edit self, network: Network, band: Size, emitted: Energy) {
   proved require @fits(network) and band < network.splits.size and @has_room_for(emitted)
   claim @fits(network)
-  claim @part == old @part and @tallies_arrivals(old self, network, band, emitted)
+  claim @tallies_arrivals(old self, network, band, emitted)
+  claim @keeps_tags(old self, network, band, emitted)
   claim @energy() <= old @energy() + emitted
   claim @respects_seals(old self, network, band)
 
@@ -143,6 +189,17 @@ pub fn Sound.step(edit self, network: Network, band: Size, emitted: Energy) {
   var left = @direct + emitted
   for index, outlet in network.outlets[@part] {
     invariant left + @routes.sum(field => field.total) <= old @energy() + emitted
+    invariant left == split.left_after(old @direct + emitted, index)
+    invariant every done in 0..index {
+      is_fed(
+        (old @routes)[done],
+        @routes[done],
+        network,
+        band,
+        network.outlets[@part][done].to,
+        split.passes(old @direct + emitted, done),
+      )
+    }
 
     moved = share_of(left, split.shares[index])
     left -= moved
