@@ -204,6 +204,13 @@ export fn Simulation.set_door(edit self, junction: Int, is_open: Bool) fails Not
 // Runs one tick, and returns the disturbances that have just lasted long enough to report. If it
 // fails, nothing has changed.
 export fn Simulation.step(edit self) -> List<Disturbance> fails TooLoud {
+  // **Mistakes.** A tick is refused just if a source would have too much energy to count.
+  claim if succeeds {
+    every source in 0..@sounds.size { not (old self).would_overflow(source) }
+  } else {
+    fails TooLoud(problem) and @would_overflow(problem.source)
+  }
+
   // **Silence.** With all sources silent, the tick runs, and total energy doesn't rise.
   claim if every source in @plan.sources { is_silent(source, old @tick) } {
     succeeds and energy_in(@sounds) <= energy_in(old @sounds)
@@ -324,12 +331,19 @@ spec fn Simulation.next_output(self, source: Int, band: Int) -> Int {
   }
 }
 
+spec fn Simulation.would_overflow(self, source: Int) -> Bool {
+  0 <= source < @sounds.size and any band, sound in @sounds[source] {
+    sound.energy() + @next_output(source, band) > Int.max_value()
+  }
+}
+
 spec fn Simulation.gives_out(self, source: Int, emitted: [Energy]) -> Bool {
   every band, energy in emitted { energy == @next_output(source, band) }
 }
 
 // Returns what each source gives out in each band in the next tick.
 fn Simulation.emissions(self) -> List<List<Energy>> fails TooLoud {
+  claim if fails TooLoud(problem) { @would_overflow(problem.source) }
   claim if succeeds { all_have_room(@sounds, result) }
   claim if succeeds {
     every source, emitted in result { @gives_out(source, emitted) }
@@ -347,6 +361,7 @@ fn Simulation.emissions(self) -> List<List<Energy>> fails TooLoud {
 
 fn Simulation.emission(self, source: Size) -> List<Energy> fails TooLoud {
   proved require source < @sounds.size
+  claim if fails TooLoud(problem) { problem.source == source and @would_overflow(source) }
   claim if succeeds {
     have_room(@sounds[source], result) and @gives_out(source, result)
   }

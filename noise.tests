@@ -77,6 +77,30 @@ test "a tick with too much energy to count is refused, and changes nothing" {
   expect simulation.is_same_as(before) and is_near(simulation.total_joules(), 8.04)
 }
 
+test "a band can be filled to the last attojoule that can be counted, and no further" {
+  var plan = Plan { ..without_losses([]), tick_seconds: 1.0 }
+
+  // These add up to 2^63 - 1024 attojoules, and the next tick adds 1023 or 1024.
+  last = each(1023, 1024)
+  plan.sources[0].noises = [
+    Noise { start: 0, ticks: 1, watts: [9.0, 0.0] },
+    Noise { start: 0, ticks: 1, watts: [0.223372036, 0.0] },
+    Noise { start: 0, ticks: 1, watts: [854_774_784e-18, 0.0] },
+    Noise { start: 1, ticks: 1, watts: [F64(last) * 1e-18, 0.0] },
+  ]
+
+  var simulation = Simulation.new(plan)
+  simulation.run(1)
+  if last == 1024 {
+    expect simulation.step() fails TooLoud { source: 0 }
+    return
+  }
+
+  simulation.run(5)
+  expect simulation.sounds[0][0].total() == Int.max_value()
+  expect simulation.loudness(bedroom).is_finite()
+}
+
 // The textbook level is Lw + 10 log10(4 / A) + 0.14, where A = 0.161 V / T.
 test "a room settles at the textbook level, however long the tick is" {
   reverberation_seconds = 0.5
