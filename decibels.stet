@@ -10,10 +10,13 @@ const reference_pressure = 20e-6
 const joules_per_cubic_meter_at_0_db =
   reference_pressure.powi(2) / (air_density * speed_of_sound.powi(2))
 
-const silence = -F64.infinity()
+pub const silence = -F64.infinity()
 
 // Returns the level of energy that's spread evenly through a room.
 pub fn level(attojoules: i128, cubic_meters: F64) -> F64 {
+  claim if attojoules == 0 { result == silence }
+
+  if attojoules == 0 { return silence }
   at_0_db = joules_per_cubic_meter_at_0_db * attojoules_per_joule
   10.0 * ((F64(attojoules) / at_0_db).log10() - cubic_meters.log10())
 }
@@ -21,8 +24,15 @@ pub fn level(attojoules: i128, cubic_meters: F64) -> F64 {
 // Returns the level of several sounds together. They're measured against the loudest, so that no
 // level is too high or low to add.
 pub fn combine(levels: [F64]) -> F64 {
+  claim if every each in levels { each == silence } { result == silence }
+
   var loudest = silence
-  for each in levels { loudest = max(loudest, each) }
+  for each in levels {
+    invariant if every other in levels { other == silence } { loudest == silence }
+
+    loudest = max(loudest, each)
+  }
+
   if loudest == silence { return silence }
 
   var power = 0.0

@@ -69,9 +69,13 @@ pub fn Field.new(parts: Size) -> Field {
   Field { cells: List.filled(parts, Cell {}) }
 }
 
+pub spec fn Field.held(self, part: Int) -> Int {
+  if 0 <= part < @cells.size { @cells[part].held } else { 0 }
+}
+
 pub fn Field.held_in(self, part: Size) -> Energy {
   proved require part < @cells.size
-  claim result == @cells[part].held and result <= @total
+  claim result == @held(part) and result <= @total
 
   @cells[part].held
 }

@@ -1,6 +1,6 @@
 // Reads a room's levels from the sounds in the building, which are by source and then by band.
 
-import ./decibels
+import ./decibels { silence }
 import ./plan { Plan, Tally }
 import ./sound { Sound }
 
@@ -10,17 +10,29 @@ pub spec fn can_read(plan: Plan, sounds: [List<Sound>], room: Int) -> Bool {
   }
 }
 
+// Says whether no source has any energy or tally in a room in one band.
+pub spec fn is_spared(sounds: [List<Sound>], room: Int, band: Int) -> Bool {
+  every bands in sounds { 0 <= band < bands.size and bands[band].spares(room) }
+}
+
+// Says whether each band's level is that of all the energy that the room holds in that band.
+pub spec fn are_levels(levels: [F64], plan: Plan, sounds: [List<Sound>], room: Int) -> Bool {
+  volume = plan.room_volume(room) else return false
+  levels.size == plan.bands.size and every band, level in levels {
+    energy = held(sounds, room, band)
+    0 <= energy <= i128.max_value() and identical(level, decibels.level(i128(energy), volume))
+  }
+}
+
+spec fn held(sounds: [List<Sound>], room: Int, band: Int) -> Int {
+  sounds.sum(bands => if 0 <= band < bands.size { bands[band].held(room) } else { 0 })
+}
+
 pub fn band_levels(plan: Plan, sounds: [List<Sound>], room: Int) -> List<F64> {
   proved require can_read(plan, sounds, room)
-  claim result.size == plan.bands.size
-  claim if plan.room_volume(room) is some(volume) {
-    every band, level in result {
-      every zone: Set<Int> {
-        if zone.has(room) and every bands in sounds { bands[band].avoids(zone) } {
-          identical(level, decibels.level(0, volume))
-        }
-      }
-    }
+  claim are_levels(result, plan, sounds, room)
+  claim every band, level in result {
+    if is_spared(sounds, room, band) { level == silence }
   }
 
   volume = plan.room_volume(room) else never
@@ -28,7 +40,8 @@ pub fn band_levels(plan: Plan, sounds: [List<Sound>], room: Int) -> List<F64> {
 }
 
 pub fn loudness(plan: Plan, sounds: [List<Sound>], room: Int) -> F64 {
-  proved require can_read(plan, sounds, room)
+  proved require plan.is_valid() and can_read(plan, sounds, room)
+  claim if every band in 0..plan.bands.size { is_spared(sounds, room, band) } { result == silence }
 
   var levels = band_levels(plan, sounds, room)
   for band, edit level in levels { level += plan.bands[band].weighting_db }
@@ -37,11 +50,10 @@ pub fn loudness(plan: Plan, sounds: [List<Sound>], room: Int) -> F64 {
 
 fn held_in(sounds: [List<Sound>], room: Size, band: Size) -> Tally {
   proved require every bands in sounds { band < bands.size and bands[band].has_part(room) }
-  claim every zone: Set<Int> {
-    if zone.has(room) and every bands in sounds { bands[band].avoids(zone) } { result == 0 }
-  }
+  claim result == held(sounds, room, band)
+  claim if is_spared(sounds, room, band) { result == 0 }
 
-  var held: Tally = 0
-  for bands in sounds { held += bands[band].held_in(room) }
-  held
+  var total: Tally = 0
+  for bands in sounds { total += bands[band].held_in(room) }
+  total
 }

@@ -3,7 +3,7 @@
 // A panic would abort the tool, so every index and sum here and in the imports has to be proved.
 must only panic explicitly
 
-import ./decibels
+import ./decibels { silence }
 import ./meter
 import ./network { Network }
 import ./plan { BadPlan, Energy, Plan, Source, Tally, to_joules }
@@ -21,13 +21,15 @@ pub data NotARoom { part: Int }
 // The junction has no `when_open`, or isn't in the plan.
 pub data NotADoor { junction: Int }
 
-// A building and the sound in it. `sounds` is by source and then by band.
+// A building and the sound in it. `sounds` is by source and then by band. `doors` has what was open
+// at each tick so far.
 pub type Simulation {
   plan: Plan,
   network: Network,
   sounds: List<List<Sound>>,
   watches: List<Watch>,
   tick: Int = 0,
+  doors: ProofOnly<List<List<Bool>>> = proof_only([]),
 }
   claim @plan.is_valid() and @tick >= 0
   claim @network.follows(@plan)
@@ -40,6 +42,18 @@ pub type Simulation {
 
   // **Isolation.** A source's energy never gets into a zone that's sealed in its band.
   claim every pub method { stays_out(old self, self) }
+
+  // **Isolation.** So none is in a zone that the source is outside, and that has always been
+  // sealed.
+  claim @doors.size == @tick and every bands in @sounds {
+    every band, sound in bands {
+      every zone: Set<Int> {
+        if not zone.has(sound.part) and @plan.always_sealed(@doors, band, zone) {
+          sound.avoids(zone)
+        }
+      }
+    }
+  }
 
   // **Disturbance.** Each limit has a watch, which has seen one level for each tick.
   claim @watches.size == @plan.limits.size and every index, each in @watches {
@@ -59,6 +73,15 @@ spec fn stays_out(before: Simulation, after: Simulation) -> Bool {
           after.sounds[source][band].avoids(zone)
         }
       }
+    }
+  }
+}
+
+proof fn Simulation.spares_what_is_cut_off(self, room: Int) {
+  require 0 <= room < @plan.parts.size
+  claim every source, bands in @sounds {
+    every band, sound in bands {
+      if @plan.has_no_path(@doors, @plan.sources[source], room, band) { sound.spares(room) }
     }
   }
 }
@@ -130,16 +153,23 @@ export fn Simulation.total_joules(self) -> F64 {
 // minus infinity.
 export fn Simulation.band_levels(self, room: Int) -> List<F64> fails NotARoom {
   claim succeeds == @plan.is_room(room)
-  claim if succeeds { result.size == @plan.bands.size }
+  claim if succeeds { meter.are_levels(result, @plan, @sounds, room) }
 
-  // **Isolation.** A band reads as no energy at all in a zone that every source has stayed out of.
-  claim if succeeds and @plan.room_volume(room) is some(volume) {
+  // **Isolation.** A band is exactly silent in a zone that every source has stayed out of.
+  claim if succeeds {
     every band, level in result {
       every zone: Set<Int> {
         if zone.has(room) and every bands in @sounds { bands[band].avoids(zone) } {
-          identical(level, decibels.level(0, volume))
+          level == silence
         }
       }
+    }
+  }
+
+  // **Isolation.** So it's silent if no source has had a path to the room in that band.
+  claim if succeeds {
+    every band, level in result {
+      if @plan.is_cut_off_in(@doors, room, band) { level == silence }
     }
   }
 
@@ -151,6 +181,9 @@ export fn Simulation.band_levels(self, room: Int) -> List<F64> fails NotARoom {
 export fn Simulation.loudness(self, room: Int) -> F64 fails NotARoom {
   claim succeeds == @plan.is_room(room)
   claim if succeeds { identical(result, meter.loudness(@plan, @sounds, room)) }
+
+  // **Isolation.** A room that no source has had a path to is exactly silent.
+  claim if succeeds and @plan.is_cut_off(@doors, room) { result == silence }
 
   @check_room(room)
   meter.loudness(@plan, @sounds, room)
@@ -167,7 +200,22 @@ export fn Simulation.ranked_paths(self, room: Int) -> List<Path> fails NotARoom 
   claim succeeds == @plan.is_room(room)
   claim if succeeds { ranking.is_ranking(result, @sounds, @network, room) }
 
+  // **Isolation.** Nothing is ranked for a room that no source has had a path to, and no source is
+  // blamed in a band in which it had none.
+  claim if succeeds and @plan.is_cut_off(@doors, room) { result.is_empty() }
+  claim if succeeds {
+    every path in result {
+      (any band in 0..@plan.bands.size {
+        not @plan.has_no_path(@doors, @plan.sources[path.source], room, band)
+      })
+        and every band, joules in path.joules_by_band {
+          if @plan.has_no_path(@doors, @plan.sources[path.source], room, band) { joules == 0.0 }
+        }
+    }
+  }
+
   @check_room(room)
+  proof @spares_what_is_cut_off(room)
   ranking.rank(@sounds, @network, room)
 }
 
@@ -261,7 +309,17 @@ export fn Simulation.step(edit self) -> List<Disturbance> fails TooLoud {
   }
 
   claim if succeeds { watch.reports_those_due(result, @watches, @tick) }
-  claim if fails { identical(self, old self) } else { @tick == old @tick + 1 }
+
+  // **Isolation.** A room that no source has had a path to is never reported.
+  claim if succeeds {
+    every report in result { not @plan.is_cut_off(@doors, report.room) }
+  }
+
+  claim if fails {
+    identical(self, old self)
+  } else {
+    @tick == old @tick + 1 and @doors == old @doors + [@network.is_open]
+  }
 
   proof @network.keeps_seals(@plan)
   emissions = @emissions()
@@ -270,7 +328,15 @@ export fn Simulation.step(edit self) -> List<Disturbance> fails TooLoud {
   levels = @plan.limits.map(limit => meter.loudness(@plan, @sounds, limit.room))
 
   @tick += 1
-  watch.observe_all(edit @watches, levels, @tick)
+  @doors = proof_only(@doors + [@network.is_open])
+  reports = watch.observe_all(edit @watches, levels, @tick)
+  prove every index, limit in @plan.limits {
+    if @plan.is_cut_off(@doors, limit.room) { levels[index] == silence }
+  } by {
+    @spares_what_is_cut_off(limit.room)
+  }
+
+  reports
 }
 
 spec fn respect_seals(bands: [Sound], before: [Sound], network: Network) -> Bool {

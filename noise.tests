@@ -148,6 +148,23 @@ test "a room with no junctions stays exactly silent" {
   expect simulation.loudness(4) == -F64.infinity()
 }
 
+test "a room behind a sealed door has no ranking, and is under any limit until the door opens" {
+  limit = Limit { room: closet, decibels: -F64.max_value(), ticks: 1 }
+  var simulation = Simulation.new(Plan { ..with_closet(), limits: [limit] })
+  for _ in 0..20 {
+    // No tick runs while it's open, so nothing gets in.
+    for is_open in [true, false] { simulation.set_door(closet_door, is_open) }
+    expect simulation.step().is_empty() and simulation.ranked_paths(closet).is_empty()
+  }
+
+  simulation.set_door(closet_door, true)
+  expect simulation.step().is_empty()
+  expect simulation.step().map(report => report.first_tick) == [21]
+
+  // The studio's echoes come in too, under the tags that they already had.
+  expect simulation.order(closet) == [(0, closet_door), (0, studio_to_floor), (0, studio_to_wall)]
+}
+
 test "only a room has a loudness or a ranking" {
   simulation = Simulation.new(two_flats())
   part = each(wall, -1, 4, Int.max_value())

@@ -146,6 +146,33 @@ pub spec fn Plan.seals(self, is_open: [Bool], band: Int, zone: Set<Int>) -> Bool
   }
 }
 
+// Says whether a zone was sealed at every tick. `doors` has what was open at each.
+pub spec fn Plan.always_sealed(self, doors: [List<Bool>], band: Int, zone: Set<Int>) -> Bool {
+  every is_open in doors { @seals(is_open, band, zone) }
+}
+
+// Says whether no chain of the junctions that have ever carried a band leads from a source to a
+// room.
+pub spec fn Plan.has_no_path(
+  self,
+  doors: [List<Bool>],
+  source: Source,
+  room: Int,
+  band: Int,
+) -> Bool {
+  any zone: Set<Int> {
+    zone.has(room) and not zone.has(source.part) and @always_sealed(doors, band, zone)
+  }
+}
+
+pub spec fn Plan.is_cut_off_in(self, doors: [List<Bool>], room: Int, band: Int) -> Bool {
+  every source in @sources { @has_no_path(doors, source, room, band) }
+}
+
+pub spec fn Plan.is_cut_off(self, doors: [List<Bool>], room: Int) -> Bool {
+  every band in 0..@bands.size { @is_cut_off_in(doors, room, band) }
+}
+
 // Says whether a plan has no mistakes. It's written apart from `check`, so that a slip in one shows
 // against the other.
 pub spec fn Plan.is_valid(self) -> Bool {

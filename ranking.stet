@@ -99,10 +99,27 @@ spec fn delivered(bands: [Sound], outlet: Int, room: Int) -> Int {
   bands.sum(sound => sound.delivered(outlet, room))
 }
 
+// Says whether a path's source has reached the room, and is blamed in no band in which it hasn't.
+pub spec fn is_fair(path: Path, bands: [Sound], room: Int) -> Bool {
+  path.joules_by_band.size == bands.size
+    and (any sound in bands { not sound.spares(room) })
+    and every band, sound in bands {
+      if sound.spares(room) { path.joules_by_band[band] == 0.0 }
+    }
+}
+
+proof fn true_path_is_fair(path: Path, bands: [Sound], network: Network, room: Int) {
+  require all_fit(bands, network), is_true_of(path, bands, network, room), path.attojoules > 0
+  claim is_fair(path, bands, room)
+}
+
 // `sounds` is by source and then by band. The sort is stable, so ties stay in the plan's order.
 pub fn rank(sounds: [List<Sound>], network: Network, room: Size) -> List<Path> {
   proved require room < network.outlets.size and every bands in sounds { all_fit(bands, network) }
   claim is_ranking(result, sounds, network, room)
+  claim every path in result { is_fair(path, sounds[path.source], room) } by {
+    true_path_is_fair(path, sounds[path.source], network, room)
+  }
 
   var paths = List<Path>()
   for source, bands in sounds {

@@ -1,6 +1,6 @@
 // The energy that one source has put into one band, tagged by the first junction that it crossed.
 
-import ./field { Field, counts_arrivals, holds_arrivals, is_cleared, is_untouched, passed_to }
+import ./field { Cell, Field, counts_arrivals, holds_arrivals, is_cleared, is_untouched, passed_to }
 import ./network { Network, share_of }
 import ./plan { Energy, Tally }
 
@@ -52,6 +52,18 @@ pub spec fn Sound.energy(self) -> Int { @direct + @routes.sum(field => field.tot
 // Says whether the source is outside `zone`, and none of its energy has got in.
 pub spec fn Sound.avoids(self, zone: Set<Int>) -> Bool {
   not zone.has(@part) and every field in @routes { is_untouched(field.cells, zone) }
+}
+
+// Says whether the source is in another part, and this one has none of its energy and no tally.
+pub spec fn Sound.spares(self, part: Int) -> Bool {
+  part != @part and every field in @routes {
+    0 <= part < field.cells.size and field.cells[part] == Cell {}
+  }
+}
+
+pub spec fn Sound.held(self, part: Int) -> Int {
+  crossed = @routes.sum(field => field.held(part))
+  if part == @part { crossed + @direct } else { crossed }
 }
 
 pub spec fn Sound.respects_seals(self, before: Sound, network: Network, band: Int) -> Bool {
@@ -162,13 +174,13 @@ pub fn Sound.total(self) -> Energy {
 
 pub fn Sound.held_in(self, part: Size) -> Energy {
   proved require @has_part(part)
-  claim every zone: Set<Int> {
-    if @avoids(zone) and zone.has(part) { result == 0 }
-  }
+  claim result == @held(part)
+  claim if @spares(part) { result == 0 }
 
   var held = if part == @part { @direct } else { 0 }
   for index, field in @routes {
     invariant held + @routes[index..].sum(each => each.total) <= @energy()
+    invariant held + @routes[index..].sum(each => each.held(part)) == @held(part)
 
     held += field.held_in(part)
   }

@@ -62,7 +62,11 @@ pub spec fn reports_those_due(found: [Disturbance], watches: [Watch], ticks_run:
 }
 
 spec fn Watch.justifies(self, report: Disturbance, ticks_run: Int) -> Bool {
-  @is_due() and report.room == @limit.room and report.first_tick == ticks_run - @limit.ticks
+  @is_due()
+    and report.room == @limit.room
+    and report.first_tick == ticks_run - @limit.ticks
+    and @history.last() is some(latest)
+    and identical(report.decibels, latest)
 }
 
 // `levels` has the loudness of each watch's room, after `ticks_run` ticks.
