@@ -23,6 +23,12 @@ pub data NotADoor { junction: Int }
 
 // A building and the sound in it. `sounds` is by source and then by band. `doors` has what was open
 // at each tick so far.
+//
+// Every claim here is proved, including those that begin `every pub method`. The C header puts
+// those under "not proved" even in a release, which is a mistake in how Stet labels them: a method
+// that breaks one fails `stet prove`. They're here to bind methods that are added later. For
+// today's, the header also lists these rules as proved under `step`, `set_door` and
+// `restart_ranking`, which are the only ones that change a simulation.
 pub type Simulation {
   plan: Plan,
   network: Network,
@@ -37,14 +43,16 @@ pub type Simulation {
     all_fit(bands, @network) and every sound in bands { sound.part == @plan.sources[source].part }
   }
 
+  // Proved of each method: the plan never changes.
   claim every pub method { identical(@plan, old @plan) }
+
+  // Proved of each method: only a door changes what the junctions carry.
   claim every pub method except [set_door] { @network == old @network }
 
-  // **Isolation.** A source's energy never gets into a zone that's sealed in its band.
+  // **Isolation.** Proved of each method: no energy gets into a zone that's sealed in its band.
   claim every pub method { stays_out(old self, self) }
 
-  // **Isolation.** So none is in a zone that the source is outside, and that has always been
-  // sealed.
+  // **Isolation.** A source has no energy in a zone that it's outside, if that was always sealed.
   claim @doors.size == @tick and every bands in @sounds {
     every band, sound in bands {
       every zone: Set<Int> {
@@ -60,10 +68,14 @@ pub type Simulation {
     identical(each.limit, @plan.limits[index]) and each.history.size == @tick
   }
 
+  // **Disturbance.** Proved of each method: only a tick counts toward a limit.
   claim every pub method except [step] { identical(@watches, old @watches) }
 
-  // **Silence.** Only a tick can change the energy.
+  // **Silence.** Proved of each method: only a tick changes the energy.
   claim every pub method except [step] { energy_in(@sounds) == energy_in(old @sounds) }
+
+  // **Ranking.** Proved of each method: only a tick or a restart changes a tally.
+  claim every pub method except [step, restart_ranking] { @sounds == old @sounds }
 
 spec fn stays_out(before: Simulation, after: Simulation) -> Bool {
   after.sounds.size == before.sounds.size and every source, bands in before.sounds {
@@ -196,8 +208,9 @@ fn Simulation.check_room(self, part: Int) fails NotARoom {
 // Returns every path that has delivered energy to a room, with the one that delivered most first.
 // It counts from the start, or from the last `restart_ranking`.
 export fn Simulation.ranked_paths(self, room: Int) -> List<Path> fails NotARoom {
-  // **Ranking.**
   claim succeeds == @plan.is_room(room)
+
+  // **Ranking.** Each path with a tally is listed once, in order, with that tally's amounts.
   claim if succeeds { ranking.is_ranking(result, @sounds, @network, room) }
 
   // **Isolation.** Nothing is ranked for a room that no source has had a path to, and no source is
@@ -309,6 +322,10 @@ export fn Simulation.step(edit self) -> List<Disturbance> fails TooLoud {
   }
 
   claim if succeeds { watch.reports_those_due(result, @watches, @tick) }
+
+  // **Isolation.** No energy gets into a zone that's sealed in its band.
+  claim stays_out(old self, self)
+  claim identical(@plan, old @plan) and @network == old @network
 
   // **Isolation.** A room that no source has had a path to is never reported.
   claim if succeeds {
