@@ -43,6 +43,8 @@ pub fn combine(levels: [F64]) -> F64 {
 // 1 Pa is 94 dB, and puts 7.06 microjoules in each cubic meter.
 expect level(70_600_000_000_000, 10.0).to_fixed(1) == "94.0"
 expect level(0, 10.0) == silence
+expect level(1, 10.0).to_fixed(1) == "-44.5"
+expect level(1, F64.max_value()).is_finite()
 expect combine([60.0, silence, 60.0]).to_fixed(2) == "63.01"
 expect combine([silence, silence]) == silence
 expect combine([1e300, -1e300]) == 1e300

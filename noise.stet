@@ -141,7 +141,11 @@ export fn Simulation.new(plan: Plan) -> Simulation fails BadPlan {
 }
 
 // Returns how many ticks have run, which is also the number of the next one.
-export fn Simulation.ticks_run(self) -> Int { @tick }
+export fn Simulation.ticks_run(self) -> Int {
+  claim result == @tick
+
+  @tick
+}
 
 // Returns the energy in the whole building.
 export fn Simulation.total_joules(self) -> F64 {

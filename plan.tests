@@ -76,6 +76,11 @@ test "a noise needs a time, and a power for each band" {
   expect_refused(with_noise(0, 1, [1.0, each(-1e-300, nan, 1000.0)]), :source(0), :bad_power)
 }
 
+test "a power is counted to the nearest attojoule a tick" {
+  plan = two_flats()
+  expect [0.4e-16, 0.6e-16, 1.4e-16].filter_map(watts => plan.energy_per_tick(watts)) == [0, 1, 1]
+}
+
 fn with_limit(room: Int, decibels: F64, ticks: Int) -> Plan {
   Plan { ..two_flats(), limits: [Limit { room, decibels, ticks }] }
 }
@@ -85,6 +90,19 @@ test "a limit needs a room, a level and at least one tick" {
   expect_refused(with_limit(each(wall, -1, 4), 30.0, 1), :limit(0), :not_a_room)
   expect_refused(with_limit(bedroom, nan, 1), :limit(0), :bad_decibels)
   expect_refused(with_limit(bedroom, 30.0, 0), :limit(0), :bad_timing)
+}
+
+test "of several mistakes, the first in the plan is reported" {
+  var plan = with_limit(wall, 30.0, 1)
+  plan.sources[0].part = -1
+  expect_refused(plan, :source(0), :no_such_part)
+  plan.junctions[3].to = -1
+  expect_refused(plan, :junction(3), :no_such_part)
+  plan.parts[wall].losses = []
+  expect_refused(plan, :part(wall), :wrong_size)
+  plan.tick_seconds = 0.0
+  plan.bands[0].hertz = 0.0
+  expect_refused(plan, :plan, :bad_tick)
 }
 
 expect BadPlan { item: :junction(3), flaw: :joins_itself }.describe()

@@ -128,9 +128,20 @@ static void test_mistakes_come_back_as_failures(void) {
   noise_drop_Simulation(&simulation);
 }
 
+// A kind that isn't in the enum never reaches the plan's checks, so only noise_TRY can catch it.
+static void test_a_bad_kind_stops_only_the_call(void) {
+  double losses[] = {0.01};
+  noise_Band bands[] = {{.hertz = 500}};
+  noise_Part parts[] = {{.shape = {.kind = 7}, .losses = LIST(losses)}};
+  noise_Plan plan = {.tick_seconds = 0.01, .bands = LIST(bands), .parts = LIST(parts)};
+  noise_Heap heap = {0};
+  EXPECT(noise_TRY(&heap, noise_Simulation_new(&plan)) == noise_PANICKED);
+}
+
 int main(void) {
   test_sound_arrives_and_dies_away();
   test_paths_are_ranked();
   test_a_disturbance_is_reported();
   test_mistakes_come_back_as_failures();
+  test_a_bad_kind_stops_only_the_call();
 }
