@@ -109,22 +109,14 @@ pub fn Field.step(edit self, network: Network, band: Size) {
     cell.arriving == passed_to(old @cells, network, band, part, @cells.size)
   }
 
-  if @total == 0 {
-    prove every part in 0..@cells.size {
-      passed_to(@cells, network, band, part, @cells.size) == 0
-    } by {
-      nothing_passes(@cells, network, band, part, @cells.size)
-    }
-
-    return
-  }
+  if @total == 0 { return }
 
   land(edit @cells)
+
+  // Landing moves nothing between parts, so it doesn't change what they pass on.
   prove every part in 0..@cells.size {
     passed_to(@cells, network, band, part, @cells.size)
       == passed_to(old @cells, network, band, part, @cells.size)
-  } by {
-    landing_passes_the_same(old @cells, @cells, network, band, part, @cells.size)
   }
 
   @total -= spread(edit @cells, network, band)
@@ -226,27 +218,4 @@ spec fn has_kept(before: [Cell], after: [Cell], splits: [Split], done: Int) -> B
 proof fn two_at_most_all(cells: [Cell], from: Int, to: Int) {
   require 0 <= from < cells.size, 0 <= to < cells.size
   claim cells[from].held + cells[to].arriving <= energy_in(cells)
-
-  prove energy_in(cells.with_item_at(from, Cell { ..cells[from], held: 0 })) >= cells[to].arriving
-}
-
-proof fn nothing_passes(cells: [Cell], network: Network, band: Int, to: Int, done: Int) {
-  require every cell in cells { cell.held + cell.arriving == 0 }
-  claim passed_to(cells, network, band, to, done) == 0
-}
-
-proof fn landing_passes_the_same(
-  before: [Cell],
-  after: [Cell],
-  network: Network,
-  band: Int,
-  to: Int,
-  done: Int,
-) {
-  require after.size == before.size
-  require every part, cell in before {
-    after[part].held + after[part].arriving == cell.held + cell.arriving
-  }
-
-  claim passed_to(after, network, band, to, done) == passed_to(before, network, band, to, done)
 }

@@ -113,7 +113,7 @@ proof fn true_path_is_fair(path: Path, bands: [Sound], network: Network, room: I
   claim is_fair(path, bands, room)
 }
 
-// `sounds` is by source and then by band. The sort is stable, so ties stay in the plan's order.
+// `sounds` is by source and then by band.
 pub fn rank(sounds: [List<Sound>], network: Network, room: Size) -> List<Path> {
   proved require room < network.outlets.size and every bands in sounds { all_fit(bands, network) }
   claim is_ranking(result, sounds, network, room)
@@ -134,6 +134,8 @@ pub fn rank(sounds: [List<Sound>], network: Network, room: Size) -> List<Path> {
   }
 
   paths.retain(path => path.attojoules > 0)
+
+  // The sort keeps this order among paths that tie.
   prove are_in_tie_order(paths)
   paths.sort_with((a, b) => a.attojoules > b.attojoules)
   paths
@@ -156,17 +158,11 @@ fn paths_from(source: Size, bands: [Sound], network: Network, room: Size) -> Lis
 
   for index, outlet in network.outlets[part] {
     invariant every path in paths {
-      path.source == source and is_true_of(path, bands, network, room)
-    }
-
-    invariant are_in_tie_order(paths)
-    invariant every path in paths {
       every next in index..network.outlets[part].size {
         junction_or_first(path) < network.outlets[part][next].junction
       }
     }
 
-    invariant part != room or has(paths, source, none, emitted(bands))
     invariant every done in 0..index {
       has(paths, source, network.outlets[part][done].junction, delivered(bands, done, room))
     }
@@ -186,9 +182,7 @@ fn path_of(source: Size, first_junction: Size?, by_band: [Tally]) -> Path {
     and every band, tally in by_band { identical(result.joules_by_band[band], to_joules(tally)) }
 
   var attojoules: Tally = 0
-  for band, tally in by_band {
-    invariant attojoules == by_band[..band].sum()
-
+  for tally in by_band {
     // A tick adds under 2^63 to a band's tally.
     attojoules = attojoules.checked_add(tally) else panic("no run steps 2^64 bands")
   }

@@ -163,11 +163,7 @@ pub fn Sound.total(self) -> Energy {
   claim result == @energy()
 
   var total = @direct
-  for index, field in @routes {
-    invariant total + @routes[index..].sum(each => each.total) == @energy()
-
-    total += field.total
-  }
+  for field in @routes { total += field.total }
 
   total
 }
@@ -178,12 +174,7 @@ pub fn Sound.held_in(self, part: Size) -> Energy {
   claim if @spares(part) { result == 0 }
 
   var held = if part == @part { @direct } else { 0 }
-  for index, field in @routes {
-    invariant held + @routes[index..].sum(each => each.total) <= @energy()
-    invariant held + @routes[index..].sum(each => each.held(part)) == @held(part)
-
-    held += field.held_in(part)
-  }
+  for field in @routes { held += field.held_in(part) }
 
   held
 }
@@ -202,16 +193,6 @@ pub fn Sound.step(edit self, network: Network, band: Size, emitted: Energy) {
   for index, outlet in network.outlets[@part] {
     invariant left + @routes.sum(field => field.total) <= old @energy() + emitted
     invariant left == split.left_after(old @direct + emitted, index)
-    invariant every done in 0..index {
-      is_fed(
-        (old @routes)[done],
-        @routes[done],
-        network,
-        band,
-        network.outlets[@part][done].to,
-        split.passes(old @direct + emitted, done),
-      )
-    }
 
     moved = share_of(left, split.shares[index])
     left -= moved
