@@ -4,6 +4,7 @@
 - **What counts as "delivered"?** Here it's all the energy that has entered the room, in all bands and unweighted. Energy that leaves and comes back counts again, which keeps a path's score in step with the loudness that it causes. A limit uses weighted loudness, so the top path may not be the one that's easiest to hear. Each path also gives its energy by band, for a tool that wants to weigh it.
 - **Must the ticks over a limit be in a row?** Here they must. One tick at or under the limit starts the count again, so separate footsteps don't add up to a disturbance.
 - **What's in a loss table?** Here it's a loss factor for each band, as in statistical energy analysis. The tool works those out from its materials, or from decibels of transmission loss.
+- **Is a `kind` that isn't in its enum "a mistake in a plan"?** Here it's a fault in the C program, like a bad pointer, and rule 6 doesn't cover it. Stet stops such a call before the library sees it, which aborts the tool unless it uses `noise_TRY`. To refuse it instead, a part's shape would have to become a plain number, which changes the C interface.
 
 ## Rules that must always hold
 1. With all sources silent, total energy never rises.
@@ -15,9 +16,10 @@
 
 ## Other rules
 - Energy takes one tick to cross a junction. In between it counts in the total, but in no room's loudness or ranking.
-- Energy is counted in whole attojoules, and rounded down. With 1 ms ticks that costs under 0.1 dB at 0 dB. Fainter sounds read too low, and a tick that's ten times shorter moves that point up by 10 dB.
+- Energy is counted in whole attojoules. What a noise gives out in a tick is rounded to the nearest, and every share of it is rounded down. With 1 ms ticks that costs under 0.1 dB at 0 dB. Fainter sounds read too low, and a tick that's ten times shorter moves that point up by 10 dB.
 - One band of one source can have at most 9.2 joules in the building. A tick that would add more fails with `TooLoud`, and keeps failing, so the tool has to start again with a quieter plan. A noise that gives out more than that in a single tick is refused with the plan.
 - A loss factor is refused if 2π × hertz × factor × tick is over 1e18, since nothing of a joule would be left to count.
+- Of several mistakes in a plan, the first is reported, in the order of the plan's fields.
 - A junction's two directions are taken as given. Nothing checks that they agree physically.
 - Two parts may be joined by several junctions, and each is a path of its own.
 - A source's noises may be in any order, and add up where they overlap.

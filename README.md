@@ -40,16 +40,30 @@ The method is statistical energy analysis, so it knows nothing of resonances or 
 
 ## What's proved
 
-These hold for every call that returns.
+These are proved of the Stet source, for every plan and every order of calls.
 
 - **With all sources silent, total energy never rises,** and the tick is never refused. Nothing but a tick changes the energy. This is about the exact count in attojoules, which `total_joules` turns into a double.
-- **A room with no connecting path receives exactly none.** If no chain of junctions leads from a source to a room in some band, none of that source's energy in that band enters it. A junction breaks a chain if its loss factor in that direction has been 0 all along, as with a sealed door that was never opened. That no energy reads as `-INFINITY` is only tested.
-- **Paths are ranked by the energy that they delivered.** Each path's `attojoules` is its tally for the room, the list is in that order, and no path with a tally above 0 is left out. Keeping the tallies from tick to tick, the order of ties, that no path is listed twice, and the amounts in joules are only tested.
-- **A disturbance is reported only after the limit has been exceeded for the chosen number of ticks** in a row, by the room's `loudness`. It's always reported then, and once for each run.
-- A tick or a door that's refused changes nothing.
+- **A room with no connecting path receives exactly none.** If no chain of junctions leads from a source to a room in some band, none of that source's energy in that band enters it, and the ranking blames it for none. If that's so for every source, the band reads `-INFINITY`. If it's so in every band too, the room's loudness is `-INFINITY`, its ranking is empty, and it's never reported as disturbed. A junction breaks a chain if its loss factor in that direction has been 0 at every tick so far, as with a sealed door that no tick found open.
+- **Paths are ranked by the energy that they delivered.** Each path's tally for a room starts at 0, and a tick adds just the energy that enters the room by that path. A door leaves the tallies alone, and `restart_ranking` clears them and changes nothing else. The ranking lists each path with a tally above 0 once, the largest first, with ties in the order that NOTES.md gives. Its `attojoules`, `joules` and `joules_by_band` are those tallies. Turning attojoules into joules is only tested.
+- **Energy keeps its source, its first junction and its band.** No source gains more energy in a band than its own noises gave out in that band. Energy takes the tag of the junction by which it first leaves the source's part, and keeps it even if it comes back. Each part keeps and passes on exactly its shares, rounded down. Working out those shares from the loss tables is only tested, apart from a loss factor of 0 passing nothing.
+- **A disturbance is reported only after the limit has been exceeded for the chosen number of ticks** in a row, by the room's `loudness`. It's always reported then, once for each run, with its room, its first tick and that loudness. Each band's level is worked out from all the energy that the room holds in it. The decibel formulas and the weighting are only tested, apart from silence.
+- **A mistake is refused, and changes nothing.** A plan is refused just if it breaks a rule of `Plan.is_valid` in plan.stet, and the failure names an item that has a mistake. A call is refused just if its room isn't a room, its door isn't a door, or its tick would be too loud to count. Which flaw is named, and the formulas that decide whether a loss factor or a power is in range, are only tested.
+- **No plan or call makes the library's own code panic,** by a bad index, an overflow or a failed conversion, apart from the counters below.
+
+### What the header says
+
+A header from `stet release` lists the claims under each function as proved. One from `stet build` calls them all "not proved", since a build runs no proofs.
+
+Even a release's header puts the `every pub method` claims of `Simulation` under "not proved". **That label is wrong, and they are proved:** `stet prove` checks them on each method that changes a simulation, and refuses a method that breaks one.
+
+## What's checked at run time
+
+A failed check or a lack of memory aborts the process, unless the call is inside `noise_TRY`.
+
+- **Counters.** The counts of ticks, the tallies and the sums over sources are checked for overflow. It would take 2^63 steps of work or more to reach one.
+- **What C passes in.** A `kind` that isn't in its enum stops the call before the plan is looked at. Pointers and sizes can't be checked, so they have to be true.
+- **Memory.** A valid plan can need more than there is: 32 bytes for each part, times the bands, times the junctions at the sources' parts.
 
 ## What's only tested
 
-How much energy moves, which path it's tagged with, and how it becomes decibels are tested against textbook values, and against a plain model on random buildings. They haven't been compared with a real building. The checks on a plan and the C interface are tested too.
-
-That the library never panics isn't proved. Indexes and sums are checked at run time, and a failed check or a lack of memory aborts the process, unless the call is inside `noise_TRY`.
+The shares that the loss tables give, with doors open and closed, and the step from watts to attojoules and on to decibels are tested against textbook values, and against a plain model on random buildings. So it's only tested that sound does get through where there's a path. None of this has been compared with a real building. The C interface is tested by the programs in hosts/c/. Stet's compiler, runtime and standard library are trusted.
