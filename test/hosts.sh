@@ -17,3 +17,6 @@ diff hosts/c/demo.expected dist/demo.txt
 
 compile tower
 dist/tower
+
+compile many_noises_test
+dist/many_noises_test
