@@ -3,6 +3,7 @@
 // A panic would abort the tool, so every index and sum here and in the imports has to be proved.
 must only panic explicitly
 
+import cost
 import ./decibels { silence }
 import ./meter
 import ./network { Network }
@@ -454,6 +455,9 @@ fn Simulation.emission(self, source: Size) -> List<Energy> fails TooLoud {
   }
 
   claim if is_silent(@plan.sources[source], @tick) { succeeds and is_nothing(result) }
+
+  // **Speed.** The work doesn't depend on how many noises there are, or how many ticks have run.
+  claim cost.steps() <= 5 + @sounds[source].sum(sound => 5 + sound.routes.size)
 
   var emitted = List<Energy>.filled(@plan.bands.size, 0)
   noises = @plan.sources[source].noises

@@ -69,6 +69,29 @@ static void test_a_recording_with_a_noise_for_each_tick(Run plain) {
   expect(recording.loudness == plain.loudness, "it sounds the same as one long noise");
 }
 
+// This is a fixed sequence, so every run draws the same schedules.
+static int64_t draw_below(int64_t limit) {
+  static uint64_t state = 1;
+  state = state * 6364136223846793005u + 1442695040888963407u;
+  return (int64_t)(state >> 33) % limit;
+}
+
+// The noises are in no order. They start together, all through the run, or mostly after it on round
+// numbers. They last a tick, a few seconds, or so long that most of them overlap.
+static void test_drawn_schedules(Run plain) {
+  const struct { int64_t choices, spacing; } starts[] = {{1, 1}, {TICKS, 1}, {TICKS, 1 << 16}};
+  const int64_t longest[] = {1, 500, 2 * TICKS};
+  for (int i = 0; i < 3; i++) {
+    for (int j = 0; j < 3; j++) {
+      for (int noise = 0; noise < TICKS; noise++) {
+        int64_t start = draw_below(starts[i].choices) * starts[i].spacing;
+        noises[noise] = (noise_Noise){.start = start, .ticks = 1 + draw_below(longest[j]), .watts = table(watts)};
+      }
+      printf("drawn schedule %d: %.2f s\n", 3 * i + j, play(TICKS, MOST_TIMES_SLOWER * plain.seconds).seconds);
+    }
+  }
+}
+
 int main(void) {
   for (int band = 0; band < BANDS; band++) {
     bands[band] = (noise_Band){.hertz = 62.5 * (1 << band), .weighting_db = 0};
@@ -81,5 +104,6 @@ int main(void) {
   Run plain = play(1, 600);
   expect(plain.loudness > 0, "the bedroom hears it");
 
+  test_drawn_schedules(plain);
   test_a_recording_with_a_noise_for_each_tick(plain);
 }
