@@ -36,7 +36,7 @@ Fill in a `noise_Plan` with the length of a tick, the bands, the parts (rooms an
 
 Test a result's `kind` before you use its `ok`. Don't use a simulation on one thread while another changes it.
 
-The method is statistical energy analysis, so it knows nothing of resonances or of where in a room someone stands. Steady levels don't depend on the tick, apart from rounding. For rises and decays, choose a tick that's well under the shortest reverberation time, such as 1 to 10 ms. Work and memory grow with the bands, the size of the building and the number of junctions at the sources' parts. The tower in hosts/c/tower.c, with 400 rooms, 5,400 junctions, 20 sources and 8 bands, takes about 30 ms a tick.
+The method is statistical energy analysis, so it knows nothing of resonances or of where in a room someone stands. Steady levels don't depend on the tick, apart from rounding. For rises and decays, choose a tick that's well under the shortest reverberation time, such as 1 to 10 ms. Work and memory grow with the bands, the size of the building and the number of junctions at the sources' parts. The tower in hosts/c/tower.c, with 400 rooms, 5,400 junctions, 20 sources and 8 bands, takes about 30 ms a tick. Noises take memory but don't add to a tick's work, so a recording can have one for every tick.
 
 ## What's proved
 
@@ -47,6 +47,7 @@ These are proved of the Stet source, for every plan and every order of calls.
 - **Paths are ranked by the energy that they delivered.** Each path's tally for a room starts at 0, and a tick adds just the energy that enters the room by that path. A door leaves the tallies alone, and `restart_ranking` clears them and changes nothing else. The ranking lists each path with a tally above 0 once, the largest first, with ties in the order that NOTES.md gives. Its `attojoules`, `joules` and `joules_by_band` are those tallies. Turning attojoules into joules is only tested.
 - **Energy keeps its source, its first junction and its band.** No source gains more energy in a band than its own noises gave out in that band. Energy takes the tag of the junction by which it first leaves the source's part, and keeps it even if it comes back. Each part keeps and passes on exactly its shares, rounded down. Working out those shares from the loss tables is only tested, apart from a loss factor of 0 passing nothing.
 - **A disturbance is reported only after the limit has been exceeded for the chosen number of ticks** in a row, by the room's `loudness`. It's always reported then, once for each run, with its room, its first tick and that loudness. Each band's level is worked out from all the energy that the room holds in it. The decibel formulas and the weighting are only tested, apart from silence.
+- **Finding what a source gives out in a tick takes no more steps with many noises than with one.** That counts a lookup in a hash table as a fixed cost. The speed of a whole run is only tested.
 - **A mistake is refused, and changes nothing.** A plan is refused just if it breaks a rule of `Plan.is_valid` in plan.stet, and the failure names an item that has a mistake. A call is refused just if its room isn't a room, its door isn't a door, or its tick would be too loud to count. Which flaw is named, and the formulas that decide whether a loss factor or a power is in range, are only tested.
 - **No plan or call makes the library's own code panic,** by a bad index, an overflow or a failed conversion, apart from the counters below.
 
@@ -60,9 +61,9 @@ Even a release's header puts the `every pub method` claims of `Simulation` under
 
 A failed check or a lack of memory aborts the process, unless the call is inside `noise_TRY`.
 
-- **Counters.** The counts of ticks, the tallies and the sums over sources are checked for overflow. It would take 2^63 steps of work or more to reach one.
+- **Counters.** The counts of ticks, the tallies and the sums over sources and noises are checked for overflow. It would take 2^63 steps of work or more to reach one.
 - **What C passes in.** A `kind` that isn't in its enum stops the call before the plan is looked at. Pointers and sizes can't be checked, so they have to be true.
-- **Memory.** A valid plan can need more than there is: 32 bytes for each part, times the bands, times the junctions at the sources' parts.
+- **Memory.** A valid plan can need more than there is: 32 bytes for each part, times the bands, times the junctions at the sources' parts. With 8 bands, each noise adds up to about 600 bytes.
 
 ## What's only tested
 

@@ -10,6 +10,7 @@ import ./network { Network }
 import ./plan { BadPlan, Energy, Plan, Source, Tally, to_joules }
 import ./ranking { Path }
 import ./sound { Sound, all_fit }
+import ./timetable { Timetable }
 import ./watch { Disturbance, Watch }
 
 // One band of this source would have more than 9.2 joules in the building, which is too much to
@@ -33,6 +34,7 @@ pub data NotADoor { junction: Int }
 pub type Simulation {
   plan: Plan,
   network: Network,
+  timetables: List<Timetable>,
   sounds: List<List<Sound>>,
   watches: List<Watch>,
   tick: Int = 0,
@@ -42,6 +44,11 @@ pub type Simulation {
   claim @network.follows(@plan)
   claim @sounds.size == @plan.sources.size and every source, bands in @sounds {
     all_fit(bands, @network) and every sound in bands { sound.part == @plan.sources[source].part }
+  }
+
+  // Each source has a timetable, which has just what its noises give out in the next tick.
+  claim @timetables.size == @plan.sources.size and every source, timetable in @timetables {
+    timetable.is_at(@tick, @plan, @plan.sources[source])
   }
 
   // Proved of each method: the plan never changes.
@@ -138,7 +145,9 @@ export fn Simulation.new(plan: Plan) -> Simulation fails BadPlan {
   plan.check()
   network = Network.new(plan)
   sounds = plan.sources.map(source => List.filled(plan.bands.size, Sound.new(network, source.part)))
-  Simulation { plan, network, sounds, watches: plan.limits.map(limit => Watch.new(limit)) }
+  timetables = plan.sources.map(source => Timetable.new(plan, source))
+  watches = plan.limits.map(limit => Watch.new(limit))
+  Simulation { plan, network, timetables, sounds, watches }
 }
 
 // Returns how many ticks have run, which is also the number of the next one.
@@ -350,6 +359,10 @@ export fn Simulation.step(edit self) -> List<Disturbance> fails TooLoud {
   levels = @plan.limits.map(limit => meter.loudness(@plan, @sounds, limit.room))
 
   @tick += 1
+  for source, edit timetable in @timetables {
+    timetable.move_to(@tick, @plan, @plan.sources[source])
+  }
+
   @doors = proof_only(@doors + [@network.is_open])
   reports = watch.observe_all(edit @watches, levels, @tick)
   prove every index, limit in @plan.limits {
@@ -459,26 +472,10 @@ fn Simulation.emission(self, source: Size) -> List<Energy> fails TooLoud {
   // **Speed.** The work doesn't depend on how many noises there are, or how many ticks have run.
   claim cost.steps() <= 5 + @sounds[source].sum(sound => 5 + sound.routes.size)
 
-  var emitted = List<Energy>.filled(@plan.bands.size, 0)
-  noises = @plan.sources[source].noises
-  for index, noise in noises {
-    invariant every band, energy in emitted {
-      energy == noises[..index].sum(done => @plan.given_by(done, band, @tick))
-    }
-
-    if not noise.is_playing(@tick) { continue }
-
-    spec before = emitted
-    for band, watts in noise.watts {
-      invariant every each, energy in emitted {
-        energy == before[each] + if each < band { @plan.given_by(noise, each, @tick) } else { 0 }
-      }
-
-      energy = @plan.energy_per_tick(watts) else never
-      room_left = Int.max_value() - @sounds[source][band].total() - emitted[band]
-      if energy > room_left { fail TooLoud { source } }
-      emitted[band] += energy
-    }
+  var emitted = List<Energy>()
+  for band, energy in @timetables[source].output {
+    if energy > Int.max_value() - @sounds[source][band].total() { fail TooLoud { source } }
+    emitted.push(Energy(energy))
   }
 
   emitted

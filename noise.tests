@@ -11,6 +11,7 @@ fn Simulation.run(edit self, ticks: Int) {
 fn Simulation.is_same_as(self, other: Simulation) -> Bool {
   @plan == other.plan
     and @network == other.network
+    and @timetables == other.timetables
     and @sounds == other.sounds
     and @tick == other.tick
 }
@@ -75,6 +76,14 @@ test "a tick with too much energy to count is refused, and changes nothing" {
   before = copy simulation
   expect simulation.step() fails TooLoud { source: 1 }
   expect simulation.is_same_as(before) and is_near(simulation.total_joules(), 8.04)
+}
+
+test "noises that are too loud together are refused from their tick on, and not before" {
+  blast = Noise { start: 2, ticks: 1, watts: [0.0, 900.0] }
+  var simulation = Simulation.new(without_losses([blast, blast, blast]))
+  simulation.run(2)
+  for _ in 0..3 { expect simulation.step() fails TooLoud { source: 0 } }
+  expect simulation.ticks_run() == 2 and simulation.total_joules() == 0.0
 }
 
 test "a band can be filled to the last attojoule that can be counted, and no further" {

@@ -102,8 +102,6 @@ pub fn Plan.energy_per_tick(self, watts: F64) -> Energy? {
   (watts * @tick_seconds * attojoules_per_joule).round().to_int(low: 0)
 }
 
-pub fn Noise.is_playing(self, tick: Int) -> Bool { @start <= tick and i128(tick) - @start < @ticks }
-
 // Returns the attojoules that a source's noises give out in one band in one tick.
 pub spec fn Plan.given_out(self, source: Source, band: Int, tick: Int) -> Int {
   source.noises.sum(noise => @given_by(noise, band, tick))
@@ -230,7 +228,7 @@ spec fn Plan.is_valid_table(self, losses: [F64]) -> Bool {
     and every band in 0..@bands.size { losses[band] >= 0.0 and @rate(band, losses[band]) <= 1e18 }
 }
 
-spec fn Source.is_valid(self, plan: Plan) -> Bool {
+pub spec fn Source.is_valid(self, plan: Plan) -> Bool {
   0 <= @part < plan.parts.size and every noise in @noises { noise.is_valid(plan) }
 }
 
