@@ -5,6 +5,7 @@
 - **Must the ticks over a limit be in a row?** Here they must. One tick at or under the limit starts the count again, so separate footsteps don't add up to a disturbance.
 - **What's in a loss table?** Here it's a loss factor for each band, as in statistical energy analysis. The tool works those out from its materials, or from decibels of transmission loss.
 - **Is a `kind` that isn't in its enum "a mistake in a plan"?** Here it's a fault in the C program, like a bad pointer, and rule 6 doesn't cover it. Stet stops such a call before the library sees it, which aborts the tool unless it uses `noise_TRY`. To refuse it instead, a part's shape would have to become a plain number, which changes the C interface.
+- **How faint a sound has to be right?** Here, levels from 20 dB up are close to exact with ticks of 1 ms or more, but one near 0 dB can be out by a decibel or two (see "Other rules"). A finer count would take wider numbers, which cost time and memory and change `attojoules` in the C interface.
 
 ## Rules that must always hold
 1. With all sources silent, total energy never rises.
@@ -16,7 +17,8 @@
 
 ## Other rules
 - Energy takes one tick to cross a junction. In between it counts in the total, but in no room's loudness or ranking.
-- Energy is counted in whole attojoules. What a noise gives out in a tick is rounded to the nearest, and every share of it is rounded down. With 1 ms ticks that costs under 0.1 dB at 0 dB. Fainter sounds read too low, and a tick that's ten times shorter moves that point up by 10 dB.
+- Energy is counted in whole attojoules. What a noise gives out in a tick is rounded to the nearest, and every share of it is rounded down. Each path and band is rounded apart, so the error grows with their number, and in a small room. With 1 ms ticks, a sound at 0 dB reads up to 0.1 dB low from one source in two flats, and up to 2 dB low from 20 sources in a room of 10 m³. At 20 dB, the second is within 0.05 dB. A tick that's ten times shorter moves those levels up by 10 dB.
+- A share that rounds down to nothing stays where it was. So a faint level can also read a little high, and a room that absorbs nothing keeps a trace of its sound for ever.
 - One band of one source can have at most 9.2 joules in the building. A tick that would add more fails with `TooLoud`, and keeps failing, so the tool has to start again with a quieter plan. A noise that gives out more than that in a single tick is refused with the plan.
 - A loss factor is refused if 2π × hertz × factor × tick is over 1e18, since nothing of a joule would be left to count.
 - Of several mistakes in a plan, the first is reported, in the order of the plan's fields.

@@ -366,8 +366,31 @@ fn bedroom_level(watts: F64) -> F64 {
   simulation.loudness(bedroom)
 }
 
-test "with 1 ms ticks, rounding costs under 0.1 dB at the threshold of hearing" {
+test "with one source and 1 ms ticks, rounding costs under 0.1 dB at the threshold of hearing" {
   faint = bedroom_level(1e-9)
   expect faint < 0.0
   expect (bedroom_level(1e-3) - 60.0 - faint).abs() < 0.1
+}
+
+// Twenty sources reach a box room through six panels, and each of those paths is rounded apart.
+fn box_room_level(watts: F64) -> F64 {
+  var plan = Plan { ..two_flats(), tick_seconds: 0.001, junctions: [] }
+  plan.parts = [room(), Part { ..room(), shape: :room(10.0) }] + List.filled(6, plan.parts[wall])
+  for panel in 2..8 {
+    for from in [studio, bedroom] {
+      plan.junctions.push(Junction { from, to: panel, coupling: both_ways(1e-5, 1e-4) })
+    }
+  }
+
+  music = Noise { start: 0, ticks: 400, watts: [watts, watts] }
+  plan.sources = List.filled(20, Source { part: studio, noises: [music] })
+  var simulation = Simulation.new(plan)
+  simulation.run(400)
+  simulation.loudness(bedroom)
+}
+
+test "with many paths into a small room, rounding costs under 2 dB at 0 dB, and 0.05 dB at 20 dB" {
+  (level, most_error) = each((0.0, 2.0), (20.0, 0.05))
+  watts = 1e-3 * F64(10).pow((level - box_room_level(1e-3)) / 10.0)
+  expect (box_room_level(watts) - level).abs() < most_error
 }
