@@ -59,7 +59,7 @@ Even a release's header puts the `every pub method` claims of `Simulation` under
 
 ## What's checked at run time
 
-A failed check or a lack of memory aborts the process, unless the call is inside `noise_TRY`.
+A failed check or a lack of memory aborts the process, unless the call is inside `noise_TRY(NULL, …)`. If that stops a call that changes a simulation, don't use or free the simulation again. You can pass a `noise_Heap` in place of `NULL` to cap the memory, but then every call that changes or frees what it made needs a `noise_TRY` with that same heap. A plain call would corrupt memory.
 
 - **Counters.** The counts of ticks, the tallies and the sums over sources and noises are checked for overflow. It would take 2^63 steps of work or more to reach one.
 - **What C passes in.** A `kind` that isn't in its enum stops the call before the plan is looked at. Pointers and sizes can't be checked, so they have to be true.

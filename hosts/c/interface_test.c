@@ -1,5 +1,6 @@
 // Checks that plans, results and failures cross between C and the library intact.
 #include <math.h>
+#include <pthread.h>
 #include <stdio.h>
 #include <stdlib.h>
 #include <string.h>
@@ -138,10 +139,55 @@ static void test_a_bad_kind_stops_only_the_call(void) {
   EXPECT(noise_TRY(&heap, noise_Simulation_new(&plan)) == noise_PANICKED);
 }
 
+// With no heap, what noise_TRY makes can be used by plain calls. With one, it can't.
+static void test_a_simulation_from_a_try_with_no_heap_takes_plain_calls(void) {
+  double losses[] = {0.01}, power[] = {1e-3};
+  noise_Band bands[] = {{.hertz = 500}};
+  noise_Part parts[] = {{.shape = {.kind = noise_Shape_room, .room = 40}, .losses = LIST(losses)}};
+  noise_Noise noises[] = {{.start = 0, .ticks = 200, .watts = LIST(power)}};
+  noise_Source sources[] = {{.part = STUDIO, .noises = LIST(noises)}};
+  noise_Plan plan = {.tick_seconds = 0.01, .bands = LIST(bands), .parts = LIST(parts), .sources = LIST(sources)};
+
+  noise_SimulationOrBadPlan made;
+  EXPECT(noise_TRY(NULL, made = noise_Simulation_new(&plan)) == noise_RETURNED);
+  EXPECT(made.kind == noise_SimulationOrBadPlan_ok);
+  run(&made.ok, 10);
+  EXPECT(loudness(&made.ok, STUDIO) > 80);
+  noise_drop_Simulation(&made.ok);
+
+  parts[0].shape.kind = 7;
+  EXPECT(noise_TRY(NULL, noise_Simulation_new(&plan)) == noise_PANICKED);
+}
+
+// Reads a simulation that other threads are reading too, and runs one of its own to match.
+static void *read_and_run(void *shared) {
+  noise_Simulation own = start(1e-3);
+  run(&own, 100);
+  for (int i = 0; i < 10000; i++) {
+    EXPECT(loudness(shared, BEDROOM) == loudness(&own, BEDROOM));
+    noise_PathListOrNotARoom paths = noise_Simulation_ranked_paths(shared, STUDIO);
+    EXPECT(paths.kind == noise_PathListOrNotARoom_ok && paths.ok.size == 2 && paths.ok.data[0].joules == 1e-3);
+    noise_drop_PathList(&paths.ok);
+  }
+  noise_drop_Simulation(&own);
+  return NULL;
+}
+
+static void test_threads_can_read_one_simulation_at_once(void) {
+  noise_Simulation shared = start(1e-3);
+  run(&shared, 100);
+  pthread_t threads[4];
+  for (int i = 0; i < 4; i++) EXPECT(pthread_create(&threads[i], NULL, read_and_run, &shared) == 0);
+  for (int i = 0; i < 4; i++) EXPECT(pthread_join(threads[i], NULL) == 0);
+  noise_drop_Simulation(&shared);
+}
+
 int main(void) {
   test_sound_arrives_and_dies_away();
   test_paths_are_ranked();
   test_a_disturbance_is_reported();
   test_mistakes_come_back_as_failures();
   test_a_bad_kind_stops_only_the_call();
+  test_a_simulation_from_a_try_with_no_heap_takes_plain_calls();
+  test_threads_can_read_one_simulation_at_once();
 }
