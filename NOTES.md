@@ -1,10 +1,13 @@
 # Notes
 
 ## Open questions about the spec
-- **What counts as "delivered"?** Here it's all the energy that has entered the room, in all bands and unweighted. Energy that leaves and comes back counts again, which keeps a path's score in step with the loudness that it causes. A limit uses weighted loudness, so the top path may not be the one that's easiest to hear. Each path also gives its energy by band, for a tool that wants to weigh it.
-- **Must the ticks over a limit be in a row?** Here they must. One tick at or under the limit starts the count again, so separate footsteps don't add up to a disturbance.
+- **What counts as "delivered"?** Here it's all the energy that has entered the room, in all bands and unweighted. So the top path may not be the one that's easiest to hear, in two ways.
+  - A limit uses weighted loudness. A path that gives 20 dB(A) at 63 Hz outranks one that gives 39 dB(A) at 1 kHz. Each path also gives its energy by band, for a tool that wants to weigh it. The library could rank by weighted energy instead.
+  - Energy that leaves and comes back counts again, so a path scores more while the room is open to an echoing one. With a 6 m² opening to a tiled room, a neighbor who's 1.3 dB quieter outranks one who played for as long while it was shut. Counting only first arrivals would need a tag for each room.
+- **Must the ticks over a limit be in a row?** Here they must. One tick at or under the limit starts the count again, so separate footsteps don't add up to a disturbance. Ten minutes of steps at 71 dB, two a second, are over a 35 dB limit for 58% of the time, and are never reported if the limit asks for one second. The other reading is to count the loud ticks in some longer period.
 - **What's in a loss table?** Here it's a loss factor for each band, as in statistical energy analysis. The tool works those out from its materials, or from decibels of transmission loss.
 - **Is a `kind` that isn't in its enum "a mistake in a plan"?** Here it's a fault in the C program, like a bad pointer, and rule 6 doesn't cover it. Stet stops such a call before the library sees it, which aborts the tool unless it uses `noise_TRY`. To refuse it instead, a part's shape would have to become a plain number, which changes the C interface.
+- **How large a building, and how loud a source?** Memory is taken at the start for every path in every part, so the README's tower needs 900 MB and 0.6 s a tick if each of its 400 rooms has a source. A plan that's too large isn't refused, and can abort the tool. A source is limited to 9.2 joules a band, which is about 140 dB in a bedroom with short ticks, but 107 dB with ticks of a minute.
 - **How faint a sound has to be right?** Here, levels from 20 dB up are close to exact with ticks of 1 ms or more, but one near 0 dB can be out by a decibel or two (see "Other rules"). A finer count would take wider numbers, which cost time and memory and change `attojoules` in the C interface.
 
 ## Rules that must always hold

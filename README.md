@@ -36,7 +36,7 @@ Fill in a `noise_Plan` with the length of a tick, the bands, the parts (rooms an
 
 Test a result's `kind` before you use its `ok`. Don't use a simulation on one thread while another changes it.
 
-The method is statistical energy analysis, so it knows nothing of resonances or of where in a room someone stands. Steady levels don't depend on the tick, apart from rounding. For rises and decays, choose a tick that's well under the shortest reverberation time, such as 1 to 10 ms. Work and memory grow with the bands, the size of the building and the number of junctions at the sources' parts. The tower in hosts/c/tower.c, with 400 rooms, 5,400 junctions, 20 sources and 8 bands, takes about 30 ms a tick. Noises take memory but don't add to a tick's work, so a recording can have one for every tick.
+The method is statistical energy analysis, so it knows nothing of resonances or of where in a room someone stands. Steady levels don't depend on the tick, apart from rounding. For rises and decays, choose a tick that's well under the shortest reverberation time, such as 1 to 10 ms. A longer tick draws a decay out: one of half a second takes about 2% too long with 1 ms ticks, and 17% with 10 ms. Work and memory grow with the bands, the size of the building and the number of junctions at the sources' parts. The tower in hosts/c/tower.c, with 400 rooms, 5,400 junctions, 20 sources and 8 bands, takes about 30 ms a tick. Noises take memory but don't add to a tick's work, so a recording can have one for every tick.
 
 ## What's proved
 
@@ -44,9 +44,9 @@ These are proved of the Stet source, for every plan and every order of calls.
 
 - **With all sources silent, total energy never rises,** and the tick is never refused. Nothing but a tick changes the energy. This is about the exact count in attojoules, which `total_joules` turns into a double.
 - **A room with no connecting path receives exactly none.** If no chain of junctions leads from a source to a room in some band, none of that source's energy in that band enters it, and the ranking blames it for none. If that's so for every source, the band reads `-INFINITY`. If it's so in every band too, the room's loudness is `-INFINITY`, its ranking is empty, and it's never reported as disturbed. A junction breaks a chain if its loss factor in that direction has been 0 at every tick so far, as with a sealed door that no tick found open.
-- **Paths are ranked by the energy that they delivered.** Each path's tally for a room starts at 0, and a tick adds just the energy that enters the room by that path. A door leaves the tallies alone, and `restart_ranking` clears them and changes nothing else. The ranking lists each path with a tally above 0 once, the largest first, with ties in the order that NOTES.md gives. Its `attojoules`, `joules` and `joules_by_band` are those tallies. Turning attojoules into joules is only tested.
+- **Paths are ranked by the energy that they delivered.** Each path's tally for a room starts at 0, and a tick adds just the energy that enters the room by that path. That energy is unweighted, and counts again if it leaves and comes back, so the top path isn't always the loudest. A door leaves the tallies alone, and `restart_ranking` clears them and changes nothing else. The ranking lists each path with a tally above 0 once, the largest first, with ties in the order that NOTES.md gives. Its `attojoules`, `joules` and `joules_by_band` are those tallies. Turning attojoules into joules is only tested.
 - **Energy keeps its source, its first junction and its band.** No source gains more energy in a band than its own noises gave out in that band. Energy takes the tag of the junction by which it first leaves the source's part, and keeps it even if it comes back. Each part keeps and passes on exactly its shares, rounded down. Working out those shares from the loss tables is only tested, apart from a loss factor of 0 passing nothing.
-- **A disturbance is reported only after the limit has been exceeded for the chosen number of ticks** in a row, by the room's `loudness`. It's always reported then, once for each run, with its room, its first tick and that loudness. Each band's level is worked out from all the energy that the room holds in it. The decibel formulas and the weighting are only tested, apart from silence.
+- **A disturbance is reported only after the limit has been exceeded for the chosen number of ticks** in a row, by the room's `loudness`. It's always reported then, once for each run, with its room, its first tick and that loudness. Each band's level is worked out from all the energy that the room holds in it. Turning that into decibels, weighting the bands and adding them up are only tested, apart from silence.
 - **Finding what a source gives out in a tick takes no more steps with many noises than with one.** That counts a lookup in a hash table as a fixed cost. The speed of a whole run is only tested.
 - **A mistake is refused, and changes nothing.** A plan is refused just if it breaks a rule of `Plan.is_valid` in plan.stet, and the failure names an item that has a mistake. A call is refused just if its room isn't a room, its door isn't a door, or its tick would be too loud to count. Which flaw is named, and the formulas that decide whether a loss factor or a power is in range, are only tested.
 - **No plan or call makes the library's own code panic,** by a bad index, an overflow or a failed conversion, apart from the counters below.

@@ -14,7 +14,7 @@ import ./timetable { Timetable }
 import ./watch { Disturbance, Watch }
 
 // One band of this source would have more than 9.2 joules in the building, which is too much to
-// count. That's about 140 dB in a bedroom.
+// count. That's about 140 dB in a bedroom, or less with ticks that are longer than its decay.
 pub data TooLoud { source: Size }
 
 // The part is a panel, or isn't in the plan.
