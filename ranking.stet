@@ -127,6 +127,7 @@ pub fn rank(sounds: [List<Sound>], network: Network, room: Size) -> List<Path> {
       is_true(path, sounds, network, room) and path.source < source
     }
 
+    // Paths are collected in the order that breaks ties.
     invariant are_in_tie_order(paths)
     invariant every done in 0..source { has_all_from(paths, done, sounds[done], network, room) }
 
