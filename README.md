@@ -47,7 +47,6 @@ These are proved of the Stet source, for every plan and every order of calls.
 - **Paths are ranked by the energy that they delivered.** Each path's tally for a room starts at 0, and a tick adds just the energy that enters the room by that path. That energy is unweighted, and counts again if it leaves and comes back, so the top path isn't always the loudest. A door leaves the tallies alone, and `restart_ranking` clears them and changes nothing else. The ranking lists each path with a tally above 0 once, the largest first, with ties in the order that NOTES.md gives. Its `attojoules`, `joules` and `joules_by_band` are those tallies. Turning attojoules into joules is only tested.
 - **Energy keeps its source, its first junction and its band.** No source gains more energy in a band than its own noises gave out in that band. Energy takes the tag of the junction by which it first leaves the source's part, and keeps it even if it comes back. Each part keeps and passes on exactly its shares, rounded down. Working out those shares from the loss tables is only tested, apart from a loss factor of 0 passing nothing.
 - **A disturbance is reported only after the limit has been exceeded for the chosen number of ticks** in a row, by the room's `loudness`. It's always reported then, once for each run, with its room, its first tick and that loudness. Each band's level is worked out from all the energy that the room holds in it. Turning that into decibels, weighting the bands and adding them up are only tested, apart from silence.
-- **Finding what a source gives out in a tick takes no more steps with many noises than with one.** That counts a lookup in a hash table as a fixed cost. The speed of a whole run is only tested.
 - **A mistake is refused, and changes nothing.** A plan is refused just if it breaks a rule of `Plan.is_valid` in plan.stet, and the failure names an item that has a mistake. A call is refused just if its room isn't a room, its door isn't a door, or its tick would be too loud to count. Which flaw is named, and the formulas that decide whether a loss factor or a power is in range, are only tested.
 - **No plan or call makes the library's own code panic,** by a bad index, an overflow or a failed conversion, apart from the counters below.
 
@@ -67,4 +66,4 @@ A failed check or a lack of memory aborts the process, unless the call is inside
 
 ## What's only tested
 
-The shares that the loss tables give, with doors open and closed, and the step from watts to attojoules and on to decibels are tested against textbook values, and against a plain model on random buildings. So it's only tested that sound does get through where there's a path. None of this has been compared with a real building. The C interface is tested by the programs in hosts/c/. Stet's compiler, runtime and standard library are trusted.
+The shares that the loss tables give, with doors open and closed, and the step from watts to attojoules and on to decibels are tested against textbook values, and against a plain model on random buildings. So it's only tested that sound does get through where there's a path. None of this has been compared with a real building. The C interface is tested by the programs in hosts/c/, which also check that many noises don't slow a run. Stet's compiler, runtime and standard library are trusted.

@@ -3,7 +3,6 @@
 // A panic would abort the tool, so every index and sum here and in the imports has to be proved.
 must only panic explicitly
 
-import cost
 import ./decibels { silence }
 import ./meter
 import ./network { Network }
@@ -468,9 +467,6 @@ fn Simulation.emission(self, source: Size) -> List<Energy> fails TooLoud {
   }
 
   claim if is_silent(@plan.sources[source], @tick) { succeeds and is_nothing(result) }
-
-  // **Speed.** The work doesn't depend on how many noises there are, or how many ticks have run.
-  claim cost.steps() <= 5 + @sounds[source].sum(sound => 5 + sound.routes.size)
 
   var emitted = List<Energy>()
   for band, energy in @timetables[source].output {

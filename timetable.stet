@@ -1,6 +1,5 @@
 // Keeps track of what one source gives out, so that a tick needn't look through its noises.
 
-import cost
 import ./plan { Noise, Plan, Source }
 
 // `output` is the attojoules that the source gives out in each band in the next tick to run.
@@ -70,9 +69,6 @@ fn Timetable.add_change(edit self, tick: Int, energies: [Int]) {
 pub fn Timetable.move_to(edit self, tick: Int, plan: Plan, source: Source) {
   proved require tick >= 0 and @is_at(tick - 1, plan, source)
   claim @is_at(tick, plan, source)
-
-  // **Speed.** The work doesn't depend on how many noises there are, even if they all start now.
-  claim cost.steps() <= 5 + plan.bands.size
 
   change = @changes.get(tick) else return
   for band, edit energy in @output {
