@@ -34,6 +34,18 @@ pub data Source { part: Int, noises: List<Noise> }
 // A room is disturbed once it has been louder than `decibels` for `ticks` ticks in a row.
 pub data Limit { room: Int, decibels: F64, ticks: Int }
 
+// Listens to a room for `ticks` ticks from tick `start`. The room passes if its average loudness
+// isn't over `average_limit_db`, and it has no more than `events_allowed` events. An event is an
+// unbroken run of ticks that are louder than `event_level_db`.
+pub data Survey {
+  room: Int,
+  start: Int,
+  ticks: Int,
+  average_limit_db: F64,
+  event_level_db: F64,
+  events_allowed: Int,
+}
+
 pub data Plan {
   tick_seconds: F64,
   bands: List<Band>,
@@ -41,10 +53,18 @@ pub data Plan {
   junctions: List<Junction> = [],
   sources: List<Source> = [],
   limits: List<Limit> = [],
+  surveys: List<Survey> = [],
 }
 
 // Where a mistake is. A noise is reported under its source.
-pub type Item = plan | band(Size) | part(Size) | junction(Size) | source(Size) | limit(Size)
+pub type Item =
+  | plan
+  | band(Size)
+  | part(Size)
+  | junction(Size)
+  | source(Size)
+  | limit(Size)
+  | survey(Size)
 
 pub table Flaw    | message: Str {
   bad_tick        | "the tick must be a finite time above 0"
@@ -59,6 +79,7 @@ pub table Flaw    | message: Str {
   no_such_part    | "it names a part that isn't in the plan"
   joins_itself    | "it joins a part to itself"
   not_a_room      | "it must name a room"
+  bad_event_count | "it must allow 0 events or more"
 }
 
 pub data BadPlan { item: Item, flaw: Flaw }
@@ -72,6 +93,7 @@ export fn BadPlan.describe(self) -> Text {
     :junction(index) => "junction {index}"
     :source(index) => "source {index}"
     :limit(index) => "limit {index}"
+    :survey(index) => "survey {index}"
   }
 
   "{place}: {@flaw.message}"
@@ -179,7 +201,8 @@ pub spec fn Plan.is_valid(self) -> Bool {
     and (every part in @parts { part.is_valid(self) })
     and (every junction in @junctions { junction.is_valid(self) })
     and (every source in @sources { source.is_valid(self) })
-    and every limit in @limits { limit.is_valid(self) }
+    and (every limit in @limits { limit.is_valid(self) })
+    and every survey in @surveys { survey.is_valid(self) }
 }
 
 pub spec fn Plan.has_mistake_at(self, item: Item) -> Bool {
@@ -190,6 +213,7 @@ pub spec fn Plan.has_mistake_at(self, item: Item) -> Bool {
     :junction(index) => index < @junctions.size and not @junctions[index].is_valid(self)
     :source(index) => index < @sources.size and not @sources[index].is_valid(self)
     :limit(index) => index < @limits.size and not @limits[index].is_valid(self)
+    :survey(index) => index < @surveys.size and not @surveys[index].is_valid(self)
   }
 }
 
@@ -243,6 +267,15 @@ spec fn Limit.is_valid(self, plan: Plan) -> Bool {
   plan.is_room(@room) and @decibels.is_finite() and @ticks >= 1
 }
 
+spec fn Survey.is_valid(self, plan: Plan) -> Bool {
+  plan.is_room(@room)
+    and @start >= 0
+    and @ticks >= 1
+    and @average_limit_db.is_finite()
+    and @event_level_db.is_finite()
+    and @events_allowed >= 0
+}
+
 // Fails with the first mistake in the plan.
 pub fn Plan.check(self) fails BadPlan {
   claim succeeds == @is_valid()
@@ -256,6 +289,7 @@ pub fn Plan.check(self) fails BadPlan {
   for index, junction in @junctions { refuse(:junction(index), @junction_flaw(junction)) }
   for index, source in @sources { refuse(:source(index), @source_flaw(source)) }
   for index, limit in @limits { refuse(:limit(index), @limit_flaw(limit)) }
+  for index, survey in @surveys { refuse(:survey(index), @survey_flaw(survey)) }
 }
 
 fn refuse(item: Item, found: Flaw?) fails BadPlan {
@@ -322,4 +356,16 @@ fn Plan.limit_flaw(self, limit: Limit) -> Flaw? {
   if @room_volume(limit.room) is none { return :not_a_room }
   if not limit.decibels.is_finite() { return :bad_decibels }
   if limit.ticks < 1 { :bad_timing } else { none }
+}
+
+fn Plan.survey_flaw(self, survey: Survey) -> Flaw? {
+  claim (result is none) == survey.is_valid(self)
+
+  if @room_volume(survey.room) is none { return :not_a_room }
+  if survey.start < 0 or survey.ticks < 1 { return :bad_timing }
+  if not (survey.average_limit_db.is_finite() and survey.event_level_db.is_finite()) {
+    return :bad_decibels
+  }
+
+  if survey.events_allowed < 0 { :bad_event_count } else { none }
 }

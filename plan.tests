@@ -92,8 +92,35 @@ test "a limit needs a room, a level and at least one tick" {
   expect_refused(with_limit(bedroom, 30.0, 0), :limit(0), :bad_timing)
 }
 
+const night = Survey {
+  room: bedroom,
+  start: 0,
+  ticks: 1,
+  average_limit_db: 30.0,
+  event_level_db: -5.0,
+  events_allowed: 0,
+}
+
+test "a survey needs a room, a period, finite levels and a number of events" {
+  endless = Survey { ..night, start: Int.max_value(), ticks: Int.max_value() }
+  Plan { ..two_flats(), surveys: [night, night, endless] }.check()
+
+  not_finite = each(nan, F64.infinity(), -F64.infinity())
+  for (survey, flaw) in [
+    (Survey { ..night, room: each(wall, 9, -1) }, Flaw.not_a_room),
+    (Survey { ..night, start: -1 }, Flaw.bad_timing),
+    (Survey { ..night, ticks: 0 }, Flaw.bad_timing),
+    (Survey { ..night, average_limit_db: not_finite }, Flaw.bad_decibels),
+    (Survey { ..night, event_level_db: not_finite }, Flaw.bad_decibels),
+    (Survey { ..night, events_allowed: -1 }, Flaw.bad_event_count),
+  ] {
+    expect_refused(Plan { ..two_flats(), surveys: [night, survey] }, :survey(1), flaw)
+  }
+}
+
 test "of several mistakes, the first in the plan is reported" {
-  var plan = with_limit(wall, 30.0, 1)
+  var plan = Plan { ..with_limit(wall, 30.0, 1), surveys: [night, Survey { ..night, ticks: 0 }] }
+  expect_refused(plan, :limit(0), :not_a_room)
   plan.sources[0].part = -1
   expect_refused(plan, :source(0), :no_such_part)
   plan.junctions[3].to = -1
@@ -109,8 +136,8 @@ expect BadPlan { item: :junction(3), flaw: :joins_itself }.describe()
   == "junction 3: it joins a part to itself"
 
 test "a description begins with where the mistake is" {
-  items = [Item.plan, :band(1), :part(2), :source(4), :limit(5)]
-  for index, place in ["plan", "band 1", "part 2", "source 4", "limit 5"] {
+  items = [Item.plan, :band(1), :part(2), :source(4), :limit(5), :survey(6)]
+  for index, place in ["plan", "band 1", "part 2", "source 4", "limit 5", "survey 6"] {
     expect BadPlan { item: items[index], flaw: :bad_tick }.describe().starts_with("{place}: ")
   }
 }
