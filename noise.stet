@@ -9,6 +9,7 @@ import ./network { Network }
 import ./plan { BadPlan, Energy, Plan, Source, Tally, to_joules }
 import ./ranking { Path }
 import ./sound { Sound, all_fit }
+import ./surveyor { Reading, Surveyor }
 import ./timetable { Timetable }
 import ./watch { Disturbance, Watch }
 
@@ -21,6 +22,9 @@ pub data NotARoom { part: Int }
 
 // The junction has no `when_open`, or isn't in the plan.
 pub data NotADoor { junction: Int }
+
+// The plan has no survey at this position.
+pub data NotASurvey { survey: Int }
 
 // A building and the sound in it. `sounds` is by source and then by band. `doors` has what was open
 // at each tick so far.
@@ -36,6 +40,7 @@ pub type Simulation {
   timetables: List<Timetable>,
   sounds: List<List<Sound>>,
   watches: List<Watch>,
+  surveyors: List<Surveyor>,
   tick: Int = 0,
   doors: ProofOnly<List<List<Bool>>> = proof_only([]),
 }
@@ -146,7 +151,8 @@ export fn Simulation.new(plan: Plan) -> Simulation fails BadPlan {
   sounds = plan.sources.map(source => List.filled(plan.bands.size, Sound.new(network, source.part)))
   timetables = plan.sources.map(source => Timetable.new(plan, source))
   watches = plan.limits.map(limit => Watch.new(limit))
-  Simulation { plan, network, timetables, sounds, watches }
+  surveyors = plan.surveys.map(survey => Surveyor.new(survey))
+  Simulation { plan, network, timetables, sounds, watches, surveyors }
 }
 
 // Returns how many ticks have run, which is also the number of the next one.
@@ -259,6 +265,13 @@ export fn Simulation.restart_ranking(edit self) {
   }
 }
 
+// Returns what a survey has found in the ticks that it has counted so far. `survey` is its position
+// in the plan.
+export fn Simulation.read_survey(self, survey: Int) -> Reading fails NotASurvey {
+  found = @surveyors.get(survey) else fail NotASurvey { survey }
+  found.reading()
+}
+
 // Opens or closes a door, from the next tick on. What has already crossed it still arrives.
 export fn Simulation.set_door(edit self, junction: Int, is_open: Bool) fails NotADoor {
   claim succeeds == @plan.is_door(junction)
@@ -356,6 +369,7 @@ export fn Simulation.step(edit self) -> List<Disturbance> fails TooLoud {
   step_sounds(edit @sounds, @network, emissions)
 
   levels = @plan.limits.map(limit => meter.loudness(@plan, @sounds, limit.room))
+  for edit each in @surveyors { each.listen(@plan, @sounds, @tick) }
 
   @tick += 1
   for source, edit timetable in @timetables {

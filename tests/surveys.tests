@@ -1,0 +1,163 @@
+// Runs surveys of small buildings, whose answers the owner worked out.
+
+import ../decibels { silence }
+import ../noise { NotASurvey, Simulation, TooLoud }
+import ../plan { Band, Coupling, Junction, Limit, Noise, Part, Plan, Source, Survey }
+import ../surveyor { Reading }
+
+const wall = 0
+const vent = 1
+
+fn room(volume: F64) -> Part { Part { shape: :room(volume), losses: [0.07, 0.0044] } }
+
+fn both_ways(low: F64, high: F64) -> Coupling {
+  Coupling { forward: [low, high], backward: [low, high] }
+}
+
+fn playing(part: Int, start: Int, ticks: Int, watts: [F64]) -> Source {
+  Source { part, noises: [Noise { start, ticks, watts }] }
+}
+
+// Music plays in room 0 for 1,000 ticks, and reaches room 1 by a wall and a vent.
+fn music(surveys: [Survey]) -> Plan {
+  Plan {
+    tick_seconds: 0.01,
+    bands: [Band { hertz: 63.0, weighting_db: -26.2 }, Band { hertz: 1000.0, weighting_db: 0.0 }],
+    parts: [room(50.0), room(30.0)],
+    junctions: [
+      Junction { from: 0, to: 1, coupling: both_ways(1e-4, 1e-8) },
+      Junction { from: 0, to: 1, coupling: both_ways(1e-6, 1e-6) },
+    ],
+    sources: [playing(0, 0, 1000, [0.01, 0.001])],
+    surveys,
+  }
+}
+
+fn period(start: Int, ticks: Int) -> Survey {
+  Survey { room: 1, start, ticks, average_limit_db: 50.0, event_level_db: 55.0, events_allowed: 0 }
+}
+
+fn run_to(edit simulation: Simulation, tick: Int) {
+  while simulation.ticks_run() < tick { _ = simulation.step() }
+}
+
+fn after(ticks: Int, plan: Plan) -> Simulation {
+  var simulation = Simulation.new(plan)
+  run_to(edit simulation, ticks)
+  simulation
+}
+
+fn is_near(level: F64, expected: F64) -> Bool { (level - expected).abs() <= 0.01 }
+
+fn expect_silent(reading: Reading) {
+  expect reading.peak_db == silence and reading.peak is none
+  expect reading.ticks_over == 0 and reading.events == 0
+}
+
+test "the vent is what's heard, though the wall delivers more" {
+  var simulation = after(999, music([period(0, 1000)]))
+  expect simulation.read_survey(0).ticks == 999
+
+  run_to(edit simulation, 1000)
+  reading = simulation.read_survey(0)
+  expect is_near(reading.peak_db, 50.52) and reading.events == 0
+  expect simulation.ranked_paths(1).map(path => path.first_junction) == [wall, vent]
+}
+
+fn slam() -> Plan {
+  var plan = music([Survey { ..period(300, 200), average_limit_db: 52.0, events_allowed: 1 }])
+  plan.sources.push(playing(0, 400, 1, [0.0, 0.05]))
+  plan
+}
+
+test "a slam is one event, and the peak" {
+  var simulation = after(300, slam())
+  waiting = simulation.read_survey(0)
+  expect waiting.ticks == 0
+  expect_silent(waiting)
+
+  run_to(edit simulation, 402)
+  midway = simulation.read_survey(0)
+  expect midway.ticks == 102 and midway.ticks_over == 1 and midway.events == 1
+
+  run_to(edit simulation, 500)
+  reading = simulation.read_survey(0)
+  expect is_near(reading.peak_db, 57.44) and reading.peak?.tick == 404
+  expect reading.ticks == 200 and reading.ticks_over == 11 and reading.events == 1
+}
+
+test "a reading is the same long after its period, and if the ranking was restarted" {
+  reading = after(500, slam()).read_survey(0)
+  expect after(1200, slam()).read_survey(0) == reading
+
+  var restarted = after(450, slam())
+  restarted.restart_ranking()
+  run_to(edit restarted, 500)
+  expect restarted.read_survey(0) == reading
+}
+
+test "footsteps are events, though they're never a disturbance" {
+  var plan = music(
+    [(50.0, 119), (50.0, 120), (30.0, 10)].map(((average_limit_db, events_allowed)) => {
+      Survey { ..period(0, 6000), average_limit_db, event_level_db: 45.0, events_allowed }
+    })
+  )
+
+  plan.limits = [Limit { room: 1, decibels: 45.0, ticks: 100 }]
+  plan.sources[0].noises =
+    List.filled_by(120, step => { Noise { start: 50 * step, ticks: 2, watts: [0.0, 0.01] } })
+
+  var simulation = Simulation.new(plan)
+  for _ in 0..6000 { expect simulation.step().is_empty() }
+  for index in 0..3 {
+    reading = simulation.read_survey(index)
+    expect is_near(reading.peak_db, 52.43) and reading.ticks_over == 2040 and reading.events == 120
+  }
+}
+
+test "sound that's still ringing counts" {
+  reading = after(1030, music([Survey { ..period(1010, 20), event_level_db: 30.0 }])).read_survey(0)
+  expect is_near(reading.peak_db, 44.92) and reading.peak?.tick == 1010
+  expect reading.ticks_over == 18 and reading.events == 1
+}
+
+test "a room behind a sealed door is exactly silent until it opens" {
+  var plan = music([
+    Survey { ..period(0, 500), average_limit_db: -100.0, event_level_db: -100.0 },
+    period(500, 500),
+  ])
+
+  when_open = both_ways(0.001, 0.001)
+  plan.junctions = [Junction { from: 0, to: 1, coupling: both_ways(0.0, 0.0), when_open }]
+  var simulation = after(500, plan)
+  simulation.set_door(0, true)
+  run_to(edit simulation, 1000)
+
+  sealed = simulation.read_survey(0)
+  expect_silent(sealed)
+
+  open = simulation.read_survey(1)
+  expect open.ticks_over == 499 and open.events == 1
+}
+
+test "only a survey that's in the plan can be read" {
+  survey = each(2, -1, Int.min_value(), Int.max_value())
+  expect after(1, music([period(0, 1), period(0, 1)])).read_survey(survey) fails NotASurvey {
+    survey,
+  }
+}
+
+test "a period may end after the last tick that can be counted" {
+  simulation =
+    after(10, music([period(5, Int.max_value()), period(Int.max_value(), Int.max_value())]))
+  expect simulation.read_survey(0).ticks == 5 and simulation.read_survey(1).ticks == 0
+}
+
+test "a refused tick isn't counted" {
+  var plan = music([period(0, 11)])
+  plan.sources[0].noises += List.filled(2, Noise { start: 10, ticks: 1, watts: [0.0, 900.0] })
+  var simulation = after(10, plan)
+  before = simulation.read_survey(0)
+  for _ in 0..2 { expect simulation.step() fails TooLoud { source: 0 } }
+  expect before.ticks == 10 and simulation.read_survey(0) == before
+}
