@@ -43,9 +43,19 @@ pub fn loudness(plan: Plan, sounds: [List<Sound>], room: Int) -> F64 {
   proved require plan.is_valid() and can_read(plan, sounds, room)
   claim if every band in 0..plan.bands.size { is_spared(sounds, room, band) } { result == silence }
 
-  var levels = band_levels(plan, sounds, room)
+  weigh(plan, band_levels(plan, sounds, room))
+}
+
+// Weights a level for each band, and adds them up into a loudness.
+pub fn weigh(plan: Plan, take levels: List<F64>) -> F64 {
   for band, edit level in levels { level += plan.bands[band].weighting_db }
   decibels.combine(levels)
+}
+
+// Returns a room's average level in each band, from the energy that it held over `ticks` ticks.
+pub fn band_averages(plan: Plan, room: Int, by_band: [Tally], ticks: Int) -> List<F64> {
+  volume = plan.room_volume(room) else never
+  by_band.map(attojoules => decibels.average(attojoules, ticks, volume))
 }
 
 fn held_in(sounds: [List<Sound>], room: Size, band: Size) -> Tally {

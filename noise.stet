@@ -151,7 +151,7 @@ export fn Simulation.new(plan: Plan) -> Simulation fails BadPlan {
   sounds = plan.sources.map(source => List.filled(plan.bands.size, Sound.new(network, source.part)))
   timetables = plan.sources.map(source => Timetable.new(plan, source))
   watches = plan.limits.map(limit => Watch.new(limit))
-  surveyors = plan.surveys.map(survey => Surveyor.new(survey))
+  surveyors = plan.surveys.map(survey => Surveyor.new(survey, sounds))
   Simulation { plan, network, timetables, sounds, watches, surveyors }
 }
 
@@ -269,7 +269,7 @@ export fn Simulation.restart_ranking(edit self) {
 // in the plan.
 export fn Simulation.read_survey(self, survey: Int) -> Reading fails NotASurvey {
   found = @surveyors.get(survey) else fail NotASurvey { survey }
-  found.reading()
+  found.reading(@plan)
 }
 
 // Opens or closes a door, from the next tick on. What has already crossed it still arrives.

@@ -1,5 +1,6 @@
 // Carries out one of a plan's surveys. `sounds` is by source and then by band.
 
+import ./exposure { Exposure }
 import ./meter
 import ./peaks { Peaks }
 import ./plan { Plan, Survey }
@@ -8,14 +9,32 @@ import ./sound { Sound }
 // The first tick that had a survey's peak loudness.
 pub data Peak { tick: Int }
 
-// What a survey has found in the `ticks` ticks that it has counted so far. Levels are in decibels.
-// If it has heard nothing, they're all minus infinity, and there's no `peak`.
-pub data Reading { ticks: Int, peak_db: F64, peak: Peak?, ticks_over: Int, events: Int }
+// It's pending until the period's last tick has run.
+pub type Verdict = pending | passes | fails_on_average | fails_on_events | fails_on_both
 
-pub type Surveyor { pub readonly survey: Survey, pub readonly peaks: Peaks }
+// What a survey has found in the `ticks` ticks that it has counted so far. Levels are in decibels,
+// and all but `band_averages_db` are weighted. If it has heard nothing, they're all minus infinity,
+// and there's no `peak`.
+pub data Reading {
+  ticks: Int,
+  average_db: F64,
+  band_averages_db: List<F64>,
+  peak_db: F64,
+  peak: Peak?,
+  ticks_over: Int,
+  events: Int,
+  verdict: Verdict,
+}
 
-pub fn Surveyor.new(survey: Survey) -> Surveyor {
-  Surveyor { survey, peaks: Peaks.new(survey.event_level_db) }
+// `heard` is the energy that the room held, added up over the ticks that were counted.
+pub type Surveyor {
+  pub readonly survey: Survey,
+  pub readonly peaks: Peaks,
+  pub readonly heard: Exposure,
+}
+
+pub fn Surveyor.new(survey: Survey, sounds: [List<Sound>]) -> Surveyor {
+  Surveyor { survey, peaks: Peaks.new(survey.event_level_db), heard: Exposure.new(sounds) }
 }
 
 // Takes the sounds as they are after `tick`, and counts them if that's in the period.
@@ -23,20 +42,40 @@ pub fn Surveyor.listen(edit self, plan: Plan, sounds: [List<Sound>], tick: Int) 
   // The period's end may be too late to fit in an Int.
   if tick < @survey.start or tick - @survey.start >= @survey.ticks { return }
 
+  @heard.add(sounds, @survey.room)
   _ = @peaks.observe(meter.loudness(plan, sounds, @survey.room))
 }
 
-pub fn Surveyor.reading(self) -> Reading {
+pub fn Surveyor.reading(self, plan: Plan) -> Reading {
+  by_band = List.filled_by(plan.bands.size, band => @heard.in_band(band))
+  band_averages_db = meter.band_averages(plan, @survey.room, by_band, @peaks.ticks)
+  average_db = meter.weigh(plan, band_averages_db)
+
   Reading {
     ticks: @peaks.ticks,
+    average_db,
+    band_averages_db,
     peak_db: @peaks.highest,
     peak: @peak(),
     ticks_over: @peaks.ticks_over,
     events: @peaks.events,
+    verdict: @verdict(average_db),
   }
 }
 
 fn Surveyor.peak(self) -> Peak? {
   ticks_before = try @peaks.highest_at
   Peak { tick: @survey.start + ticks_before }
+}
+
+fn Surveyor.verdict(self, average_db: F64) -> Verdict {
+  if @peaks.ticks < @survey.ticks { return :pending }
+  judge(average_db > @survey.average_limit_db, @peaks.events > @survey.events_allowed)
+}
+
+table judge(is_too_loud: Bool, has_too_many_events: Bool) -> Verdict {
+  false | false => :passes
+  true  | false => :fails_on_average
+  false | true  => :fails_on_events
+  true  | true  => :fails_on_both
 }

@@ -3,7 +3,7 @@
 import ../decibels { silence }
 import ../noise { NotASurvey, Simulation, TooLoud }
 import ../plan { Band, Coupling, Junction, Limit, Noise, Part, Plan, Source, Survey }
-import ../surveyor { Reading }
+import ../surveyor { Reading, Verdict }
 
 const wall = 0
 const vent = 1
@@ -50,16 +50,19 @@ fn after(ticks: Int, plan: Plan) -> Simulation {
 fn is_near(level: F64, expected: F64) -> Bool { (level - expected).abs() <= 0.01 }
 
 fn expect_silent(reading: Reading) {
+  expect reading.average_db == silence and reading.band_averages_db == [silence, silence]
   expect reading.peak_db == silence and reading.peak is none
   expect reading.ticks_over == 0 and reading.events == 0
 }
 
 test "the vent is what's heard, though the wall delivers more" {
   var simulation = after(999, music([period(0, 1000)]))
-  expect simulation.read_survey(0).ticks == 999
+  expect simulation.read_survey(0).ticks == 999 and simulation.read_survey(0).verdict == :pending
 
   run_to(edit simulation, 1000)
   reading = simulation.read_survey(0)
+  expect is_near(reading.average_db, 50.48) and reading.verdict == :fails_on_average
+  expect is_near(reading.band_averages_db[0], 67.84) and is_near(reading.band_averages_db[1], 49.87)
   expect is_near(reading.peak_db, 50.52) and reading.events == 0
   expect simulation.ranked_paths(1).map(path => path.first_junction) == [wall, vent]
 }
@@ -73,7 +76,7 @@ fn slam() -> Plan {
 test "a slam is one event, and the peak" {
   var simulation = after(300, slam())
   waiting = simulation.read_survey(0)
-  expect waiting.ticks == 0
+  expect waiting.ticks == 0 and waiting.verdict == :pending
   expect_silent(waiting)
 
   run_to(edit simulation, 402)
@@ -82,6 +85,7 @@ test "a slam is one event, and the peak" {
 
   run_to(edit simulation, 500)
   reading = simulation.read_survey(0)
+  expect is_near(reading.average_db, 51.37) and reading.verdict == :passes
   expect is_near(reading.peak_db, 57.44) and reading.peak?.tick == 404
   expect reading.ticks == 200 and reading.ticks_over == 11 and reading.events == 1
 }
@@ -109,14 +113,17 @@ test "footsteps are events, though they're never a disturbance" {
 
   var simulation = Simulation.new(plan)
   for _ in 0..6000 { expect simulation.step().is_empty() }
-  for index in 0..3 {
+  for index, verdict in [Verdict.fails_on_events, :passes, :fails_on_both] {
     reading = simulation.read_survey(index)
+    expect is_near(reading.average_db, 45.93) and reading.verdict == verdict
+    expect reading.band_averages_db[0] == silence and is_near(reading.band_averages_db[1], 45.93)
     expect is_near(reading.peak_db, 52.43) and reading.ticks_over == 2040 and reading.events == 120
   }
 }
 
 test "sound that's still ringing counts" {
   reading = after(1030, music([Survey { ..period(1010, 20), event_level_db: 30.0 }])).read_survey(0)
+  expect is_near(reading.average_db, 39.44)
   expect is_near(reading.peak_db, 44.92) and reading.peak?.tick == 1010
   expect reading.ticks_over == 18 and reading.events == 1
 }
@@ -135,9 +142,52 @@ test "a room behind a sealed door is exactly silent until it opens" {
 
   sealed = simulation.read_survey(0)
   expect_silent(sealed)
+  expect sealed.verdict == :passes
 
   open = simulation.read_survey(1)
-  expect open.ticks_over == 499 and open.events == 1
+  expect is_near(open.average_db, 78.22) and open.ticks_over == 499 and open.events == 1
+}
+
+fn twins(survey: Survey) -> Plan {
+  Plan {
+    ..music([survey]),
+    junctions: [],
+    sources: List.filled(2, playing(1, 0, 100, [0.0, 1e-6])),
+  }
+}
+
+test "a level that's exactly at a limit or an event level isn't over it" {
+  first = after(100, twins(period(0, 100))).read_survey(0)
+  at = Survey {
+    ..period(0, 100),
+    average_limit_db: first.average_db,
+    event_level_db: first.peak_db,
+  }
+
+  reading = after(100, twins(at)).read_survey(0)
+  expect reading.ticks_over == 0 and reading.verdict == :passes
+
+  under = Survey {
+    ..at,
+    average_limit_db: at.average_limit_db.nextafter(silence),
+    event_level_db: at.event_level_db.nextafter(silence),
+  }
+
+  expect after(100, twins(under)).read_survey(0).verdict == :fails_on_both
+}
+
+test "a survey can add up more energy than the building can hold at once" {
+  // Nothing is absorbed, so the room holds 9 joules in each band at every tick.
+  simulation = after(1000, Plan {
+    ..music([period(0, 1000)]),
+    parts: List.filled(2, Part { ..room(30.0), losses: [0.0, 0.0] }),
+    junctions: [],
+    sources: [playing(1, 0, 1, [900.0, 900.0])],
+  })
+
+  reading = simulation.read_survey(0)
+  expect reading.average_db == simulation.loudness(1) and reading.peak?.tick == 0
+  expect reading.band_averages_db == simulation.band_levels(1)
 }
 
 test "only a survey that's in the plan can be read" {
@@ -151,6 +201,7 @@ test "a period may end after the last tick that can be counted" {
   simulation =
     after(10, music([period(5, Int.max_value()), period(Int.max_value(), Int.max_value())]))
   expect simulation.read_survey(0).ticks == 5 and simulation.read_survey(1).ticks == 0
+  expect [0, 1].all(survey => simulation.read_survey(survey).verdict == :pending)
 }
 
 test "a refused tick isn't counted" {
@@ -159,5 +210,5 @@ test "a refused tick isn't counted" {
   var simulation = after(10, plan)
   before = simulation.read_survey(0)
   for _ in 0..2 { expect simulation.step() fails TooLoud { source: 0 } }
-  expect before.ticks == 10 and simulation.read_survey(0) == before
+  expect before.ticks == 10 and before.verdict == :pending and simulation.read_survey(0) == before
 }
