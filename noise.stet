@@ -269,7 +269,7 @@ export fn Simulation.restart_ranking(edit self) {
 // in the plan.
 export fn Simulation.read_survey(self, survey: Int) -> Reading fails NotASurvey {
   found = @surveyors.get(survey) else fail NotASurvey { survey }
-  found.reading(@plan)
+  found.reading(@plan, @network)
 }
 
 // Opens or closes a door, from the next tick on. What has already crossed it still arrives.

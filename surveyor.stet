@@ -1,20 +1,22 @@
 // Carries out one of a plan's surveys. `sounds` is by source and then by band.
 
 import ./exposure { Exposure }
+import ./hearing { HeardPath }
 import ./meter
+import ./network { Network }
 import ./peaks { Peaks }
 import ./plan { Plan, Survey }
 import ./sound { Sound }
 
-// The first tick that had a survey's peak loudness.
-pub data Peak { tick: Int }
+// The first tick that had a survey's peak loudness, and the path that was heard most in that tick.
+pub data Peak { tick: Int, source: Size, first_junction: Size? }
 
 // It's pending until the period's last tick has run.
 pub type Verdict = pending | passes | fails_on_average | fails_on_events | fails_on_both
 
 // What a survey has found in the `ticks` ticks that it has counted so far. Levels are in decibels,
 // and all but `band_averages_db` are weighted. If it has heard nothing, they're all minus infinity,
-// and there's no `peak`.
+// and there's no `peak` and no path. `paths` has the most heard first.
 pub data Reading {
   ticks: Int,
   average_db: F64,
@@ -23,18 +25,22 @@ pub data Reading {
   peak: Peak?,
   ticks_over: Int,
   events: Int,
+  paths: List<HeardPath>,
   verdict: Verdict,
 }
 
 // `heard` is the energy that the room held, added up over the ticks that were counted.
+// `at_peak` is what it held in the peak's tick alone.
 pub type Surveyor {
   pub readonly survey: Survey,
   pub readonly peaks: Peaks,
   pub readonly heard: Exposure,
+  pub readonly at_peak: Exposure,
 }
 
 pub fn Surveyor.new(survey: Survey, sounds: [List<Sound>]) -> Surveyor {
-  Surveyor { survey, peaks: Peaks.new(survey.event_level_db), heard: Exposure.new(sounds) }
+  nothing = Exposure.new(sounds)
+  Surveyor { survey, peaks: Peaks.new(survey.event_level_db), heard: nothing, at_peak: nothing }
 }
 
 // Takes the sounds as they are after `tick`, and counts them if that's in the period.
@@ -43,12 +49,14 @@ pub fn Surveyor.listen(edit self, plan: Plan, sounds: [List<Sound>], tick: Int) 
   if tick < @survey.start or tick - @survey.start >= @survey.ticks { return }
 
   @heard.add(sounds, @survey.room)
-  _ = @peaks.observe(meter.loudness(plan, sounds, @survey.room))
+  if @peaks.observe(meter.loudness(plan, sounds, @survey.room)) {
+    @at_peak.clear()
+    @at_peak.add(sounds, @survey.room)
+  }
 }
 
-pub fn Surveyor.reading(self, plan: Plan) -> Reading {
-  by_band = List.filled_by(plan.bands.size, band => @heard.in_band(band))
-  band_averages_db = meter.band_averages(plan, @survey.room, by_band, @peaks.ticks)
+pub fn Surveyor.reading(self, plan: Plan, network: Network) -> Reading {
+  band_averages_db = meter.band_averages(plan, @survey.room, @heard.by_band(plan), @peaks.ticks)
   average_db = meter.weigh(plan, band_averages_db)
 
   Reading {
@@ -56,16 +64,23 @@ pub fn Surveyor.reading(self, plan: Plan) -> Reading {
     average_db,
     band_averages_db,
     peak_db: @peaks.highest,
-    peak: @peak(),
+    peak: @peak(plan, network),
     ticks_over: @peaks.ticks_over,
     events: @peaks.events,
+    paths: hearing.rank(@heard, @peaks.ticks, plan, network, @survey.room),
     verdict: @verdict(average_db),
   }
 }
 
-fn Surveyor.peak(self) -> Peak? {
+fn Surveyor.peak(self, plan: Plan, network: Network) -> Peak? {
   ticks_before = try @peaks.highest_at
-  Peak { tick: @survey.start + ticks_before }
+  paths = hearing.rank(@at_peak, 1, plan, network, @survey.room)
+  top = paths.first() else panic("a room that isn't silent holds some path's energy")
+  Peak {
+    tick: @survey.start + ticks_before,
+    source: top.source,
+    first_junction: top.first_junction,
+  }
 }
 
 fn Surveyor.verdict(self, average_db: F64) -> Verdict {

@@ -3,7 +3,7 @@
 import ../decibels { silence }
 import ../noise { NotASurvey, Simulation, TooLoud }
 import ../plan { Band, Coupling, Junction, Limit, Noise, Part, Plan, Source, Survey }
-import ../surveyor { Reading, Verdict }
+import ../surveyor { Peak, Reading, Verdict }
 
 const wall = 0
 const vent = 1
@@ -49,9 +49,19 @@ fn after(ticks: Int, plan: Plan) -> Simulation {
 
 fn is_near(level: F64, expected: F64) -> Bool { (level - expected).abs() <= 0.01 }
 
+// Each is a source, a first junction and a share.
+fn expect_paths(reading: Reading, expected: [(Int, Int?, F64)]) {
+  expect reading.paths.size == expected.size
+  for rank, (source, first_junction, share) in expected {
+    path = reading.paths[rank]
+    expect path.source == source and path.first_junction == first_junction
+    expect (path.share - share).abs() <= 0.001
+  }
+}
+
 fn expect_silent(reading: Reading) {
   expect reading.average_db == silence and reading.band_averages_db == [silence, silence]
-  expect reading.peak_db == silence and reading.peak is none
+  expect reading.peak_db == silence and reading.peak is none and reading.paths.is_empty()
   expect reading.ticks_over == 0 and reading.events == 0
 }
 
@@ -64,6 +74,8 @@ test "the vent is what's heard, though the wall delivers more" {
   expect is_near(reading.average_db, 50.48) and reading.verdict == :fails_on_average
   expect is_near(reading.band_averages_db[0], 67.84) and is_near(reading.band_averages_db[1], 49.87)
   expect is_near(reading.peak_db, 50.52) and reading.events == 0
+  expect_paths(reading, [(0, vent, 0.862), (0, wall, 0.138)])
+  expect is_near(reading.paths[0].average_db, 49.84) and is_near(reading.paths[1].average_db, 41.88)
   expect simulation.ranked_paths(1).map(path => path.first_junction) == [wall, vent]
 }
 
@@ -86,8 +98,10 @@ test "a slam is one event, and the peak" {
   run_to(edit simulation, 500)
   reading = simulation.read_survey(0)
   expect is_near(reading.average_db, 51.37) and reading.verdict == :passes
-  expect is_near(reading.peak_db, 57.44) and reading.peak?.tick == 404
+  expect is_near(reading.peak_db, 57.44)
+  expect reading.peak == Peak { tick: 404, source: 1, first_junction: vent }
   expect reading.ticks == 200 and reading.ticks_over == 11 and reading.events == 1
+  expect_paths(reading, [(0, vent, 0.708), (1, vent, 0.177), (0, wall, 0.113), (1, wall, 0.002)])
 }
 
 test "a reading is the same long after its period, and if the ranking was restarted" {
@@ -126,6 +140,7 @@ test "sound that's still ringing counts" {
   expect is_near(reading.average_db, 39.44)
   expect is_near(reading.peak_db, 44.92) and reading.peak?.tick == 1010
   expect reading.ticks_over == 18 and reading.events == 1
+  expect_paths(reading, [(0, vent, 0.863), (0, wall, 0.137)])
 }
 
 test "a room behind a sealed door is exactly silent until it opens" {
@@ -146,6 +161,31 @@ test "a room behind a sealed door is exactly silent until it opens" {
 
   open = simulation.read_survey(1)
   expect is_near(open.average_db, 78.22) and open.ticks_over == 499 and open.events == 1
+  expect_paths(open, [(0, 0, 1.0)])
+}
+
+test "an echoing room misleads the ranking, but not a survey" {
+  var simulation = after(500, Plan {
+    ..music([period(0, 1000)]),
+    parts: [room(50.0), room(30.0), Part { shape: :room(10.0), losses: [0.007, 0.00044] }],
+    junctions: [
+      Junction { from: 0, to: 1, coupling: both_ways(1e-6, 1e-6) },
+      Junction {
+        from: 1,
+        to: 2,
+        coupling: both_ways(0.0, 0.0),
+        when_open: Coupling { forward: [0.04, 0.0027], backward: [0.12, 0.0081] },
+      },
+    ],
+    sources: [playing(0, 0, 400, [0.0, 0.001]), playing(0, 500, 400, [0.0, 0.0008])],
+  })
+
+  simulation.set_door(1, true)
+  run_to(edit simulation, 1000)
+  reading = simulation.read_survey(0)
+  expect_paths(reading, [(0, 0, 0.563), (1, 0, 0.437)])
+  expect is_near(reading.paths[0].average_db, 45.89) and is_near(reading.paths[1].average_db, 44.78)
+  expect simulation.ranked_paths(1).map(path => path.source) == [1, 0]
 }
 
 fn twins(survey: Survey) -> Plan {
@@ -154,6 +194,66 @@ fn twins(survey: Survey) -> Plan {
     junctions: [],
     sources: List.filled(2, playing(1, 0, 100, [0.0, 1e-6])),
   }
+}
+
+test "sources that tie in the room itself are in their order" {
+  reading = after(100, twins(period(0, 100))).read_survey(0)
+  expect_paths(reading, [(0, none, 0.5), (1, none, 0.5)])
+  expect reading.peak is some(Peak { source: 0, first_junction: none, .. })
+}
+
+test "paths that tie are in the order of their sources, then direct, then of their junctions" {
+  // Each clap is 4 attojoules. Two ticks later, 1 has never left, and 1 is back by each junction.
+  gap = Junction {
+    from: 1,
+    to: 0,
+    coupling: Coupling { forward: [0.0, 0.02], backward: [0.0, 1e15] },
+  }
+
+  var plan = Plan { ..twins(period(2, 1)), junctions: [gap, gap] }
+  for edit part in plan.parts { part.losses = [0.0, 0.0] }
+  plan.sources = List.filled(2, playing(1, 0, 1, [0.0, 4e-16]))
+  reading = after(3, plan).read_survey(0)
+  expect reading.paths.map(path => (path.source, path.first_junction))
+    == [(0, none), (0, 0), (0, 1), (1, none), (1, 0), (1, 1)]
+  expect reading.paths.all(path => path.share == 1.0 / 6.0)
+  expect reading.peak == Peak { tick: 2, source: 0, first_junction: none }
+}
+
+test "paths with the same weighted energy tie, however it's spread over the bands" (
+  low: u32,
+  middle: u32,
+  high: u32,
+) {
+  watts = [low, middle, high].map(steps => (F64(steps) + 1.0) * 1e-7)
+  reading = after(7, Plan {
+    tick_seconds: 0.01,
+    bands: List.filled(3, Band { hertz: 500.0, weighting_db: -3.2 }),
+    parts: List.filled(2, Part { shape: :room(30.0), losses: [0.1, 0.1, 0.1] }),
+    sources: [playing(1, 0, 7, watts[..]), playing(1, 0, 7, watts[..].reversed())],
+    surveys: [period(0, 7)],
+  }).read_survey(0)
+
+  expect reading.paths.map(path => (path.source, path.share)) == [(0, 0.5), (1, 0.5)]
+  expect reading.peak?.source == 0
+}
+
+test "shares and their order are right however high or low the weightings are" {
+  weighting_db = each(-F64.max_value(), -4000.0, 4000.0, F64.max_value())
+  var plan = twins(period(0, 100))
+  plan.sources[1].noises[0].watts = [0.0, 3e-6]
+  plan.bands[0].weighting_db = each(weighting_db, -weighting_db)
+  plan.bands[1].weighting_db = weighting_db
+  expect_paths(after(100, plan).read_survey(0), [(1, none, 0.75), (0, none, 0.25)])
+}
+
+test "paths that are too faint to have a share are still listed, and in order" {
+  var plan = twins(period(0, 100))
+  plan.bands[0].weighting_db = -9999.0
+  plan.sources = [playing(1, 0, 100, [1.0, 0.0]), playing(1, 0, 100, [2.0, 0.0]), plan.sources[0]]
+  reading = after(100, plan).read_survey(0)
+  expect_paths(reading, [(2, none, 1.0), (1, none, 0.0), (0, none, 0.0)])
+  expect is_near(reading.paths[1].average_db - reading.paths[2].average_db, 3.01)
 }
 
 test "a level that's exactly at a limit or an event level isn't over it" {
