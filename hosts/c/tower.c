@@ -1,5 +1,7 @@
 // Times a tower of 400 rooms, 1,200 panels and 5,400 junctions, with 20 sources in 8 bands and a
-// limit on every room. It also checks that the energy never rises once the sources have stopped.
+// limit on every room. It also checks that the energy never rises once the sources have stopped,
+// and that a survey in every room at most doubles the time.
+#include <math.h>
 #include <stdio.h>
 #include <stdlib.h>
 #include <time.h>
@@ -8,7 +10,7 @@
 // Each cell of the tower has a room, the floor under it, and two of its walls.
 enum { WIDTH = 5, DEPTH = 4, STORIES = 20, CELLS = WIDTH * DEPTH * STORIES };
 enum { ROOM, FLOOR, EAST_WALL, NORTH_WALL, PARTS_PER_CELL };
-enum { BANDS = 8, SOURCES = 20, LOUD_TICKS = 100, QUIET_TICKS = 100 };
+enum { BANDS = 8, SOURCES = 20, LOUD_TICKS = 100, QUIET_TICKS = 100, TICKS = LOUD_TICKS + QUIET_TICKS };
 
 static noise_Part parts[CELLS * PARTS_PER_CELL];
 static noise_Junction junctions[CELLS * 15];
@@ -48,6 +50,44 @@ static void expect(bool is_true, const char *what) {
   exit(1);
 }
 
+typedef struct {
+  noise_Simulation simulation;
+  size_t disturbances;
+  double seconds;
+} Run;
+
+static Run start(const noise_Plan *plan) {
+  noise_SimulationOrBadPlan made = noise_Simulation_new(plan);
+  expect(made.kind == noise_SimulationOrBadPlan_ok, "the plan is accepted");
+  return (Run){.simulation = made.ok};
+}
+
+static void step(Run *run, int tick) {
+  clock_t began = clock();
+  double before = noise_Simulation_total_joules(&run->simulation);
+  noise_DisturbanceListOrTooLoud reports = noise_Simulation_step(&run->simulation);
+  expect(reports.kind == noise_DisturbanceListOrTooLoud_ok, "the tick runs");
+  expect(tick < LOUD_TICKS || noise_Simulation_total_joules(&run->simulation) <= before, "the energy doesn't rise");
+  run->disturbances += reports.ok.size;
+  noise_drop_DisturbanceList(&reports.ok);
+  run->seconds += (double)(clock() - began) / CLOCKS_PER_SEC;
+}
+
+static void check_readings(const noise_Simulation *simulation) {
+  int passes = 0;
+  for (int cell = 0; cell < CELLS; cell++) {
+    noise_ReadingOrNotASurvey reading = noise_Simulation_read_survey(simulation, cell);
+    expect(reading.kind == noise_ReadingOrNotASurvey_ok && reading.ok.verdict != noise_Verdict_pending, "each survey ends");
+    passes += reading.ok.verdict == noise_Verdict_passes;
+
+    double shares = 0;
+    for (size_t i = 0; i < reading.ok.paths.size; i++) shares += reading.ok.paths.data[i].share;
+    expect(fabs(shares - reading.ok.peak.is_some) < 1e-12, "the shares add up to 1, unless the room was silent");
+    noise_drop_Reading(&reading.ok);
+  }
+  expect(passes > 0 && passes < CELLS, "some rooms pass, but not all");
+}
+
 int main(void) {
   noise_Band bands[BANDS];
   for (int band = 0; band < BANDS; band++) {
@@ -62,38 +102,41 @@ int main(void) {
   }
 
   static noise_Limit limits[CELLS];
+  static noise_Survey surveys[CELLS];
   for (int cell = 0; cell < CELLS; cell++) {
     add_cell(cell);
     limits[cell] = (noise_Limit){.room = cell * PARTS_PER_CELL, .decibels = 45, .ticks = 50};
+    surveys[cell] = (noise_Survey){.room = cell * PARTS_PER_CELL, .ticks = TICKS, .average_limit_db = 40, .event_level_db = 45};
   }
 
   noise_Noise music = {.start = 0, .ticks = LOUD_TICKS, .watts = table(watts)};
   noise_Source sources[SOURCES];
   for (int i = 0; i < SOURCES; i++) sources[i] = (noise_Source){.part = i * 21 * PARTS_PER_CELL, .noises = {&music, 1, 0}};
 
-  noise_SimulationOrBadPlan made = noise_Simulation_new(&(noise_Plan){
+  noise_Plan plan = {
     .tick_seconds = 0.01,
     .bands = {bands, BANDS, 0},
     .parts = {parts, CELLS * PARTS_PER_CELL, 0},
     .junctions = {junctions, junction_count, 0},
     .sources = {sources, SOURCES, 0},
     .limits = {limits, CELLS, 0},
-  });
-  expect(made.kind == noise_SimulationOrBadPlan_ok, "the plan is accepted");
+  };
+  Run plain = start(&plan);
+  plan.surveys = (noise_SurveyList){surveys, CELLS, 0};
+  Run surveyed = start(&plan);
 
-  size_t disturbances = 0;
-  clock_t start = clock();
-  for (int tick = 0; tick < LOUD_TICKS + QUIET_TICKS; tick++) {
-    double before = noise_Simulation_total_joules(&made.ok);
-    noise_DisturbanceListOrTooLoud reports = noise_Simulation_step(&made.ok);
-    expect(reports.kind == noise_DisturbanceListOrTooLoud_ok, "the tick runs");
-    expect(tick < LOUD_TICKS || noise_Simulation_total_joules(&made.ok) <= before, "the energy doesn't rise");
-    disturbances += reports.ok.size;
-    noise_drop_DisturbanceList(&reports.ok);
+  // They take turns, so that a busy machine slows both alike.
+  for (int tick = 0; tick < TICKS; tick++) {
+    step(&plain, tick);
+    step(&surveyed, tick);
   }
 
-  double milliseconds = 1000.0 * (clock() - start) / CLOCKS_PER_SEC / (LOUD_TICKS + QUIET_TICKS);
-  printf("%zu junctions, %zu disturbances, %.1f ms a tick\n", junction_count, disturbances, milliseconds);
-  expect(disturbances > SOURCES && disturbances < CELLS, "some neighbors are disturbed, but not all");
-  noise_drop_Simulation(&made.ok);
+  printf("%zu junctions, %zu disturbances, %.1f ms a tick, or %.1f ms with surveys\n", junction_count,
+         plain.disturbances, 1000 * plain.seconds / TICKS, 1000 * surveyed.seconds / TICKS);
+  expect(plain.disturbances > SOURCES && plain.disturbances < CELLS, "some neighbors are disturbed, but not all");
+  expect(surveyed.disturbances == plain.disturbances, "surveys change no report");
+  expect(surveyed.seconds <= 2 * plain.seconds, "a survey in each room at most doubles the time");
+  check_readings(&surveyed.simulation);
+  noise_drop_Simulation(&plain.simulation);
+  noise_drop_Simulation(&surveyed.simulation);
 }
