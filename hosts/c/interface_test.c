@@ -31,6 +31,11 @@ static noise_SimulationOrBadPlan build(int64_t far_side, double watts) {
   noise_Noise noises[] = {{.start = 0, .ticks = 200, .watts = LIST(power)}};
   noise_Source sources[] = {{.part = STUDIO, .noises = LIST(noises)}};
   noise_Limit limits[] = {{.room = STUDIO, .decibels = 50, .ticks = 150}};
+  noise_Survey surveys[] = {
+    {.room = STUDIO, .start = 10, .ticks = 90, .average_limit_db = 99, .event_level_db = 50, .events_allowed = 0},
+    {.room = SEALED_ROOM, .ticks = 100},
+    {.room = BEDROOM, .ticks = INT64_MAX},
+  };
   noise_Plan plan = {
     .tick_seconds = 0.01,
     .bands = LIST(bands),
@@ -38,6 +43,7 @@ static noise_SimulationOrBadPlan build(int64_t far_side, double watts) {
     .junctions = LIST(junctions),
     .sources = LIST(sources),
     .limits = LIST(limits),
+    .surveys = LIST(surveys),
   };
   return noise_Simulation_new(&plan);
 }
@@ -109,6 +115,47 @@ static void test_a_disturbance_is_reported(void) {
   noise_drop_Simulation(&simulation);
 }
 
+static noise_Reading read_survey(const noise_Simulation *simulation, int64_t survey) {
+  noise_ReadingOrNotASurvey reading = noise_Simulation_read_survey(simulation, survey);
+  EXPECT(reading.kind == noise_ReadingOrNotASurvey_ok);
+  return reading.ok;
+}
+
+static void test_surveys_are_read(void) {
+  noise_Simulation simulation = start(1e-3);
+  run(&simulation, 100);
+  noise_Reading loud = read_survey(&simulation, 0);
+  EXPECT(loud.ticks == 90 && loud.ticks_over == 90 && loud.events == 1 && loud.verdict == noise_Verdict_fails_on_events);
+  EXPECT(loud.peak_db == loudness(&simulation, STUDIO) && loud.peak_db - 0.1 < loud.average_db && loud.average_db < loud.peak_db);
+  EXPECT(loud.band_averages_db.size == 1 && loud.band_averages_db.data[0] - 3 == loud.average_db);
+  EXPECT(loud.peak.is_some && loud.peak.value.tick == 99 && !loud.peak.value.first_junction.is_some);
+  EXPECT(loud.paths.size == 2 && loud.paths.data[0].share > 0.99 && loud.paths.data[1].first_junction.is_some);
+  noise_drop_Reading(&loud);
+
+  noise_Reading silent = read_survey(&simulation, 1);
+  EXPECT(silent.average_db == -INFINITY && silent.peak_db == -INFINITY && !silent.peak.is_some);
+  EXPECT(silent.paths.size == 0 && silent.verdict == noise_Verdict_passes);
+  noise_drop_Reading(&silent);
+
+  noise_ReadingOrNotASurvey missing = noise_Simulation_read_survey(&simulation, 3);
+  EXPECT(missing.kind == noise_ReadingOrNotASurvey_failed && missing.failed.survey == 3);
+  noise_drop_Simulation(&simulation);
+}
+
+// Keeping even one bit for each tick would take more than this heap has.
+static void test_a_night_is_surveyed_in_a_small_heap(void) {
+  enum { NIGHT = 8 * 3600 * 100 };
+  noise_Heap heap = {.limit = 256 * 1024};
+  static noise_Simulation simulation;
+  static noise_Reading night;
+  EXPECT(noise_TRY(&heap, simulation = start(1e-3)) == noise_RETURNED);
+  EXPECT(noise_TRY(&heap, run(&simulation, NIGHT)) == noise_RETURNED);
+  EXPECT(noise_TRY(&heap, night = read_survey(&simulation, 2)) == noise_RETURNED);
+  EXPECT(night.ticks == NIGHT && night.events == 1);
+  EXPECT(noise_TRY(&heap, noise_drop_Reading(&night)) == noise_RETURNED);
+  EXPECT(noise_TRY(&heap, noise_drop_Simulation(&simulation)) == noise_RETURNED);
+}
+
 static void test_mistakes_come_back_as_failures(void) {
   noise_SimulationOrBadPlan made = build(99, 1e-3);
   EXPECT(made.kind == noise_SimulationOrBadPlan_failed && made.failed.flaw == noise_Flaw_no_such_part);
@@ -168,6 +215,9 @@ static void *read_and_run(void *shared) {
     noise_PathListOrNotARoom paths = noise_Simulation_ranked_paths(shared, STUDIO);
     EXPECT(paths.kind == noise_PathListOrNotARoom_ok && paths.ok.size == 2 && paths.ok.data[0].joules == 1e-3);
     noise_drop_PathList(&paths.ok);
+    noise_Reading reading = read_survey(shared, 0);
+    EXPECT(reading.ticks == 90 && reading.paths.size == 2 && reading.peak_db == loudness(&own, STUDIO));
+    noise_drop_Reading(&reading);
   }
   noise_drop_Simulation(&own);
   return NULL;
@@ -186,6 +236,8 @@ int main(void) {
   test_sound_arrives_and_dies_away();
   test_paths_are_ranked();
   test_a_disturbance_is_reported();
+  test_surveys_are_read();
+  test_a_night_is_surveyed_in_a_small_heap();
   test_mistakes_come_back_as_failures();
   test_a_bad_kind_stops_only_the_call();
   test_a_simulation_from_a_try_with_no_heap_takes_plain_calls();
