@@ -13,6 +13,14 @@ static const char *const path_names[JUNCTIONS] = {
   [INTO_WALL] = "the party wall", [INTO_FLOOR] = "the floor", [LIVING_ROOM_DOOR] = "the hall",
 };
 
+static const char *const verdicts[] = {
+  [noise_Verdict_pending] = "Pending",
+  [noise_Verdict_passes] = "Passes",
+  [noise_Verdict_fails_on_average] = "Fails on average",
+  [noise_Verdict_fails_on_events] = "Fails on events",
+  [noise_Verdict_fails_on_both] = "Fails on average and on events",
+};
+
 static noise_Band bands[BANDS] = {
   {.hertz = 250, .weighting_db = -8.6},
   {.hertz = 500, .weighting_db = -3.2},
@@ -99,6 +107,10 @@ static noise_Simulation build(double wall_thickness, double floor_joint_db) {
   noise_Noise music = {.start = 0, .ticks = 6 * TICKS_PER_SECOND, .watts = table(&tables, 0.15, 1)};
   noise_Source stereo = {.part = LIVING_ROOM, .noises = {&music, 1, 0}};
   noise_Limit sleep = {.room = BEDROOM, .decibels = 35, .ticks = TICKS_PER_SECOND};
+  noise_Survey rules = {
+    .room = BEDROOM, .start = 0, .ticks = 2 * TICKS_PER_SECOND,
+    .average_limit_db = 30, .event_level_db = 45, .events_allowed = 0,
+  };
   noise_Plan plan = {
     .tick_seconds = 1.0 / TICKS_PER_SECOND,
     .bands = {bands, BANDS, 0},
@@ -106,6 +118,7 @@ static noise_Simulation build(double wall_thickness, double floor_joint_db) {
     .junctions = {junctions, JUNCTIONS, 0},
     .sources = {&stereo, 1, 0},
     .limits = {&sleep, 1, 0},
+    .surveys = {&rules, 1, 0},
   };
 
   noise_SimulationOrBadPlan made = noise_Simulation_new(&plan);
@@ -155,9 +168,25 @@ static void report(noise_Simulation *simulation, const char *title) {
   noise_drop_PathList(&paths.ok);
 }
 
+// Prints whether the bedroom passed its survey, and what was heard most there.
+static void print_verdict(const noise_Simulation *simulation) {
+  noise_ReadingOrNotASurvey reading = noise_Simulation_read_survey(simulation, 0);
+  if (reading.kind != noise_ReadingOrNotASurvey_ok) give_up("That's no survey.");
+
+  printf("  %s", verdicts[reading.ok.verdict]);
+  if (reading.ok.paths.size > 0) {
+    const noise_HeardPath *top = &reading.ok.paths.data[0];
+    printf(": the average is %.1f dB(A), and %.0f%% of what's heard comes by %s", reading.ok.average_db, 100 * top->share,
+           path_names[top->first_junction.value]);
+  }
+  printf("\n");
+  noise_drop_Reading(&reading.ok);
+}
+
 static void try_design(const char *title, double wall_thickness, double floor_joint_db) {
   noise_Simulation simulation = build(wall_thickness, floor_joint_db);
   report(&simulation, title);
+  print_verdict(&simulation);
   noise_drop_Simulation(&simulation);
 }
 
