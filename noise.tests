@@ -1,4 +1,4 @@
-import ./plan { Band, Junction, Limit, Noise, Part, Source }
+import ./plan { Band, Junction, Limit, Noise, Part, Source, Survey }
 import ./samples {
   both_ways, studio_to_floor, studio_to_wall, bedroom, closet, closet_door, room, studio, two_flats,
   wall, with_closet,
@@ -13,6 +13,7 @@ fn Simulation.is_same_as(self, other: Simulation) -> Bool {
     and @network == other.network
     and @timetables == other.timetables
     and @sounds == other.sounds
+    and @surveyors == other.surveyors
     and @tick == other.tick
 }
 
@@ -350,12 +351,26 @@ test "extreme numbers are refused or give sane answers" (
   plan.parts[closet].shape = :room(extremes[volume])
   plan.junctions[closet_door].when_open = both_ways(extremes[factor], extremes[factor])
   plan.sources[0].noises[0].watts = [extremes[watts], extremes[watts]]
+  plan.surveys = [
+    Survey {
+      room: closet,
+      start: 0,
+      ticks: 5,
+      average_limit_db: 0.0,
+      event_level_db: 0.0,
+      events_allowed: 0,
+    },
+  ]
 
   var simulation = Simulation.new(plan) catch _ { return }
   simulation.set_door(closet_door, true)
   simulation.run(5) catch _ {}
   expect simulation.loudness(closet) < F64.infinity() and simulation.total_joules().is_finite()
   expect simulation.ranked_paths(closet).all(path => path.joules.is_finite())
+
+  reading = simulation.read_survey(0)
+  expect reading.average_db < F64.infinity() and reading.paths.is_empty() == (reading.peak is none)
+  expect reading.paths.all(path => path.average_db.is_finite() and 0.0 <= path.share <= 1.0)
 }
 
 fn bedroom_level(watts: F64) -> F64 {

@@ -4,11 +4,16 @@
 import math { pi }
 import random
 import ../noise { Simulation }
-import ../plan { Band, Coupling, Junction, Limit, Noise, Part, Plan, Source }
+import ../plan { Band, Coupling, Junction, Limit, Noise, Part, Plan, Source, Survey }
+import ../surveyor { Reading }
 import ../watch { Disturbance }
 
 // Says whose energy it is, and where it is.
 data Tag { source: Int, first_junction: Int?, band: Int, part: Int }
+
+fn Tag.is_of(self, source: Int, first_junction: Int?) -> Bool {
+  @source == source and @first_junction == first_junction
+}
 
 // Its amounts are in joules.
 type Model {
@@ -119,6 +124,79 @@ fn Model.compare_room(self, simulation: Simulation, room: Int, volume: F64) {
   expect_close(listed, total(@delivered, tag => tag.part == room))
 }
 
+// What the model held after a tick, and how loud the library said that a survey's room was.
+data Sample { held: Map<Tag, F64>, loudness: F64 }
+
+fn joules_at(level: F64, volume: F64) -> F64 {
+  4e-10 * volume / (1.204 * 343.0 * 343.0) * F64(10).pow(level / 10.0)
+}
+
+// Returns the mean weighted energy in a room, of the tags that are wanted.
+fn weighted_mean(plan: Plan, room: Int, samples: [Sample], is_wanted: fn(Tag) -> Bool) -> F64 {
+  var mean = 0.0
+  for sample in samples {
+    for tag, joules in sample.held {
+      if tag.part != room or not is_wanted(tag) { continue }
+      mean += joules * F64(10).pow(plan.bands[tag.band].weighting_db / 10.0) / F64(samples.size)
+    }
+  }
+
+  mean
+}
+
+// `samples` has the ticks of the survey's period that have run.
+fn compare_survey(plan: Plan, survey: Survey, samples: [Sample], reading: Reading) {
+  room = survey.room
+  :room(volume) = plan.parts[room].shape else panic("it's a room")
+  whole = weighted_mean(plan, room, samples, _ => true)
+  expect reading.ticks == samples.size and reading.band_averages_db.size == plan.bands.size
+  expect_close(joules_at(reading.average_db, volume), whole)
+  for band, level in reading.band_averages_db {
+    expected = weighted_mean(plan, room, samples, tag => tag.band == band)
+    expect_close(joules_at(level + plan.bands[band].weighting_db, volume), expected)
+  }
+
+  var listed = 0.0
+  for path in reading.paths {
+    expected =
+      weighted_mean(plan, room, samples, tag => tag.is_of(path.source, path.first_junction))
+    expect path.average_db.is_finite() and 0.0 < path.share <= 1.0
+    expect_close(joules_at(path.average_db, volume), expected)
+    expect_close(path.share * joules_at(reading.average_db, volume), expected)
+    listed += joules_at(path.average_db, volume)
+  }
+
+  expect_close(listed, whole)
+  places = reading.paths.map(path => (-path.share, path.source, Int(path.first_junction else -1)))
+  expect places.is_sorted() and Set.of(places.map(place => (place.1, place.2))).size == places.size
+
+  var highest = -F64.infinity()
+  for sample in samples { highest = max(highest, sample.loudness) }
+  expect reading.peak_db == highest and (reading.peak is none) == (highest == -F64.infinity())
+  if reading.peak is some(peak) {
+    at = peak.tick - survey.start
+    expect samples.find_where(sample => sample.loudness == highest) == at
+
+    then = samples[at..at + 1]
+    top = weighted_mean(plan, room, then, tag => tag.is_of(peak.source, peak.first_junction))
+    for other, _ in samples[at].held {
+      rival = weighted_mean(plan, room, then, tag => tag.is_of(other.source, other.first_junction))
+      expect_close(top, max(top, rival))
+    }
+  }
+
+  are_over = samples.map(sample => sample.loudness > survey.event_level_db)
+  events = are_over.chunks_by(is_over => is_over).count(run => run[0])
+  expect reading.ticks_over == are_over.count(is_over => is_over) and reading.events == events
+
+  is_done = samples.size == survey.ticks
+  expect (reading.verdict is :pending) == not is_done
+  expect (reading.verdict is :fails_on_average | :fails_on_both)
+    == (is_done and reading.average_db > survey.average_limit_db)
+  expect (reading.verdict is :fails_on_events | :fails_on_both)
+    == (is_done and events > survey.events_allowed)
+}
+
 // A quarter of the numbers are 0, and the rest spread over three powers of ten below `most`.
 fn random_table(edit rng: random.Rng, most: F64) -> List<F64> {
   List.filled_by(2, _ => if rng.below(4) == 0 { 0.0 } else { most / F64(1000).pow(rng.float()) })
@@ -212,5 +290,59 @@ test "a random building behaves as the model does" (seed: u32) {
     }
 
     expect reports == due
+  }
+}
+
+fn random_survey(edit rng: random.Rng) -> Survey {
+  Survey {
+    room: rng.below(2),
+    start: rng.below(20),
+    ticks: 1 + rng.below(20),
+    average_limit_db: F64(40 + rng.below(50)),
+    event_level_db: F64(40 + rng.below(50)),
+    events_allowed: rng.below(2),
+  }
+}
+
+test "surveys of a random building read as the model's do, and change no other answer" (seed: u32) {
+  var rng = random.new(seed)
+  bare = random_plan(edit rng)
+  plan = Plan { ..bare, surveys: List.filled_by(3, _ => random_survey(edit rng)) }
+  var simulation = Simulation.new(plan), unsurveyed = Simulation.new(bare), model = Model { plan }
+  var samples = List.filled(3, List<Sample>())
+
+  for tick in 0..30 {
+    before = List.filled_by(3, index => simulation.read_survey(index))
+    for door, junction in plan.junctions {
+      if junction.when_open is none or rng.below(6) > 0 { continue }
+      is_open = not model.open_doors.has(door)
+      simulation.set_door(door, is_open)
+      unsurveyed.set_door(door, is_open)
+      if is_open { model.open_doors.add(door) } else { _ = model.open_doors.swap_remove(door) }
+    }
+
+    if rng.below(10) == 0 {
+      simulation.restart_ranking()
+      unsurveyed.restart_ranking()
+    }
+
+    _ = model.step(tick)
+    expect simulation.step() == unsurveyed.step()
+    expect simulation.total_joules() == unsurveyed.total_joules()
+    for room in 0..2 {
+      expect simulation.band_levels(room) == unsurveyed.band_levels(room)
+      expect simulation.ranked_paths(room) == unsurveyed.ranked_paths(room)
+    }
+
+    for index, survey in plan.surveys {
+      reading = simulation.read_survey(index)
+      if survey.start <= tick < survey.start + survey.ticks {
+        samples[index].push(Sample { held: model.held, loudness: simulation.loudness(survey.room) })
+      } else {
+        expect reading == before[index]
+      }
+
+      compare_survey(plan, survey, samples[index], reading)
+    }
   }
 }
