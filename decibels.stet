@@ -21,6 +21,7 @@ pub fn level(attojoules: i128, cubic_meters: F64) -> F64 {
 
 // Returns the level of a room's mean energy. `attojoules` is the sum of what it held at each tick.
 pub fn average(attojoules: i128, ticks: Int, cubic_meters: F64) -> F64 {
+  proved require ticks >= 0
   claim if attojoules == 0 { result == silence }
 
   if attojoules == 0 or ticks == 0 { return silence }

@@ -24,7 +24,7 @@ pub spec fn are_levels(levels: [F64], plan: Plan, sounds: [List<Sound>], room: I
   }
 }
 
-spec fn held(sounds: [List<Sound>], room: Int, band: Int) -> Int {
+pub spec fn held(sounds: [List<Sound>], room: Int, band: Int) -> Int {
   sounds.sum(bands => if 0 <= band < bands.size { bands[band].held(room) } else { 0 })
 }
 
@@ -42,18 +42,27 @@ pub fn band_levels(plan: Plan, sounds: [List<Sound>], room: Int) -> List<F64> {
 pub fn loudness(plan: Plan, sounds: [List<Sound>], room: Int) -> F64 {
   proved require plan.is_valid() and can_read(plan, sounds, room)
   claim if every band in 0..plan.bands.size { is_spared(sounds, room, band) } { result == silence }
+  claim if every band in 0..plan.bands.size { held(sounds, room, band) == 0 } { result == silence }
 
   weigh(plan, band_levels(plan, sounds, room))
 }
 
 // Weights a level for each band, and adds them up into a loudness.
 pub fn weigh(plan: Plan, take levels: List<F64>) -> F64 {
+  proved require plan.is_valid() and levels.size == plan.bands.size
+  claim if every level in old levels { level == silence } { result == silence }
+
   for band, edit level in levels { level += plan.bands[band].weighting_db }
   decibels.combine(levels)
 }
 
 // Returns a room's average level in each band, from the energy that it held over `ticks` ticks.
 pub fn band_averages(plan: Plan, room: Int, by_band: [Tally], ticks: Int) -> List<F64> {
+  proved require plan.is_room(room) and ticks >= 0
+  claim result.size == by_band.size and every band, level in result {
+    if by_band[band] == 0 { level == silence }
+  }
+
   volume = plan.room_volume(room) else never
   by_band.map(attojoules => decibels.average(attojoules, ticks, volume))
 }

@@ -46,9 +46,7 @@ pub type Simulation {
 }
   claim @plan.is_valid() and @tick >= 0
   claim @network.follows(@plan)
-  claim @sounds.size == @plan.sources.size and every source, bands in @sounds {
-    all_fit(bands, @network) and every sound in bands { sound.part == @plan.sources[source].part }
-  }
+  claim come_from(@sounds, @plan, @network)
 
   // Each source has a timetable, which has just what its noises give out in the next tick.
   claim @timetables.size == @plan.sources.size and every source, timetable in @timetables {
@@ -65,15 +63,7 @@ pub type Simulation {
   claim every pub method { stays_out(old self, self) }
 
   // **Isolation.** A source has no energy in a zone that it's outside, if that was always sealed.
-  claim @doors.size == @tick and every bands in @sounds {
-    every band, sound in bands {
-      every zone: Set<Int> {
-        if not zone.has(sound.part) and @plan.always_sealed(@doors, band, zone) {
-          sound.avoids(zone)
-        }
-      }
-    }
-  }
+  claim @doors.size == @tick and avoid_sealed_zones(@sounds, @plan, @doors)
 
   // **Disturbance.** Each limit has a watch, which has seen one level for each tick.
   claim @watches.size == @plan.limits.size and every index, each in @watches {
@@ -88,6 +78,42 @@ pub type Simulation {
 
   // **Ranking.** Proved of each method: only a tick or a restart changes a tally.
   claim every pub method except [step, restart_ranking] { @sounds == old @sounds }
+
+  // **Survey.** Each survey has counted just the ticks of its period that have run.
+  claim surveyor.are_at(@surveyors, @tick, @plan, @network.outlets)
+
+  // **Isolation.** A survey has heard nothing in a room that no source has had a path to.
+  claim are_silent_if_cut_off(@surveyors, @plan, @doors)
+
+  // **Survey.** Proved of each method: only a tick changes a survey, and not once it's finished.
+  claim every pub method except [step] { identical(@surveyors, old @surveyors) }
+  claim every pub method {
+    @network.outlets == old @network.outlets and every index, each in old @surveyors {
+      if each.is_finished() { identical(@surveyors[index], each) }
+    }
+  }
+
+spec fn come_from(sounds: [List<Sound>], plan: Plan, network: Network) -> Bool {
+  sounds.size == plan.sources.size and every source, bands in sounds {
+    all_fit(bands, network) and every sound in bands { sound.part == plan.sources[source].part }
+  }
+}
+
+spec fn avoid_sealed_zones(sounds: [List<Sound>], plan: Plan, doors: [List<Bool>]) -> Bool {
+  every bands in sounds {
+    every band, sound in bands {
+      every zone: Set<Int> {
+        if not zone.has(sound.part) and plan.always_sealed(doors, band, zone) { sound.avoids(zone) }
+      }
+    }
+  }
+}
+
+spec fn are_silent_if_cut_off(surveyors: [Surveyor], plan: Plan, doors: [List<Bool>]) -> Bool {
+  every each in surveyors {
+    if plan.is_cut_off(doors, each.survey.room) { each.is_silent() }
+  }
+}
 
 spec fn stays_out(before: Simulation, after: Simulation) -> Bool {
   after.sounds.size == before.sounds.size and every source, bands in before.sounds {
@@ -144,6 +170,11 @@ export fn Simulation.new(plan: Plan) -> Simulation fails BadPlan {
         every zone: Set<Int> { zone.has(plan.sources[source].part) or sound.avoids(zone) }
       }
     }
+  }
+
+  // **Survey.** None has heard anything yet.
+  claim if succeeds {
+    every each in result.surveyors { each.is_silent() }
   }
 
   plan.check()
@@ -268,8 +299,24 @@ export fn Simulation.restart_ranking(edit self) {
 // Returns what a survey has found in the ticks that it has counted so far. `survey` is its position
 // in the plan.
 export fn Simulation.read_survey(self, survey: Int) -> Reading fails NotASurvey {
+  claim succeeds == (0 <= survey < @plan.surveys.size)
+
+  // **Survey.** A reading depends on nothing that changes, but for what its own survey has counted.
+  claim if succeeds {
+    identical(result, @surveyors[survey].reading(@plan, @network.outlets))
+  }
+
+  // **Survey.** It has the period's ticks that have run, and a verdict once that's all of them.
+  claim if succeeds {
+    result.ticks == @plan.surveys[survey].ticks_within(@tick)
+      and result.is_judged_by(@plan.surveys[survey])
+  }
+
+  // **Isolation.** A room that no source has had a path to is surveyed as exactly silent.
+  claim if succeeds and @plan.is_cut_off(@doors, @plan.surveys[survey].room) { result.is_silent() }
+
   found = @surveyors.get(survey) else fail NotASurvey { survey }
-  found.reading(@plan, @network)
+  found.reading(@plan, @network.outlets)
 }
 
 // Opens or closes a door, from the next tick on. What has already crossed it still arrives.
@@ -349,6 +396,18 @@ export fn Simulation.step(edit self) -> List<Disturbance> fails TooLoud {
 
   claim if succeeds { watch.reports_those_due(result, @watches, @tick) }
 
+  // **Survey.** Each counts its room as it is after the tick, just if that's in its period.
+  claim if succeeds {
+    every index, each in @surveyors {
+      each.has_listened(
+        (old @surveyors)[index],
+        @sounds,
+        meter.loudness(@plan, @sounds, each.survey.room),
+        old @tick,
+      )
+    }
+  }
+
   // **Isolation.** No energy gets into a zone that's sealed in its band.
   claim stays_out(old self, self)
   claim identical(@plan, old @plan) and @network == old @network
@@ -369,14 +428,14 @@ export fn Simulation.step(edit self) -> List<Disturbance> fails TooLoud {
   step_sounds(edit @sounds, @network, emissions)
 
   levels = @plan.limits.map(limit => meter.loudness(@plan, @sounds, limit.room))
-  for edit each in @surveyors { each.listen(@plan, @sounds, @tick) }
-
+  @doors = proof_only(@doors + [@network.is_open])
   @tick += 1
+  survey_all(edit @surveyors, @plan, @network, @sounds, @tick, @doors)
+
   for source, edit timetable in @timetables {
     timetable.move_to(@tick, @plan, @plan.sources[source])
   }
 
-  @doors = proof_only(@doors + [@network.is_open])
   reports = watch.observe_all(edit @watches, levels, @tick)
   prove every index, limit in @plan.limits {
     if @plan.is_cut_off(@doors, limit.room) { levels[index] == silence }
@@ -385,6 +444,58 @@ export fn Simulation.step(edit self) -> List<Disturbance> fails TooLoud {
   }
 
   reports
+}
+
+// Shows each survey the sounds as they are after `ticks_run` ticks.
+fn survey_all(
+  edit surveyors: [Surveyor],
+  plan: Plan,
+  network: Network,
+  sounds: [List<Sound>],
+  ticks_run: Int,
+  doors: ProofOnly<List<List<Bool>>>,
+) {
+  proved require plan.is_valid() and network.follows(plan) and come_from(sounds, plan, network)
+  proved require ticks_run > 0 and surveyor.are_at(surveyors, ticks_run - 1, plan, network.outlets)
+  proved require doors.size == ticks_run
+    and avoid_sealed_zones(sounds, plan, doors)
+    and are_silent_if_cut_off(surveyors, plan, doors[..ticks_run - 1])
+  claim surveyor.are_at(surveyors, ticks_run, plan, network.outlets)
+  claim are_silent_if_cut_off(surveyors, plan, doors)
+  claim every index, each in surveyors {
+    each.has_listened(
+      (old surveyors)[index],
+      sounds,
+      meter.loudness(plan, sounds, each.survey.room),
+      ticks_run - 1,
+    )
+  }
+
+  prove every each in surveyors {
+    if plan.is_cut_off(doors, each.survey.room) {
+      each.is_silent()
+        and every band in 0..plan.bands.size { meter.is_spared(sounds, each.survey.room, band) }
+    }
+  } by {
+    was_always_spared(plan, network, sounds, doors, each.survey.room)
+  }
+
+  for edit each in surveyors { each.listen(plan, network.outlets, sounds, ticks_run - 1) }
+}
+
+proof fn was_always_spared(
+  plan: Plan,
+  network: Network,
+  sounds: [List<Sound>],
+  doors: [List<Bool>],
+  room: Int,
+) {
+  require network.follows(plan),
+    come_from(sounds, plan, network),
+    avoid_sealed_zones(sounds, plan, doors)
+  require 0 <= room < plan.parts.size, doors.size > 0, plan.is_cut_off(doors, room)
+  claim plan.is_cut_off(doors[..doors.size - 1], room)
+  claim every band in 0..plan.bands.size { meter.is_spared(sounds, room, band) }
 }
 
 spec fn respect_seals(bands: [Sound], before: [Sound], network: Network) -> Bool {

@@ -13,7 +13,6 @@ fn Simulation.is_same_as(self, other: Simulation) -> Bool {
     and @network == other.network
     and @timetables == other.timetables
     and @sounds == other.sounds
-    and @surveyors == other.surveyors
     and @tick == other.tick
 }
 

@@ -46,6 +46,11 @@ pub data Survey {
   events_allowed: Int,
 }
 
+// Returns how many of the period's ticks are among the first `ticks_run`.
+pub spec fn Survey.ticks_within(self, ticks_run: Int) -> Int {
+  max(0, min(ticks_run, @start + @ticks) - @start)
+}
+
 pub data Plan {
   tick_seconds: F64,
   bands: List<Band>,
@@ -267,7 +272,7 @@ spec fn Limit.is_valid(self, plan: Plan) -> Bool {
   plan.is_room(@room) and @decibels.is_finite() and @ticks >= 1
 }
 
-spec fn Survey.is_valid(self, plan: Plan) -> Bool {
+pub spec fn Survey.is_valid(self, plan: Plan) -> Bool {
   plan.is_room(@room)
     and @start >= 0
     and @ticks >= 1

@@ -1,9 +1,10 @@
 // Carries out one of a plan's surveys. `sounds` is by source and then by band.
 
+import ./decibels { silence }
 import ./exposure { Exposure }
 import ./hearing { HeardPath }
 import ./meter
-import ./network { Network }
+import ./network { Outlet }
 import ./peaks { Peaks }
 import ./plan { Plan, Survey }
 import ./sound { Sound }
@@ -38,13 +39,116 @@ pub type Surveyor {
   pub readonly at_peak: Exposure,
 }
 
+pub spec fn Reading.is_silent(self) -> Bool {
+  @average_db == silence
+    and (every level in @band_averages_db { level == silence })
+    and @peak_db == silence
+    and @peak is none
+    and @ticks_over == 0
+    and @events == 0
+    and @paths.is_empty()
+    and @verdict is :pending | :passes
+}
+
+// Says whether the verdict is what the survey's rules make of the rest of the reading.
+pub spec fn Reading.is_judged_by(self, survey: Survey) -> Bool {
+  is_done = @ticks == survey.ticks
+  (@verdict is :pending) == not is_done
+    and (@verdict is :fails_on_average | :fails_on_both)
+      == (is_done and @average_db > survey.average_limit_db)
+    and (@verdict is :fails_on_events | :fails_on_both)
+      == (is_done and @events > survey.events_allowed)
+}
+
+pub spec fn are_at(
+  surveyors: [Surveyor],
+  ticks_run: Int,
+  plan: Plan,
+  outlets: [List<Outlet>],
+) -> Bool {
+  surveyors.size == plan.surveys.size and every index, each in surveyors {
+    identical(each.survey, plan.surveys[index]) and each.is_at(ticks_run, plan, outlets)
+  }
+}
+
+// Says whether it has a tally for each of the plan's paths, and has counted its period so far.
+pub spec fn Surveyor.is_at(self, ticks_run: Int, plan: Plan, outlets: [List<Outlet>]) -> Bool {
+  @is_readable(plan, outlets) and @peaks.ticks == @survey.ticks_within(ticks_run)
+}
+
+spec fn Surveyor.is_readable(self, plan: Plan, outlets: [List<Outlet>]) -> Bool {
+  @survey.is_valid(plan)
+    and identical(@peaks.event_level, @survey.event_level_db)
+    and @peaks.ticks <= @survey.ticks_within(Int.max_value())
+    and @heard.fits(plan, outlets)
+    and @at_peak.fits(plan, outlets)
+    and @knows_its_peak(plan)
+}
+
+spec fn Surveyor.knows_its_peak(self, plan: Plan) -> Bool {
+  @peaks.highest_at is none or any band in 0..plan.bands.size { @at_peak.energy(band) > 0 }
+}
+
+pub spec fn Surveyor.is_finished(self) -> Bool { @peaks.ticks == @survey.ticks }
+
+pub spec fn Surveyor.is_silent(self) -> Bool {
+  @heard.is_empty() and @peaks.highest_at is none and @peaks.ticks_over == 0 and @peaks.events == 0
+}
+
+// Says whether, since `before`, it has counted the room as it is in `sounds` if `tick` is in its
+// period, and is unchanged if it isn't.
+pub spec fn Surveyor.has_listened(
+  self,
+  before: Surveyor,
+  sounds: [List<Sound>],
+  loudness: F64,
+  tick: Int,
+) -> Bool {
+  survey = before.survey
+  if not survey.start <= tick < survey.start + survey.ticks { return identical(self, before) }
+
+  identical(@survey, survey)
+    and identical(@peaks.history, before.peaks.history + [loudness])
+    and @heard.has_added(before.heard, sounds, survey.room)
+    and (every band: Int {
+      @heard.energy(band) == before.heard.energy(band) + meter.held(sounds, survey.room, band)
+    })
+    and if @peaks.highest_at == before.peaks.ticks {
+      @at_peak.is_just(sounds, survey.room)
+    } else {
+      @at_peak == before.at_peak
+    }
+}
+
 pub fn Surveyor.new(survey: Survey, sounds: [List<Sound>]) -> Surveyor {
+  claim identical(result.survey, survey) and result.peaks.ticks == 0 and result.is_silent()
+  claim identical(result.peaks.event_level, survey.event_level_db)
+  claim result.heard.matches(sounds) and result.at_peak.matches(sounds)
+
   nothing = Exposure.new(sounds)
   Surveyor { survey, peaks: Peaks.new(survey.event_level_db), heard: nothing, at_peak: nothing }
 }
 
-// Takes the sounds as they are after `tick`, and counts them if that's in the period.
-pub fn Surveyor.listen(edit self, plan: Plan, sounds: [List<Sound>], tick: Int) {
+// Takes the sounds as they are after `tick`, and counts them if that's in the period. Only the
+// proof reads `outlets`.
+pub fn Surveyor.listen(
+  edit self,
+  plan: Plan,
+  outlets: [List<Outlet>],
+  sounds: [List<Sound>],
+  tick: Int,
+) {
+  proved require plan.is_valid() and meter.can_read(plan, sounds, @survey.room)
+  proved require 0 <= tick < Int.max_value() and @is_at(tick, plan, outlets)
+  proved require @heard.matches(sounds) and @at_peak.matches(sounds)
+  claim @has_listened(old self, sounds, meter.loudness(plan, sounds, @survey.room), tick)
+  claim identical(@survey, old @survey) and @is_at(tick + 1, plan, outlets)
+  claim if (old self).is_silent()
+      and @peaks.event_level.is_finite()
+      and every band in 0..plan.bands.size { meter.is_spared(sounds, @survey.room, band) } {
+    @is_silent()
+  }
+
   // The period's end may be too late to fit in an Int.
   if tick < @survey.start or tick - @survey.start >= @survey.ticks { return }
 
@@ -55,7 +159,22 @@ pub fn Surveyor.listen(edit self, plan: Plan, sounds: [List<Sound>], tick: Int) 
   }
 }
 
-pub fn Surveyor.reading(self, plan: Plan, network: Network) -> Reading {
+pub fn Surveyor.reading(self, plan: Plan, outlets: [List<Outlet>]) -> Reading {
+  proved require plan.is_valid() and @is_readable(plan, outlets)
+  claim result.ticks == @peaks.ticks
+    and result.ticks_over == @peaks.ticks_over
+    and result.events == @peaks.events
+  claim identical(result.peak_db, @peaks.highest)
+  claim if result.peak is some(peak) {
+    @peaks.highest_at is some(at) and peak.tick == @survey.start + at
+  } else {
+    @peaks.highest_at is none
+  }
+
+  claim identical(result.paths, hearing.rank(@heard, @peaks.ticks, plan, outlets, @survey.room))
+  claim result.is_judged_by(@survey)
+  claim if @is_silent() { result.is_silent() }
+
   band_averages_db = meter.band_averages(plan, @survey.room, @heard.by_band(plan), @peaks.ticks)
   average_db = meter.weigh(plan, band_averages_db)
 
@@ -64,18 +183,20 @@ pub fn Surveyor.reading(self, plan: Plan, network: Network) -> Reading {
     average_db,
     band_averages_db,
     peak_db: @peaks.highest,
-    peak: @peak(plan, network),
+    peak: @peak(plan, outlets),
     ticks_over: @peaks.ticks_over,
     events: @peaks.events,
-    paths: hearing.rank(@heard, @peaks.ticks, plan, network, @survey.room),
+    paths: hearing.rank(@heard, @peaks.ticks, plan, outlets, @survey.room),
     verdict: @verdict(average_db),
   }
 }
 
-fn Surveyor.peak(self, plan: Plan, network: Network) -> Peak? {
+fn Surveyor.peak(self, plan: Plan, outlets: [List<Outlet>]) -> Peak? {
+  proved require plan.is_valid() and @is_readable(plan, outlets)
+
   ticks_before = try @peaks.highest_at
-  paths = hearing.rank(@at_peak, 1, plan, network, @survey.room)
-  top = paths.first() else panic("a room that isn't silent holds some path's energy")
+  paths = hearing.rank(@at_peak, 1, plan, outlets, @survey.room)
+  top = paths.first() else never
   Peak {
     tick: @survey.start + ticks_before,
     source: top.source,
