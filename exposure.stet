@@ -98,6 +98,7 @@ spec fn direct_in(sound: Sound, room: Int) -> Int {
 }
 
 // Says whether `paths` has just the paths that have any energy, each once and with its amounts.
+// None is left out, since in each band they add up to the whole.
 pub spec fn Exposure.is_listed_in(
   self,
   paths: [PathDose],
@@ -136,7 +137,7 @@ spec fn PathDose.is_true_of(self, doses: [Dose], outlets: [Outlet]) -> Bool {
   }
 }
 
-pub spec fn are_in_tie_order(paths: [PathDose]) -> Bool {
+spec fn are_in_tie_order(paths: [PathDose]) -> Bool {
   every later in 0..paths.size {
     every earlier in 0..later { wins_tie(paths[earlier], paths[later]) }
   }

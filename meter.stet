@@ -24,6 +24,20 @@ pub spec fn are_levels(levels: [F64], plan: Plan, sounds: [List<Sound>], room: I
   }
 }
 
+// Says whether each band's level is the average of `ticks` ticks whose energy adds up to `by_band`.
+pub spec fn are_averages(
+  levels: [F64],
+  plan: Plan,
+  room: Int,
+  by_band: [Tally],
+  ticks: Int,
+) -> Bool {
+  volume = plan.room_volume(room) else return false
+  0 <= ticks <= Int.max_value() and levels.size == by_band.size and every band, level in levels {
+    identical(level, decibels.average(by_band[band], ticks, volume))
+  }
+}
+
 pub spec fn held(sounds: [List<Sound>], room: Int, band: Int) -> Int {
   sounds.sum(bands => if 0 <= band < bands.size { bands[band].held(room) } else { 0 })
 }
@@ -59,7 +73,8 @@ pub fn weigh(plan: Plan, take levels: List<F64>) -> F64 {
 // Returns a room's average level in each band, from the energy that it held over `ticks` ticks.
 pub fn band_averages(plan: Plan, room: Int, by_band: [Tally], ticks: Int) -> List<F64> {
   proved require plan.is_room(room) and ticks >= 0
-  claim result.size == by_band.size and every band, level in result {
+  claim are_averages(result, plan, room, by_band, ticks)
+  claim every band, level in result {
     if by_band[band] == 0 { level == silence }
   }
 

@@ -325,6 +325,7 @@ export fn Simulation.set_door(edit self, junction: Int, is_open: Bool) fails Not
 
   // **Ranking.** A door changes no tally, and moves no energy until the next tick.
   claim identical(self, Simulation { ..old self, network: @network })
+  claim @network.outlets == old @network.outlets
   claim if fails {
     identical(self, old self)
   } else {
@@ -428,14 +429,14 @@ export fn Simulation.step(edit self) -> List<Disturbance> fails TooLoud {
   step_sounds(edit @sounds, @network, emissions)
 
   levels = @plan.limits.map(limit => meter.loudness(@plan, @sounds, limit.room))
-  @doors = proof_only(@doors + [@network.is_open])
-  @tick += 1
-  survey_all(edit @surveyors, @plan, @network, @sounds, @tick, @doors)
 
+  @tick += 1
   for source, edit timetable in @timetables {
     timetable.move_to(@tick, @plan, @plan.sources[source])
   }
 
+  @doors = proof_only(@doors + [@network.is_open])
+  survey_all(edit @surveyors, @plan, @network, @sounds, @tick, @doors)
   reports = watch.observe_all(edit @watches, levels, @tick)
   prove every index, limit in @plan.limits {
     if @plan.is_cut_off(@doors, limit.room) { levels[index] == silence }

@@ -85,6 +85,7 @@ spec fn Surveyor.is_readable(self, plan: Plan, outlets: [List<Outlet>]) -> Bool 
     and @knows_its_peak(plan)
 }
 
+// Says whether a peak, if there is one, has some energy to blame on a path.
 spec fn Surveyor.knows_its_peak(self, plan: Plan) -> Bool {
   @peaks.highest_at is none or any band in 0..plan.bands.size { @at_peak.energy(band) > 0 }
 }
@@ -166,11 +167,24 @@ pub fn Surveyor.reading(self, plan: Plan, outlets: [List<Outlet>]) -> Reading {
     and result.events == @peaks.events
   claim identical(result.peak_db, @peaks.highest)
   claim if result.peak is some(peak) {
-    @peaks.highest_at is some(at) and peak.tick == @survey.start + at
+    @peaks.highest_at is some(at)
+      and peak.tick == @survey.start + at
+      and hearing.rank(@at_peak, 1, plan, outlets, @survey.room).first() is some(top)
+      and peak.source == top.source
+      and peak.first_junction == top.first_junction
   } else {
     @peaks.highest_at is none
   }
 
+  // The averages and the paths come from the same tallies.
+  claim meter.are_averages(
+    result.band_averages_db,
+    plan,
+    @survey.room,
+    @heard.by_band(plan),
+    @peaks.ticks,
+  )
+  claim identical(result.average_db, meter.weigh(plan, result.band_averages_db))
   claim identical(result.paths, hearing.rank(@heard, @peaks.ticks, plan, outlets, @survey.room))
   claim result.is_judged_by(@survey)
   claim if @is_silent() { result.is_silent() }
