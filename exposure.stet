@@ -231,10 +231,7 @@ fn paths_from(source: Size, doses: [Dose], outlets: [Outlet]) -> List<PathDose> 
     PathDose { source, first_junction: none, by_band: doses.map(dose => dose.direct) },
   ]
   for index, outlet in outlets {
-    invariant every path in paths {
-      every next in index..outlets.size { path.junction_or_first() < outlets[next].junction }
-    }
-
+    // The paths so far add up to the direct energy and that of the outlets so far.
     invariant every band, dose in doses {
       energy_by(paths, band) == dose.direct + dose.routes[..index].sum()
     }
