@@ -39,6 +39,7 @@ None.
 - The peak is the highest loudness, with the first tick that had it and the path heard most in that tick.
 - An event is an unbroken run of ticks over the event level. It counts from its first tick, even if the room was already loud when the period began.
 - Each path that had any energy in the room at a counted tick is listed once, the most heard first, with the average that it alone would give and its share of the weighted energy. Ties, here and at the peak, go as in the ranking.
+- Shares are doubles, so paths that agree to about 16 digits may tie. A path that's weighted thousands of decibels below the rest has a share of 0, and is still listed, in the order of its average.
 - The verdict is pending until the period's last tick has run. Then it fails on average if the average is over its limit, on events if there are more than allowed, or on both, and otherwise passes. A level that's exactly at the limit or the event level isn't over it.
 - If nothing has been counted, or only exact silence, every level is minus infinity, and there's no peak tick, peak path or listed path.
 - A plan is refused if a survey names no room, starts before tick 0, lasts less than a tick, has decibels that aren't finite, or allows fewer than 0 events. A period may end after the last tick that can be counted, and then stays pending. Reading a survey that isn't in the plan is refused.

@@ -1,6 +1,6 @@
 # Noise Between Apartments
 
-A library for C that steps sound energy through rooms, walls and floors in separate pitch bands. It tags the energy by its source and the first junction that it crossed, so it can show when the neighbor's music comes through the floor and not the party wall. It gives each room's loudness, ranks the paths into it as doors open and close, and reports disturbances.
+A library for C that steps sound energy through rooms, walls and floors in separate pitch bands. It tags the energy by its source and the first junction that it crossed, so it can show when the neighbor's music comes through the floor and not the party wall. It gives each room's loudness, ranks the paths into it as doors open and close, and reports disturbances. It also surveys a room over a period, such as a night, to say whether a design passes and what is heard most.
 
 ## Try it
 
@@ -13,15 +13,18 @@ The demo compares three designs, and then opens a door. Its output begins:
     A 200 mm party wall
       Disturbed: over the limit since 0.14 s
       37.0 dB(A), 88% by the floor, 11% by the party wall, 0% by the hall
+      Fails on average: the average is 36.7 dB(A), and 88% of what's heard comes by the floor
     A 400 mm party wall
       Disturbed: over the limit since 0.15 s
       36.5 dB(A), 98% by the floor, 2% by the party wall, 0% by the hall
+      Fails on average: the average is 36.2 dB(A), and 98% of what's heard comes by the floor
     A 200 mm party wall, and a gap cut in the screed
       27.7 dB(A), 96% by the party wall, 3% by the floor, 1% by the hall
+      Passes: the average is 27.4 dB(A), and 95% of what's heard comes by the party wall
 
 ## Use it
 
-Fill in a `noise_Plan` with the length of a tick, the bands, the parts (rooms and panels), the junctions between them, the sources with their timed noises, and any limits. Leave each list's `capacity` 0. out/noise.h describes every field, and hosts/c/demo.c shows how to get loss tables from sizes and materials.
+Fill in a `noise_Plan` with the length of a tick, the bands, the parts (rooms and panels), the junctions between them, the sources with their timed noises, and any limits and surveys. Leave each list's `capacity` 0. out/noise.h describes every field, and hosts/c/demo.c shows how to get loss tables from sizes and materials.
 
 | `noise_Simulation_…` | What it does | Free its `ok` with |
 |-|-|-|
@@ -32,22 +35,28 @@ Fill in a `noise_Plan` with the length of a tick, the bands, the parts (rooms an
 | `band_levels` | Its unweighted level in each band | `noise_drop_F64List` |
 | `ranked_paths` | The paths into a room, by the energy that they delivered | `noise_drop_PathList` |
 | `restart_ranking` | Starts counting that energy again | |
+| `read_survey` | A survey's averages, peak, events, paths and verdict so far | `noise_drop_Reading` |
 | `total_joules`, `ticks_run` | The energy in the building, and the time | |
 
 Test a result's `kind` before you use its `ok`. Don't use a simulation on one thread while another changes it.
 
-The method is statistical energy analysis, so it knows nothing of resonances or of where in a room someone stands. Steady levels don't depend on the tick, apart from rounding. For rises and decays, choose a tick that's well under the shortest reverberation time, such as 1 to 10 ms. A longer tick draws a decay out: one of half a second takes about 2% too long with 1 ms ticks, and 17% with 10 ms. Work and memory grow with the bands, the size of the building and the number of junctions at the sources' parts. The tower in hosts/c/tower.c, with 400 rooms, 5,400 junctions, 20 sources and 8 bands, takes about 30 ms a tick. Noises take memory but don't add to a tick's work, so a recording can have one for every tick.
+A survey has a room, a period, a limit on its average loudness, and a number of loud events that it allows. To decide what to fix, read its `paths`, which go by what's heard: the weighted energy that was in the room during the period. `ranked_paths` goes by the unweighted energy that came in, so it can blame a wall for 97% where a vent is 86% of what's heard. NOTES.md has a survey's rules.
+
+The method is statistical energy analysis, so it knows nothing of resonances or of where in a room someone stands. Steady levels don't depend on the tick, apart from rounding. For rises and decays, choose a tick that's well under the shortest reverberation time, such as 1 to 10 ms. A longer tick draws a decay out: one of half a second takes about 2% too long with 1 ms ticks, and 17% with 10 ms. Work and memory grow with the bands, the size of the building and the number of junctions at the sources' parts. The tower in hosts/c/tower.c, with 400 rooms, 5,400 junctions, 20 sources and 8 bands, takes about 30 ms a tick. Noises take memory but don't add to a tick's work, so a recording can have one for every tick. A survey in each of the tower's rooms adds about 40% to a tick, and 19 MB however long they last.
 
 ## What's proved
 
 These are proved of the Stet source, for every plan and every order of calls.
 
 - **With all sources silent, total energy never rises,** and the tick is never refused. Nothing but a tick changes the energy. This is about the exact count in attojoules, which `total_joules` turns into a double.
-- **A room with no connecting path receives exactly none.** If no chain of junctions leads from a source to a room in some band, none of that source's energy in that band enters it, and the ranking blames it for none. If that's so for every source, the band reads `-INFINITY`. If it's so in every band too, the room's loudness is `-INFINITY`, its ranking is empty, and it's never reported as disturbed. A junction breaks a chain if its loss factor in that direction has been 0 at every tick so far, as with a sealed door that no tick found open.
+- **A room with no connecting path receives exactly none.** If no chain of junctions leads from a source to a room in some band, none of that source's energy in that band enters it, and the ranking blames it for none. If that's so for every source, the band reads `-INFINITY`. If it's so in every band too, the room's loudness is `-INFINITY`, its ranking is empty, and it's never reported as disturbed. A survey of it reads `-INFINITY` at every level, has no peak, event or path, and doesn't fail. A junction breaks a chain if its loss factor in that direction has been 0 at every tick so far, as with a sealed door that no tick found open.
 - **Paths are ranked by the energy that they delivered.** Each path's tally for a room starts at 0, and a tick adds just the energy that enters the room by that path. That energy is unweighted, and counts again if it leaves and comes back, so the top path isn't always the loudest. A door leaves the tallies alone, and `restart_ranking` clears them and changes nothing else. The ranking lists each path with a tally above 0 once, the largest first, with ties in the order that NOTES.md gives. Its `attojoules`, `joules` and `joules_by_band` are those tallies. Turning attojoules into joules is only tested.
 - **Energy keeps its source, its first junction and its band.** No source gains more energy in a band than its own noises gave out in that band. Energy takes the tag of the junction by which it first leaves the source's part, and keeps it even if it comes back. Each part keeps and passes on exactly its shares, rounded down. Working out those shares from the loss tables is only tested, apart from a loss factor of 0 passing nothing.
 - **A disturbance is reported only after the limit has been exceeded for the chosen number of ticks** in a row, by the room's `loudness`. It's always reported then, once for each run, with its room, its first tick and that loudness. Each band's level is worked out from all the energy that the room holds in it. Turning that into decibels, weighting the bands and adding them up are only tested, apart from silence.
-- **A mistake is refused, and changes nothing.** A plan is refused just if it breaks a rule of `Plan.is_valid` in plan.stet, and the failure names an item that has a mistake. A call is refused just if its room isn't a room, its door isn't a door, or its tick would be too loud to count. Which flaw is named, and the formulas that decide whether a loss factor or a power is in range, are only tested.
+- **A survey's paths account for all that it heard in its period.** Its tally for each path and band starts at 0. A tick of the period adds just what the room then holds by that path, and together that's all the energy behind the room's `band_levels`. No other tick or call changes a tally. A reading lists each path with any tally once, and no other. The paths' tallies add up to each band's, and every average is worked out from those tallies. Turning them into decibels, the shares, the order of the paths, and so which path is named at the peak, are only tested.
+- **A survey only listens, and a finished one never changes.** The rules above fix what a tick does to the sound, the ranking and the reports, and when it's refused, and they hold whatever surveys the plan has. That a whole run gives the same numbers without its surveys is only tested. Once a period's last tick has run, no call changes anything that its reading depends on.
+- **A survey's peak, events and verdict follow its rules.** It counts just the ticks of its period that have run. Its peak is the highest `loudness` among them, at the first tick that had it. It counts those over the event level, and their unbroken runs. The verdict is pending just until the last has run, and then fails just if the average that it reports is over the limit, or there are too many events.
+- **A mistake is refused, and changes nothing.** A plan is refused just if it breaks a rule of `Plan.is_valid` in plan.stet, and the failure names an item that has a mistake. A call is refused just if its room isn't a room, its door isn't a door, its survey isn't in the plan, or its tick would be too loud to count. Which flaw is named, and the formulas that decide whether a loss factor or a power is in range, are only tested.
 - **No plan or call makes the library's own code panic,** by a bad index, an overflow or a failed conversion, apart from the counters below.
 
 ### What the header says
@@ -62,8 +71,8 @@ A failed check or a lack of memory aborts the process, unless the call is inside
 
 - **Counters.** The counts of ticks, the tallies and the sums over sources and noises are checked for overflow. It would take 2^63 steps of work or more to reach one.
 - **What C passes in.** A `kind` that isn't in its enum stops the call before the plan is looked at. Pointers and sizes can't be checked, so they have to be true.
-- **Memory.** A valid plan can need more than there is: 32 bytes for each part, times the bands, times the junctions at the sources' parts. With 8 bands, each noise adds up to about 600 bytes.
+- **Memory.** A valid plan can need more than there is: 32 bytes for each part, times the bands, times the junctions at the sources' parts. With 8 bands, each noise adds up to about 600 bytes. Each survey takes its memory at the start: for each band of each source, about 110 bytes and 32 more for each junction at its part.
 
 ## What's only tested
 
-The shares that the loss tables give, with doors open and closed, and the step from watts to attojoules and on to decibels are tested against textbook values, and against a plain model on random buildings. So it's only tested that sound does get through where there's a path. None of this has been compared with a real building. The C interface is tested by the programs in hosts/c/, which also check that many noises don't slow a run. Stet's compiler, runtime and standard library are trusted.
+The shares that the loss tables give, with doors open and closed, and the step from watts to attojoules and on to decibels are tested against textbook values, and against a plain model on random buildings. So it's only tested that sound does get through where there's a path. A survey's averages, shares and order are tested against that model too, and against the owner's cases in tests/surveys.tests. None of this has been compared with a real building. The C interface is tested by the programs in hosts/c/, which also check that many noises don't slow a run, that a survey in each room at most doubles the tower's time, and that a night's survey fits in a small heap. Stet's compiler, runtime and standard library are trusted.
