@@ -395,7 +395,7 @@ export fn Simulation.step(edit self) -> List<Disturbance> fails TooLoud {
     }
   }
 
-  claim if succeeds { watch.reports_those_due(result, @watches, @tick) }
+  claim if succeeds { watch.reports_those_due(result, @watches) }
 
   // **Survey.** Each counts its room as it is after the tick, just if that's in its period.
   claim if succeeds {

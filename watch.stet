@@ -6,34 +6,62 @@ import ./plan { Limit }
 // was at `decibels`. `limit` is the limit's position in the plan.
 pub data Disturbance { limit: Size, room: Int, first_tick: Int, decibels: F64 }
 
-// `loud_ticks` is how many ticks in a row, up to now, have been over the limit. `history` is the
-// loudness after every tick so far.
+// The loudness after a tick, and the limit as it stood at that tick.
+pub data Sample { decibels: F64, limit: Limit }
+
+// `limit` is what the next tick will be judged by. `loud_ticks` is how many ticks in a row, up to
+// now, have been over the limit, and `is_reported` says whether that run has had its report.
+// `history` has every tick so far.
 pub type Watch {
   pub readonly limit: Limit,
   loud_ticks: Int = 0,
-  pub readonly history: ProofOnly<List<F64>> = proof_only([]),
+  is_reported: Bool = false,
+  pub readonly history: ProofOnly<List<Sample>> = proof_only([]),
 }
   claim @limit.ticks >= 1
-  claim ends_with_run(@history, @limit.decibels, @loud_ticks)
+  claim is_last_run(@history, @run_start())
+  claim @is_reported == was_long_enough(@history, @run_start(), @history.size)
 
-// Says whether the last `ticks` levels are over `decibels`, and the one before them isn't.
-spec fn ends_with_run(levels: [F64], decibels: F64, ticks: Int) -> Bool {
-  start = levels.size - ticks
-  0 <= start <= levels.size
-    and (every tick in start..levels.size { levels[tick] > decibels })
-    and (start == 0 or not levels[start - 1] > decibels)
+spec fn Sample.is_over(self) -> Bool { @decibels > @limit.decibels }
+
+// Says whether every tick from `start` on was over its limit, and the one before them wasn't.
+spec fn is_last_run(history: [Sample], start: Int) -> Bool {
+  0 <= start <= history.size
+    and (every tick in start..history.size { history[tick].is_over() })
+    and (start == 0 or not history[start - 1].is_over())
 }
 
-pub spec fn Watch.is_due(self) -> Bool { ends_with_run(@history, @limit.decibels, @limit.ticks) }
+// Says whether, at some tick before `end`, a run from `start` was as long as the limit then asked.
+spec fn was_long_enough(history: [Sample], start: Int, end: Int) -> Bool {
+  0 <= start
+    and end <= history.size
+    and any tick in start..end { tick + 1 - start >= history[tick].limit.ticks }
+}
+
+spec fn Watch.run_start(self) -> Int { @history.size - @loud_ticks }
+
+// Says whether the last tick was the first at which its run was long enough.
+pub spec fn Watch.is_due(self) -> Bool {
+  was_long_enough(@history, @run_start(), @history.size)
+    and not was_long_enough(@history, @run_start(), @history.size - 1)
+}
 
 pub spec fn Watch.has_seen(self, before: Watch, decibels: F64) -> Bool {
-  identical(@limit, before.limit) and identical(@history, before.history + [decibels])
+  identical(@limit, before.limit)
+    and identical(@history, before.history + [Sample { decibels, limit: @limit }])
 }
 
 pub fn Watch.new(limit: Limit) -> Watch {
   require limit.ticks >= 1
 
   Watch { limit }
+}
+
+// A run that's under way carries on. Starting it again could hide it, or report it twice.
+pub fn Watch.set_limit(edit self, decibels: F64, ticks: Int) {
+  require ticks >= 1
+
+  @limit = Limit { ..@limit, decibels, ticks }
 }
 
 // Takes the room's loudness after a tick, and returns whether to report a disturbance now. That's
@@ -45,15 +73,24 @@ pub fn Watch.observe(edit self, decibels: F64) -> Bool {
   // Nobody is blamed while the room is within its limit, or twice running.
   claim if result { decibels > @limit.decibels and not (old self).is_due() }
 
-  @history = proof_only(@history + [decibels])
-  if decibels > @limit.decibels { @loud_ticks += 1 } else { @loud_ticks = 0 }
-  @loud_ticks == @limit.ticks
+  @history = proof_only(@history + [Sample { decibels, limit: @limit }])
+  if decibels > @limit.decibels {
+    @loud_ticks += 1
+  } else {
+    @loud_ticks = 0
+    @is_reported = false
+  }
+
+  // A change can lower the number of ticks past a run that's under way.
+  is_due = @loud_ticks >= @limit.ticks and not @is_reported
+  if is_due { @is_reported = true }
+  is_due
 }
 
 // Says whether `found` has one report for each watch that's due, in order, and no others.
-pub spec fn reports_those_due(found: [Disturbance], watches: [Watch], ticks_run: Int) -> Bool {
+pub spec fn reports_those_due(found: [Disturbance], watches: [Watch]) -> Bool {
   (every report in found {
-    report.limit < watches.size and watches[report.limit].justifies(report, ticks_run)
+    report.limit < watches.size and watches[report.limit].justifies(report)
   })
     and (every index in 1..found.size { found[index - 1].limit < found[index].limit })
     and every index, watch in watches {
@@ -61,28 +98,28 @@ pub spec fn reports_those_due(found: [Disturbance], watches: [Watch], ticks_run:
     }
 }
 
-spec fn Watch.justifies(self, report: Disturbance, ticks_run: Int) -> Bool {
+spec fn Watch.justifies(self, report: Disturbance) -> Bool {
   @is_due()
     and report.room == @limit.room
-    and report.first_tick == ticks_run - @limit.ticks
+    and is_last_run(@history, report.first_tick)
     and @history.last() is some(latest)
-    and identical(report.decibels, latest)
+    and identical(report.decibels, latest.decibels)
 }
 
 // `levels` has the loudness of each watch's room, after `ticks_run` ticks.
 pub fn observe_all(edit watches: [Watch], levels: [F64], ticks_run: Int) -> List<Disturbance> {
   proved require levels.size == watches.size and ticks_run >= 0
+  proved require every watch in watches { watch.history.size == ticks_run - 1 }
   claim every index, watch in watches { watch.has_seen((old watches)[index], levels[index]) }
-  claim reports_those_due(result, watches, ticks_run)
+  claim reports_those_due(result, watches)
 
   var found = List<Disturbance>()
   for index, edit watch in watches {
     if watch.observe(levels[index]) {
-      Limit { room, ticks, .. } = watch.limit
       found.push(Disturbance {
         limit: index,
-        room,
-        first_tick: ticks_run - ticks,
+        room: watch.limit.room,
+        first_tick: ticks_run - watch.loud_ticks,
         decibels: levels[index],
       })
     }
