@@ -26,13 +26,17 @@ pub data NotADoor { junction: Int }
 // The plan has no survey at this position.
 pub data NotASurvey { survey: Int }
 
+// Why a change to a limit was refused: the plan has no limit at that position, the decibels aren't
+// finite, or the number of ticks is under 1. If several are wrong, it's the first of them.
+pub type BadChange = no_such_limit | bad_decibels | bad_ticks
+
 // A building and the sound in it. `sounds` is by source and then by band. `doors` has what was open
-// at each tick so far.
+// at each tick so far. `plan` has the limits as they began, and `watches` has them as they are now.
 //
 // Every claim here is proved, including those that begin `every pub method`. The C header puts
 // those under "not proved" even in a release, which is a mistake in how Stet labels them: a method
 // that breaks one fails `stet prove`. They're here to bind methods that are added later. For
-// today's, the header also lists these rules as proved under `step`, `set_door` and
+// today's, the header also lists these rules as proved under `step`, `set_door`, `set_limit` and
 // `restart_ranking`, which are the only ones that change a simulation.
 pub type Simulation {
   plan: Plan,
@@ -65,13 +69,23 @@ pub type Simulation {
   // **Isolation.** A source has no energy in a zone that it's outside, if that was always sealed.
   claim @doors.size == @tick and avoid_sealed_zones(@sounds, @plan, @doors)
 
-  // **Disturbance.** Each limit has a watch, which has seen one level for each tick.
+  // **Disturbance.** Each limit has a watch on its room, which has seen one level for each tick.
   claim @watches.size == @plan.limits.size and every index, each in @watches {
-    identical(each.limit, @plan.limits[index]) and each.history.size == @tick
+    each.limit.room == @plan.limits[index].room
+      and each.limit.decibels.is_finite()
+      and each.history.size == @tick
   }
 
   // **Disturbance.** Proved of each method: only a tick counts toward a limit.
-  claim every pub method except [step] { identical(@watches, old @watches) }
+  claim every pub method except [step, set_limit] { identical(@watches, old @watches) }
+  claim every pub method except [step] {
+    every index, each in @watches { identical(each.history, (old @watches)[index].history) }
+  }
+
+  // **Disturbance.** Proved of each method: only `set_limit` changes a limit.
+  claim every pub method except [set_limit] {
+    every index, each in @watches { identical(each.limit, (old @watches)[index].limit) }
+  }
 
   // **Silence.** Proved of each method: only a tick changes the energy.
   claim every pub method except [step] { energy_in(@sounds) == energy_in(old @sounds) }
@@ -170,6 +184,11 @@ export fn Simulation.new(plan: Plan) -> Simulation fails BadPlan {
         every zone: Set<Int> { zone.has(plan.sources[source].part) or sound.avoids(zone) }
       }
     }
+  }
+
+  // **Disturbance.** Each limit starts as the plan gives it.
+  claim if succeeds {
+    every index, each in result.watches { identical(each.limit, plan.limits[index]) }
   }
 
   // **Survey.** None has heard anything yet.
@@ -334,6 +353,39 @@ export fn Simulation.set_door(edit self, junction: Int, is_open: Bool) fails Not
 
   if @plan.junctions.get(junction)?.when_open is none { fail NotADoor { junction } }
   @network.set_door(@plan, junction, is_open)
+}
+
+// Gives a limit new decibels and a new number of ticks, from the next tick on. `limit` is its
+// position in the plan. Ticks that have run aren't judged again, so a run of loud ticks that's
+// under way carries on, and is reported no more than once.
+export fn Simulation.set_limit(edit self, limit: Int, decibels: F64, ticks: Int) fails BadChange {
+  // **Mistakes.** A change is refused just if it has one, and the failure names the first.
+  spec is_in_plan = 0 <= limit < (old @plan).limits.size
+  claim succeeds == (is_in_plan and decibels.is_finite() and ticks >= 1)
+  claim if fails BadChange(problem) {
+    identical(self, old self) and match problem {
+      :no_such_limit => not is_in_plan
+      :bad_decibels => is_in_plan and not decibels.is_finite()
+      :bad_ticks => is_in_plan and decibels.is_finite()
+    }
+  }
+
+  // **Disturbance.** That limit has the new numbers and its own room, and nothing else changes.
+  claim identical(self, Simulation { ..old self, watches: @watches })
+  claim if succeeds {
+    every index, each in @watches {
+      if index == limit {
+        each.is_changed_from((old @watches)[index], decibels, ticks)
+      } else {
+        identical(each, (old @watches)[index])
+      }
+    }
+  }
+
+  edit found = @watches.get(limit) else fail :no_such_limit
+  if not decibels.is_finite() { fail :bad_decibels }
+  if ticks < 1 { fail :bad_ticks }
+  found.set_limit(decibels, ticks)
 }
 
 // Runs one tick, and returns the disturbances that have just lasted long enough to report. If it

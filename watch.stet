@@ -51,6 +51,16 @@ pub spec fn Watch.has_seen(self, before: Watch, decibels: F64) -> Bool {
     and identical(@history, before.history + [Sample { decibels, limit: @limit }])
 }
 
+// Says whether it's `before` in all but its limit's decibels and ticks.
+pub spec fn Watch.is_changed_from(self, before: Watch, decibels: F64, ticks: Int) -> Bool {
+  identical(@limit.decibels, decibels)
+    and @limit.ticks == ticks
+    and @limit.room == before.limit.room
+    and identical(@history, before.history)
+    and @loud_ticks == before.loud_ticks
+    and @is_reported == before.is_reported
+}
+
 pub fn Watch.new(limit: Limit) -> Watch {
   require limit.ticks >= 1
 
@@ -60,6 +70,7 @@ pub fn Watch.new(limit: Limit) -> Watch {
 // A run that's under way carries on. Starting it again could hide it, or report it twice.
 pub fn Watch.set_limit(edit self, decibels: F64, ticks: Int) {
   require ticks >= 1
+  claim @is_changed_from(old self, decibels, ticks)
 
   @limit = Limit { ..@limit, decibels, ticks }
 }

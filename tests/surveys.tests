@@ -2,40 +2,12 @@
 
 import ../decibels { silence }
 import ../noise { NotASurvey, Simulation, TooLoud }
-import ../plan { Band, Coupling, Junction, Limit, Noise, Part, Plan, Source, Survey }
+import ../plan { Band, Coupling, Junction, Limit, Noise, Part, Plan, Survey }
 import ../surveyor { Peak, Reading, Verdict }
+import ./cases { both_ways, is_near, music, period, playing, room }
 
 const wall = 0
 const vent = 1
-
-fn room(volume: F64) -> Part { Part { shape: :room(volume), losses: [0.07, 0.0044] } }
-
-fn both_ways(low: F64, high: F64) -> Coupling {
-  Coupling { forward: [low, high], backward: [low, high] }
-}
-
-fn playing(part: Int, start: Int, ticks: Int, watts: [F64]) -> Source {
-  Source { part, noises: [Noise { start, ticks, watts }] }
-}
-
-// Music plays in room 0 for 1,000 ticks, and reaches room 1 by a wall and a vent.
-fn music(surveys: [Survey]) -> Plan {
-  Plan {
-    tick_seconds: 0.01,
-    bands: [Band { hertz: 63.0, weighting_db: -26.2 }, Band { hertz: 1000.0, weighting_db: 0.0 }],
-    parts: [room(50.0), room(30.0)],
-    junctions: [
-      Junction { from: 0, to: 1, coupling: both_ways(1e-4, 1e-8) },
-      Junction { from: 0, to: 1, coupling: both_ways(1e-6, 1e-6) },
-    ],
-    sources: [playing(0, 0, 1000, [0.01, 0.001])],
-    surveys,
-  }
-}
-
-fn period(start: Int, ticks: Int) -> Survey {
-  Survey { room: 1, start, ticks, average_limit_db: 50.0, event_level_db: 55.0, events_allowed: 0 }
-}
 
 fn run_to(edit simulation: Simulation, tick: Int) {
   while simulation.ticks_run() < tick { _ = simulation.step() }
@@ -46,8 +18,6 @@ fn after(ticks: Int, plan: Plan) -> Simulation {
   run_to(edit simulation, ticks)
   simulation
 }
-
-fn is_near(level: F64, expected: F64) -> Bool { (level - expected).abs() <= 0.01 }
 
 // Each is a source, a first junction and a share.
 fn expect_paths(reading: Reading, expected: [(Int, Int?, F64)]) {
