@@ -346,3 +346,60 @@ test "surveys of a random building read as the model's do, and change no other a
     }
   }
 }
+
+// Returns the tick and the first tick of each report. `limits` has the limit as it stood at each.
+fn reports_for(levels: [F64], limits: [Limit]) -> List<(Int, Int)> {
+  var found = List<(Int, Int)>()
+  ticks = List.filled_by(levels.size, tick => Int(tick))
+  for run in ticks.split_where(tick => levels[tick] <= limits[tick].decibels) {
+    if run.first_where(tick => tick - run[0] + 1 >= limits[tick].ticks) is some(tick) {
+      found.push((tick, run[0]))
+    }
+  }
+
+  found
+}
+
+test "limits that change report as the model's do, and change no other answer" (seed: u32) {
+  var rng = random.new(seed)
+  plan = Plan { ..random_plan(edit rng), surveys: [random_survey(edit rng)] }
+  var simulation = Simulation.new(plan), unchanged = Simulation.new(plan), limits = copy plan.limits
+  var levels = List.filled(3, List<F64>()), stood = List.filled(3, List<Limit>())
+
+  for tick in 0..40 {
+    // Limit 2 is never changed. The others often land near the room's level, or exactly on it.
+    while rng.below(3) == 0 {
+      index = rng.below(2)
+      decibels = simulation.loudness(limits[index].room) + F64(5 * (rng.below(6) - 4))
+      ticks = rng.below(9)
+      if decibels.is_finite() and ticks > 0 {
+        simulation.set_limit(index, decibels, ticks)
+        limits[index] = Limit { room: plan.limits[index].room, decibels, ticks }
+      } else {
+        expect simulation.set_limit(index, decibels, ticks) fails _
+      }
+    }
+
+    reports = simulation.step()
+    var due = List<Disturbance>()
+    for index, limit in limits {
+      decibels = simulation.loudness(limit.room)
+      levels[index].push(decibels)
+      stood[index].push(limit)
+      if reports_for(levels[index], stood[index]).last() is some((at, first_tick)) and at == tick {
+        due.push(Disturbance { limit: index, room: limit.room, first_tick, decibels })
+      }
+    }
+
+    expect reports == due
+    expect reports.filter(each => each.limit == 2)
+      == unchanged.step().filter(each => each.limit == 2)
+    expect simulation.total_joules() == unchanged.total_joules()
+    expect simulation.read_survey(0) == unchanged.read_survey(0)
+    for room in 0..2 {
+      expect simulation.loudness(room) == unchanged.loudness(room)
+      expect simulation.band_levels(room) == unchanged.band_levels(room)
+      expect simulation.ranked_paths(room) == unchanged.ranked_paths(room)
+    }
+  }
+}
