@@ -31,6 +31,7 @@ Fill in a `noise_Plan` with the length of a tick, the bands, the parts (rooms an
 | `new` | Copies a plan, or says what's wrong with it (`noise_BadPlan_describe`) | `noise_drop_Simulation` |
 | `step` | Runs a tick, and returns any new disturbances | `noise_drop_DisturbanceList` |
 | `set_door` | Opens or closes a door | |
+| `set_limit` | Changes a limit's decibels and ticks, or says what's wrong with the change | |
 | `loudness` | A room's weighted level in dB, or `-INFINITY` for exact silence | |
 | `band_levels` | Its unweighted level in each band | `noise_drop_F64List` |
 | `ranked_paths` | The paths into a room, by the energy that they delivered | `noise_drop_PathList` |
@@ -43,6 +44,17 @@ Test a result's `kind` before you use its `ok`. Don't use a simulation on one th
 A survey has a room, a period, a limit on its average loudness, and a number of loud events that it allows. To decide what to fix, read its `paths`, which go by what's heard: the weighted energy that was in the room during the period. `ranked_paths` goes by the unweighted energy that came in, so it can blame a wall for 97% where a vent is 86% of what's heard. NOTES.md has a survey's rules.
 
 The method is statistical energy analysis, so it knows nothing of resonances or of where in a room someone stands. Steady levels don't depend on the tick, apart from rounding. For rises and decays, choose a tick that's well under the shortest reverberation time, such as 1 to 10 ms. A longer tick draws a decay out: one of half a second takes about 2% too long with 1 ms ticks, and 17% with 10 ms. Work and memory grow with the bands, the size of the building and the number of junctions at the sources' parts. The tower in hosts/c/tower.c, with 400 rooms, 5,400 junctions, 20 sources and 8 bands, takes about 30 ms a tick. Noises take memory but don't add to a tick's work, so a recording can have one for every tick. A survey in each of the tower's rooms adds about 40% to a tick, and 19 MB however long they last.
+
+### Quiet hours
+
+List one limit for the room, and change it between ticks. If limit 0 is a bedroom's, this allows 55 dB by day and 45 dB in quiet hours, each for 100 ticks:
+
+    // Before each call of noise_Simulation_step:
+    bool is_quiet = tick >= quiet_from && tick < quiet_until;
+    noise_NothingOrBadChange change = noise_Simulation_set_limit(&simulation, 0, is_quiet ? 45 : 55, 100);
+    if (change.kind != noise_NothingOrBadChange_ok) { /* change.failed says what's wrong */ }
+
+The numbers apply from the next tick until they're changed again, so it's just as good to call only when quiet hours begin and end. Ticks that have run aren't judged again. A party at 50 dB that goes on into quiet hours is reported at their 100th tick, and its `first_tick` is `quiet_from`. One at 60 dB is over both limits, so it's one disturbance, counted from when it began and reported once. To have it reported again in quiet hours, leave limit 0 at 55, and list a second that you set to `DBL_MAX` by day and 45 in quiet hours. Surveys keep the levels that the plan gave them.
 
 ## What's proved
 

@@ -115,6 +115,37 @@ static void test_a_disturbance_is_reported(void) {
   noise_drop_Simulation(&simulation);
 }
 
+// The studio is at about 83 dB for the first 200 ticks.
+static void test_quiet_hours_are_set(void) {
+  enum { QUIET_FROM = 60, QUIET_UNTIL = 180 };
+  noise_Simulation simulation = start(1e-3);
+  int count = 0;
+  for (int tick = 0; tick < 300; tick++) {
+    bool is_quiet = tick >= QUIET_FROM && tick < QUIET_UNTIL;
+    EXPECT(noise_Simulation_set_limit(&simulation, 0, is_quiet ? 75 : 90, 100).kind == noise_NothingOrBadChange_ok);
+    noise_DisturbanceListOrTooLoud reports = noise_Simulation_step(&simulation);
+    EXPECT(reports.kind == noise_DisturbanceListOrTooLoud_ok);
+    for (size_t i = 0; i < reports.ok.size; i++, count++) {
+      EXPECT(tick == QUIET_FROM + 99 && reports.ok.data[i].first_tick == QUIET_FROM && reports.ok.data[i].room == STUDIO);
+    }
+    noise_drop_DisturbanceList(&reports.ok);
+  }
+  EXPECT(count == 1);
+  noise_drop_Simulation(&simulation);
+}
+
+static bool is_refused(noise_NothingOrBadChange change, noise_BadChange why) {
+  return change.kind == noise_NothingOrBadChange_failed && change.failed == why;
+}
+
+static void test_a_bad_change_says_what_is_wrong(void) {
+  noise_Simulation simulation = start(1e-3);
+  EXPECT(is_refused(noise_Simulation_set_limit(&simulation, -1, INFINITY, 0), noise_BadChange_no_such_limit));
+  EXPECT(is_refused(noise_Simulation_set_limit(&simulation, 0, NAN, 0), noise_BadChange_bad_decibels));
+  EXPECT(is_refused(noise_Simulation_set_limit(&simulation, 0, 60, 0), noise_BadChange_bad_ticks));
+  noise_drop_Simulation(&simulation);
+}
+
 static noise_Reading read_survey(const noise_Simulation *simulation, int64_t survey) {
   noise_ReadingOrNotASurvey reading = noise_Simulation_read_survey(simulation, survey);
   EXPECT(reading.kind == noise_ReadingOrNotASurvey_ok);
@@ -236,6 +267,8 @@ int main(void) {
   test_sound_arrives_and_dies_away();
   test_paths_are_ranked();
   test_a_disturbance_is_reported();
+  test_quiet_hours_are_set();
+  test_a_bad_change_says_what_is_wrong();
   test_surveys_are_read();
   test_a_night_is_surveyed_in_a_small_heap();
   test_mistakes_come_back_as_failures();
