@@ -11,16 +11,19 @@ pub data Sample { decibels: F64, limit: Limit }
 
 // `limit` is what the next tick will be judged by. `loud_ticks` is how many ticks in a row, up to
 // now, have been over the limit, and `is_reported` says whether that run has had its report.
-// `history` has every tick so far.
+// `history` has every tick so far, and `reported` says of each whether it brought a report.
 pub type Watch {
   pub readonly limit: Limit,
   loud_ticks: Int = 0,
   is_reported: Bool = false,
   pub readonly history: ProofOnly<List<Sample>> = proof_only([]),
+  reported: ProofOnly<List<Bool>> = proof_only([]),
 }
   claim @limit.ticks >= 1
   claim is_last_run(@history, @run_start())
   claim @is_reported == was_long_enough(@history, @run_start(), @history.size)
+  claim @reported.size == @history.size
+  claim @is_reported == any tick in @run_start()..@history.size { @reported[tick] }
 
 spec fn Sample.is_over(self) -> Bool { @decibels > @limit.decibels }
 
@@ -46,6 +49,14 @@ pub spec fn Watch.is_due(self) -> Bool {
     and not was_long_enough(@history, @run_start(), @history.size - 1)
 }
 
+// Says whether the last `ticks` levels are over `decibels`, and the one before them isn't.
+spec fn ends_with_run(history: [Sample], decibels: F64, ticks: Int) -> Bool {
+  start = history.size - ticks
+  0 <= start <= history.size
+    and (every tick in start..history.size { history[tick].decibels > decibels })
+    and (start == 0 or not history[start - 1].decibels > decibels)
+}
+
 pub spec fn Watch.has_seen(self, before: Watch, decibels: F64) -> Bool {
   identical(@limit, before.limit)
     and identical(@history, before.history + [Sample { decibels, limit: @limit }])
@@ -59,6 +70,7 @@ pub spec fn Watch.is_changed_from(self, before: Watch, decibels: F64, ticks: Int
     and identical(@history, before.history)
     and @loud_ticks == before.loud_ticks
     and @is_reported == before.is_reported
+    and @reported == before.reported
 }
 
 pub fn Watch.new(limit: Limit) -> Watch {
@@ -84,6 +96,30 @@ pub fn Watch.observe(edit self, decibels: F64) -> Bool {
   // Nobody is blamed while the room is within its limit, or twice running.
   claim if result { decibels > @limit.decibels and not (old self).is_due() }
 
+  // However the limit changes, nobody is blamed too soon, or again before the room has been within
+  // it, and no run that's long enough goes without a report.
+  spec now = (old @history).size
+  claim @reported == old @reported + [result]
+  claim if result {
+    @limit.ticks <= now + 1
+      and (every tick in now + 1 - @limit.ticks..=now { @history[tick].is_over() })
+      and every earlier in 0..now {
+        not @reported[earlier] or any tick in earlier..now { not @history[tick].is_over() }
+      }
+  }
+
+  claim every start in 0..=now {
+    if is_last_run(@history, start) and now + 1 - start >= @limit.ticks {
+      any tick in start..=now { @reported[tick] }
+    }
+  }
+
+  // If the limit has never changed, a run is reported just when it has lasted exactly its ticks.
+  claim if every sample in @history { identical(sample.limit, @limit) } {
+    result == ends_with_run(@history, @limit.decibels, @limit.ticks)
+      and if result { is_last_run(@history, now + 1 - @limit.ticks) }
+  }
+
   @history = proof_only(@history + [Sample { decibels, limit: @limit }])
   if decibels > @limit.decibels {
     @loud_ticks += 1
@@ -95,6 +131,7 @@ pub fn Watch.observe(edit self, decibels: F64) -> Bool {
   // A change can lower the number of ticks past a run that's under way.
   is_due = @loud_ticks >= @limit.ticks and not @is_reported
   if is_due { @is_reported = true }
+  @reported = proof_only(@reported + [is_due])
   is_due
 }
 
