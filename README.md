@@ -64,11 +64,12 @@ These are proved of the Stet source, for every plan and every order of calls.
 - **A room with no connecting path receives exactly none.** If no chain of junctions leads from a source to a room in some band, none of that source's energy in that band enters it, and the ranking blames it for none. If that's so for every source, the band reads `-INFINITY`. If it's so in every band too, the room's loudness is `-INFINITY`, its ranking is empty, and it's never reported as disturbed. A survey of it reads `-INFINITY` at every level, has no peak, event or path, and doesn't fail. A junction breaks a chain if its loss factor in that direction has been 0 at every tick so far, as with a sealed door that no tick found open.
 - **Paths are ranked by the energy that they delivered.** Each path's tally for a room starts at 0, and a tick adds just the energy that enters the room by that path. That energy is unweighted, and counts again if it leaves and comes back, so the top path isn't always the loudest. A door leaves the tallies alone, and `restart_ranking` clears them and changes nothing else. The ranking lists each path with a tally above 0 once, the largest first, with ties in the order that NOTES.md gives. Its `attojoules`, `joules` and `joules_by_band` are those tallies. Turning attojoules into joules is only tested.
 - **Energy keeps its source, its first junction and its band.** No source gains more energy in a band than its own noises gave out in that band. Energy takes the tag of the junction by which it first leaves the source's part, and keeps it even if it comes back. Each part keeps and passes on exactly its shares, rounded down. Working out those shares from the loss tables is only tested, apart from a loss factor of 0 passing nothing.
-- **A disturbance is reported only after the limit has been exceeded for the chosen number of ticks** in a row, by the room's `loudness`. It's always reported then, once for each run, with its room, its first tick and that loudness. Each band's level is worked out from all the energy that the room holds in it. Turning that into decibels, weighting the bands and adding them up are only tested, apart from silence.
+- **A disturbance is reported only after the limit has been exceeded for the chosen number of ticks** in a row, by the room's `loudness`. Each tick is judged by the numbers that the limit had at that tick. A run is always reported at the first tick at which it's long enough, and never again however the limit changes, with its room, its first tick and that loudness. A limit that's never changed reports a run just when it has lasted exactly the plan's number of ticks. Each band's level is worked out from all the energy that the room holds in it. Turning that into decibels, weighting the bands and adding them up are only tested, apart from silence.
+- **Changing a limit changes nothing but its decibels and its number of ticks.** The sound, the ranking, the surveys, the other limits and the run that's under way stay exactly as they were, and no other call changes a limit. The rules here for a tick hold whatever the limits are, and each limit's reports depend only on its own numbers and its room's loudness. That a whole run gives the same numbers with and without a change is only tested.
 - **A survey's paths account for all that it heard in its period.** Its tally for each path and band starts at 0. A tick of the period adds just what the room then holds by that path, and together that's all the energy behind the room's `band_levels`. No other tick or call changes a tally. A reading lists each path with any tally once, and no other. The paths' tallies add up to each band's, and every average is worked out from those tallies. Turning them into decibels, the shares, the order of the paths, and so which path is named at the peak, are only tested.
 - **A survey only listens, and a finished one never changes.** The rules above fix what a tick does to the sound, the ranking and the reports, and when it's refused, and they hold whatever surveys the plan has. That a whole run gives the same numbers without its surveys is only tested. Once a period's last tick has run, no call changes anything that its reading depends on.
 - **A survey's peak, events and verdict follow its rules.** It counts just the ticks of its period that have run. Its peak is the highest `loudness` among them, at the first tick that had it. It counts those over the event level, and their unbroken runs. The verdict is pending just until the last has run, and then fails just if the average that it reports is over the limit, or there are too many events.
-- **A mistake is refused, and changes nothing.** A plan is refused just if it breaks a rule of `Plan.is_valid` in plan.stet, and the failure names an item that has a mistake. A call is refused just if its room isn't a room, its door isn't a door, its survey isn't in the plan, or its tick would be too loud to count. Which flaw is named, and the formulas that decide whether a loss factor or a power is in range, are only tested.
+- **A mistake is refused, and changes nothing.** A plan is refused just if it breaks a rule of `Plan.is_valid` in plan.stet, and the failure names an item that has a mistake. A call is refused just if its room isn't a room, its door isn't a door, its survey isn't in the plan, or its tick would be too loud to count. A change to a limit is refused just if the limit isn't in the plan, the decibels aren't finite or the ticks are under 1, and the failure names the first of those. Which flaw of a plan is named, and the formulas that decide whether a loss factor or a power is in range, are only tested.
 - **No plan or call makes the library's own code panic,** by a bad index, an overflow or a failed conversion, apart from the counters below.
 
 ### What the header says
@@ -87,4 +88,4 @@ A failed check or a lack of memory aborts the process, unless the call is inside
 
 ## What's only tested
 
-The shares that the loss tables give, with doors open and closed, and the step from watts to attojoules and on to decibels are tested against textbook values, and against a plain model on random buildings. So it's only tested that sound does get through where there's a path. A survey's averages, shares and order are tested against that model too, and against the owner's cases in tests/surveys.tests. None of this has been compared with a real building. The C interface is tested by the programs in hosts/c/, which also check that many noises don't slow a run, that a survey in each room at most doubles the tower's time, and that a night's survey fits in a small heap. Stet's compiler, runtime and standard library are trusted.
+The shares that the loss tables give, with doors open and closed, and the step from watts to attojoules and on to decibels are tested against textbook values, and against a plain model on random buildings. So it's only tested that sound does get through where there's a path. A survey's averages, shares and order are tested against that model too, and against the owner's cases in tests/surveys.tests. Limits that change are tested against the model, and against the owner's cases in tests/limits.tests. None of this has been compared with a real building. The C interface is tested by the programs in hosts/c/, which also check that many noises don't slow a run, that a survey in each room at most doubles the tower's time, and that a night's survey fits in a small heap. Stet's compiler, runtime and standard library are trusted.
