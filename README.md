@@ -58,19 +58,23 @@ The numbers apply from the next tick until they're changed again, so it's just a
 
 ## What's proved
 
-These are proved of the Stet source, for every plan and every order of calls.
+These are proved of the Stet source, for every plan and every order of calls. The library counts energy in whole attojoules, and the proofs are about those counts. **The formulas on the way in and out are only tested:** from watts to attojoules, from loss tables to the shares that a part passes on, and from attojoules to joules, decibels and a weighted loudness. So a rule about loudness is proved of the number that `loudness` returns, but it's only tested that the number is right.
 
-- **With all sources silent, total energy never rises,** and the tick is never refused. Nothing but a tick changes the energy. This is about the exact count in attojoules, which `total_joules` turns into a double.
-- **A room with no connecting path receives exactly none.** If no chain of junctions leads from a source to a room in some band, none of that source's energy in that band enters it, and the ranking blames it for none. If that's so for every source, the band reads `-INFINITY`. If it's so in every band too, the room's loudness is `-INFINITY`, its ranking is empty, and it's never reported as disturbed. A survey of it reads `-INFINITY` at every level, has no peak, event or path, and doesn't fail. A junction breaks a chain if its loss factor in that direction has been 0 at every tick so far, as with a sealed door that no tick found open.
-- **Paths are ranked by the energy that they delivered.** Each path's tally for a room starts at 0, and a tick adds just the energy that enters the room by that path. That energy is unweighted, and counts again if it leaves and comes back, so the top path isn't always the loudest. A door leaves the tallies alone, and `restart_ranking` clears them and changes nothing else. The ranking lists each path with a tally above 0 once, the largest first, with ties in the order that NOTES.md gives. Its `attojoules`, `joules` and `joules_by_band` are those tallies. Turning attojoules into joules is only tested.
-- **Energy keeps its source, its first junction and its band.** No source gains more energy in a band than its own noises gave out in that band. Energy takes the tag of the junction by which it first leaves the source's part, and keeps it even if it comes back. Each part keeps and passes on exactly its shares, rounded down. Working out those shares from the loss tables is only tested, apart from a loss factor of 0 passing nothing.
-- **A disturbance is reported only after the limit has been exceeded for the chosen number of ticks** in a row, by the room's `loudness`. Each tick is judged by the numbers that the limit had at that tick. A run is always reported at the first tick at which it's long enough, and never again however the limit changes, with its room, its first tick and that loudness. A limit that's never changed reports a run just when it has lasted exactly the plan's number of ticks. Each band's level is worked out from all the energy that the room holds in it. Turning that into decibels, weighting the bands and adding them up are only tested, apart from silence.
-- **Changing a limit changes nothing but its decibels and its number of ticks.** The sound, the ranking, the surveys, the other limits and the run that's under way stay exactly as they were, and no other call changes a limit. The rules here for a tick hold whatever the limits are, and each limit's reports depend only on its own numbers and its room's loudness. That a whole run gives the same numbers with and without a change is only tested.
-- **A survey's paths account for all that it heard in its period.** Its tally for each path and band starts at 0. A tick of the period adds just what the room then holds by that path, and together that's all the energy behind the room's `band_levels`. No other tick or call changes a tally. A reading lists each path with any tally once, and no other. The paths' tallies add up to each band's, and every average is worked out from those tallies. Turning them into decibels, the shares, the order of the paths, and so which path is named at the peak, are only tested.
-- **A survey only listens, and a finished one never changes.** The rules above fix what a tick does to the sound, the ranking and the reports, and when it's refused, and they hold whatever surveys the plan has. That a whole run gives the same numbers without its surveys is only tested. Once a period's last tick has run, no call changes anything that its reading depends on.
-- **A survey's peak, events and verdict follow its rules.** It counts just the ticks of its period that have run. Its peak is the highest `loudness` among them, at the first tick that had it. It counts those over the event level, and their unbroken runs. The verdict is pending just until the last has run, and then fails just if the average that it reports is over the limit, or there are too many events.
-- **A mistake is refused, and changes nothing.** A plan is refused just if it breaks a rule of `Plan.is_valid` in plan.stet, and the failure names an item that has a mistake. A call is refused just if its room isn't a room, its door isn't a door, its survey isn't in the plan, or its tick would be too loud to count. A change to a limit is refused just if the limit isn't in the plan, the decibels aren't finite or the ticks are under 1, and the failure names the first of those. Which flaw of a plan is named, and the formulas that decide whether a loss factor or a power is in range, are only tested.
+- **With all sources silent, total energy never rises,** and the tick is never refused. Nothing but a tick changes the energy.
+- **A room with no connecting path receives exactly none.** If no chain of junctions leads from a source to a room in some band, none of that band gets there from it, and the ranking blames it for none. A junction breaks a chain if its loss factor in that direction has been 0 at every tick so far, as with a sealed door that has stayed shut. A band that no source has a path in reads `-INFINITY`. If that's every band, so does the room's loudness: its ranking is empty, it's never reported as disturbed, and a survey of it hears nothing and doesn't fail.
+- **Paths are ranked by the energy that they delivered.** That's all that has entered the room by a path since the start, or since `restart_ranking`, which changes nothing else. Each path that delivered any is listed once with its amounts, the largest first, and ties go as NOTES.md says. The energy is unweighted, and counts again if it leaves and comes back, so the top path isn't always the loudest.
+- **Energy keeps its source, its first junction and its band.** No source gains more energy in a band than its own noises gave out in that band. Energy is tagged with the junction by which it first leaves the source's part, and keeps that tag even if it comes back. Each part keeps and passes on exactly its shares, rounded down, and each band's level comes from all that the room holds in that band.
+- **A disturbance is reported only after the limit has been exceeded for the chosen number of ticks** in a row. Each such run is reported once, as soon as it's long enough, with its room, its first tick and the loudness then. If the limit changes during a run, the count carries on: each tick has to be over the decibels that applied at that tick, and the run has to be as long as the limit now asks. So a report doesn't always mean that the room was over the new decibels for that long.
+- **Changing a limit changes nothing but its decibels and its number of ticks,** and no other call changes those. Each limit's reports depend only on its own numbers and its room's loudness.
+- **A survey's paths account for all that it heard in its period.** Each tick of the period adds just what the room then holds by each path, and no other tick adds anything. A reading has one entry for each path that was heard, and no others. The paths' energy adds up to the energy behind the survey's averages. Each path's own average and share, the order of the paths, and which is named at the peak are only tested.
+- **A survey only listens, and a finished one never changes.** The rules above hold whatever surveys the plan has.
+- **A survey's peak, events and verdict follow its rules.** Its peak is the highest loudness in its period so far, at the first tick that had it. It counts the ticks over the event level, and each unbroken run of them is an event. The verdict is pending until the period's last tick has run. Then it fails if the average that it reports is over the limit or there are too many events, and otherwise passes.
+- **A mistake is refused and changes nothing, and nothing else is refused.**
+  - A plan's mistakes are a number out of range, a table of the wrong size, no bands, a part that isn't there, a panel where a room is needed, and a junction from a part to itself (`Plan.is_valid` in plan.stet). The failure names an item that has one. That it's the first such item, which flaw is named, and the range for a loss factor or a power are only tested. Nothing checks that a plan is physically possible.
+  - A call's mistakes are naming a room, door, survey or limit that isn't one, and a tick that would be too loud to count. A change to a limit also needs finite decibels and at least 1 tick, and its failure names the first mistake.
 - **No plan or call makes the library's own code panic,** by a bad index, an overflow or a failed conversion, apart from the counters below.
+
+The rules for changing a limit and for surveys are proved one call at a time. It's only tested that a whole run gives the same other answers without its changes, or without its surveys.
 
 ### What the header says
 
@@ -82,7 +86,7 @@ Even a release's header puts the `every pub method` claims of `Simulation` under
 
 A failed check or a lack of memory aborts the process, unless the call is inside `noise_TRY(NULL, …)`. If that stops a call that changes a simulation, don't use or free the simulation again. You can pass a `noise_Heap` in place of `NULL` to cap the memory, but then every call that changes or frees what it made needs a `noise_TRY` with that same heap. A plain call would corrupt memory.
 
-- **Counters.** The counts of ticks, the tallies and the sums over sources and noises are checked for overflow. It would take 2^63 steps of work or more to reach one.
+- **Counters.** The counts of ticks, the running totals of energy and the sums over sources and noises are checked for overflow. It would take 2^63 steps of work or more to reach one.
 - **What C passes in.** A `kind` that isn't in its enum stops the call before the plan is looked at. Pointers and sizes can't be checked, so they have to be true.
 - **Memory.** A valid plan can need more than there is: 32 bytes for each part, times the bands, times the junctions at the sources' parts. With 8 bands, each noise adds up to about 600 bytes. Each survey takes its memory at the start: for each band of each source, about 110 bytes and 32 more for each junction at its part.
 
