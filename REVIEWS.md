@@ -31,3 +31,42 @@ These follow the rules as they're written, but could hurt a user.
 6. **Footsteps are never a disturbance.** Twenty noises of (0, 1) watts, 2 ticks long and 50 apart, reach 72 dB in the ticket's building, and a limit of 45 for 100 reports nothing. NOTES.md says so.
 7. **A junction that's filled in one way only is accepted.** From a room of 50 m³ to one of 10 m³, both with losses of 0.0044 at 1,000 Hz, a coupling of 0.004 forward and 0 back makes the neighbor 6.6 dB louder than the source's own room.
 8. **Two slips in C abort the tool,** as README.md warns. One is a shape whose `kind` is 7, where the only message is "Where at the boundary". The other is a plain `noise_drop_Simulation` of what was made under a `noise_Heap`.
+
+## 2027-01-07, second review, of commit ea06d57
+
+I found four bugs: a wrong answer when a door moves, a crash that README.md's advice leads to, and two about speed. The first review's bug and questions still stand, since no code has changed. "The ticket's building" and "the music" are as above.
+
+### What I tried
+All of it was through the C interface of a release build, and where the first review didn't look.
+- The ticks just after a door opens or closes, with ticks from 0.1 ms to 1 s.
+- 2,000 buildings made from a known answer: I chose each room's steady level, and worked back to the watts. They read within 0.0001 dB of it, also with the junctions shuffled and turned round and each source split in two. The averages of a survey's paths added up to its own.
+- Failing each allocation in turn under `noise_TRY(NULL, …)`, in seven kinds of call. Each stopped cleanly, and a stopped read left the simulation usable. I also let a capped `noise_Heap` run out.
+- Overwriting and freeing the plan after `new`, moving a simulation between threads, other rounding modes, and floating-point traps. None changed an answer, beyond rounding.
+- Times with many limits, many sources, a long silence, a million noises at seven spacings, and a door or a reading at every tick. Only the first three were slow.
+- README.md's recipe with two limits works, and its 600 bytes for a noise holds. Of six identical junctions, junction 0 ranked last by one attojoule, which is within the stated rounding.
+
+### Bugs
+1. **Shutting a door on a noise makes the room louder for a tick, and opening it makes the room quieter.** That can fail a survey, or report one disturbance twice, at a tick that README.md recommends.
+   - Input: 10 ms ticks, and one band of 1,000 Hz, weighted 0. Room 0 is 50 m³ with losses of 0.0044, and room 1 is 8 m³ with 0.0022. The only junction is a door from 0 to 1, which when open carries 0.0005 forward and 0.003125 back (1.8 m²). One source plays steadily in room 0 for ticks 0 to 999. Run 1,000 ticks.
+     - Shutting: the source is 1e-6 watts, and the closed door carries nothing. A survey of room 1 covers all the ticks, with an average limit of 60, an event level of 52 and no events allowed. Open the door before the first tick, and shut it after 500.
+     - Opening: the source is 1e-4 watts, and the closed door carries 5e-7 and 3.125e-6. Room 1 has a limit of 45 for 100 ticks. Open the door after 500 ticks.
+   - Right answer: room 1 is steady at 51.57 dB, and can only get quieter once it's cut off from the source, so the survey passes. In the second case it's steady at 45.60 dB, and can only get louder once it's opened to a room at 74 dB, so there's one report. With 0.1, 1 and 5 ms ticks, the program gives that verdict and that one report.
+   - What it did: on shutting, tick 500 read 52.26 dB, and the survey failed on events, with its peak at that tick. It passes if the door is left open. On opening, tick 500 read 44.91 dB, and both tick 120 and tick 600 reported the limit. The error is 0.7 dB here, 0.08 dB with 1 ms ticks and 2.6 dB with 100 ms, so it matters where a room is that near a limit. NOTES.md says that crossing a junction takes a tick, but nothing warns of this.
+2. **With a `noise_Heap`, a read that runs out of memory frees the simulation, though README.md gives it up only after a call that changes it.**
+   - Input: the ticket's building, with 1,000 sources in room 0, each of (1e-5, 1e-6) watts for ticks 0 to 999. Under `noise_TRY` with one heap whose `limit` is 1,100,000, make it, run 200 ticks, and call `ranked_paths` for room 1. That gives `noise_OUT_OF_MEMORY`. Then make a plain call of `loudness` for room 1.
+   - Right answer: 50.52 dB, as just before, or else a README.md that says the simulation is lost. It says not to use one again if `noise_TRY` "stops a call that changes a simulation", and asks for the heap only on a call that "changes or frees what it made". This caller kept both rules.
+   - What it did: the process aborted with "Index at field.stet:80", and valgrind shows a read of freed memory. Likewise, when a second design was too big for the heap, the first design's next `step` gave `noise_HEAP_LOST`. The generated noise_rt.h does say that any stop loses all that the heap holds.
+3. **Limits can make a night take minutes or hours, even in silence.**
+   - Input: the ticket's building with 8 bands (its 63 Hz band seven times), and the music for 8 hours (2,880,000 ticks). Room 1 has 61 limits, from 20 to 80 dB, each for 100 ticks, to see which it would break. Also hosts/c/tower.c with `QUIET_TICKS` at 5,900, so a second of music in a minute, with and without its 400 limits.
+   - Right answer: not much longer than with one limit, or none. The 61 all judge the same loudness, and the tower's energy is exactly 0 after its first 5 seconds. README.md's account of the work doesn't mention limits.
+   - What it did: the 61 limits took 138 s, against 5 s for one. The tower's minute took 58 s with its limits, against 5.5 s without. A silent tick was about 8.5 ms against 0.08 ms, which would be 7 hours against 4 minutes for a silent night.
+4. **A survey in each of the tower's rooms more than doubles its time, once the run is mostly quiet.**
+   - Input: hosts/c/tower.c, with only `QUIET_TICKS` changed, from 100 to 5,900.
+   - Right answer: at most double, as NOTES.md says. The owner asked for that, and runs whole nights.
+   - What it did: 18.4 ms a tick against 8.6, and the program's own check failed. A second run gave 20.3 against 9.6. That's only just over, but without the tower's limits it's 10.7 against 0.9. README.md says that they add about 40%.
+
+### For the owner to decide
+These follow the rules as they're written, but could hurt a user.
+1. **A survey can name a dead end as the path that's heard most,** and README.md says to read its paths to decide what to fix. Energy keeps its first junction even if it comes back. Take 10 ms ticks, one band of 1,000 Hz, and three rooms of 30 m³: a living room and a kitchen with losses of 0.0022, and the neighbor's bedroom with 0.0044. The living room is joined to the bedroom by a wall (1e-7) and a floor (5e-8), and to the kitchen by an opening (0.00455, or 10 m²), each the same both ways. The kitchen joins nothing else. Play 0.001 watts in the living room, and survey the bedroom, for 1,000 ticks. The opening is first with 45%, and is named at the peak, and the wall has 37%. But walling up the opening makes the bedroom louder, from 42.3 to 44.6 dB, while sealing the wall takes it to 37.6, since two thirds of the sound really crosses there.
+2. **A source costs time at every tick, even while it's silent.** To learn which bang is to blame, a tool has to give each its own source. In the ticket's building with a limit of 45 for 100, take 500 bangs of (0, 1) watts, 2 ticks long and 5,760 apart. The 8 hours took 209 s as 500 sources, and 0.9 s as one. README.md does say that work grows with the junctions at the sources' parts.
+3. **A source in a panel can reach the cap of 9.2 joules long before any room is at 140 dB.** Take 10 ms ticks and one band of 31.5 Hz, weighted −39.4. Put 10 watts into a panel with losses of 0.005, joined to a room of 30 m³ with losses of 0.14 by 1e-4 forward and 1e-3 back. After 2.5 s every tick fails with `TooLoud`, with the room at 69 dB weighted, or 109 unweighted. The owner has accepted the cap, but its figures in NOTES.md are all for a source in a room.
