@@ -1,5 +1,7 @@
 // Moves doors during a run. The first two tests are cases that the owner worked out.
 
+import math { tau }
+import random
 import ../noise { Simulation }
 import ../plan { Band, Coupling, Junction, Limit, Part, Plan, Survey }
 import ./cases { is_near, playing }
@@ -83,4 +85,141 @@ test "opening a door to a noise never makes the room quieter" {
   expect is_near(steady, 45.60) and run.levels[5 * second..].all(level => level >= steady)
   expect is_near(run.simulation.loudness(1), 71.57) and run.reports == [report]
   run.swing_in_silence(true)
+}
+
+// Spreads numbers evenly over the powers of ten between the two.
+fn between(edit rng: random.Rng, least: F64, most: F64) -> F64 {
+  least * (most / least).pow(rng.float())
+}
+
+// The rooms aren't joined yet. A source plays in the first for ever.
+fn random_rooms(edit rng: random.Rng, count: Size) -> Plan {
+  Plan {
+    tick_seconds: between(edit rng, 0.001, 0.1),
+    bands: [Band { hertz: 1000.0, weighting_db: 0.0 }],
+    parts: List.filled_by(count, _ => Part {
+      shape: :room(between(edit rng, 5.0, 100.0)),
+      losses: [between(edit rng, 0.002, 0.02)],
+    }),
+    sources: [playing(0, 0, Int.max_value(), [1.0])],
+  }
+}
+
+fn volume_of(plan: Plan, room: Int) -> F64 { plan.room_volume(room) else panic("it's a room") }
+
+// Returns the coupling of a hole of some square meters, at 1,000 Hz.
+fn hole(plan: Plan, from: Int, to: Int, area: F64) -> Coupling {
+  [forward, backward] = [from, to].map(room => 343.0 * area / (4e3 * tau * volume_of(plan, room)))
+    else panic("there are two")
+  Coupling { forward: [forward], backward: [backward] }
+}
+
+// A hole, a seal, or two numbers that have nothing to do with each other.
+fn random_coupling(edit rng: random.Rng, plan: Plan, from: Int, to: Int) -> Coupling {
+  match rng.below(6) {
+    0 => hole(plan, from, to, 0.0)
+    1 => Coupling {
+      forward: [between(edit rng, 1e-5, 0.01)],
+      backward: [between(edit rng, 1e-5, 0.01)],
+    }
+    else => hole(plan, from, to, between(edit rng, 0.01, 10.0))
+  }
+}
+
+// Runs until the levels are steady, and returns each room's at each tick on the way.
+fn settle(edit simulation: Simulation, plan: Plan) -> List<List<F64>> {
+  var levels = List.filled(plan.parts.size, List<F64>())
+  while not levels.all(so_far => is_steady(so_far)) {
+    _ = simulation.step()
+    for room, edit so_far in levels { so_far.push(simulation.loudness(room)) }
+  }
+
+  levels
+}
+
+fn is_steady(levels: [F64]) -> Bool {
+  if levels.size <= 20 { return false }
+  (then, now) = (levels[levels.size - 21], settled(levels))
+  now == then or (now - then).abs() < 1e-6
+}
+
+fn settled(levels: [F64]) -> F64 { levels.last() else panic("a tick has run") }
+
+// A room that settles lower is never louder on the way, and one that settles higher is never
+// quieter by more than `dip`.
+fn expect_one_way(steady: F64, levels: [F64], dip: F64) {
+  rounding = 0.001
+  if settled(levels) < steady { expect levels.all(level => level <= steady + rounding) }
+  if settled(levels) > steady { expect levels.all(level => level >= steady - rounding - dip) }
+}
+
+// Returns the error that README.md allows when a door lets more through both ways, which is none
+// unless the flows that it adds are almost equal. `levels` has the steady level on each side.
+fn allowed_dip(
+  plan: Plan,
+  door: Junction,
+  before: Coupling,
+  after: Coupling,
+  levels: [F64],
+) -> F64 {
+  more_in = (after.forward[0] - before.forward[0]) * volume_of(plan, door.from)
+  more_out = (after.backward[0] - before.backward[0]) * volume_of(plan, door.to)
+  if more_in <= 0.0 or more_out <= 0.0 { return 0.0 }
+
+  margin = 20.0 * (1.0 + tau * 1000.0 * plan.tick_seconds * after.forward[0]).log10()
+  if levels[0] - levels[1] + 10.0 * (more_in / more_out).log10() > margin { 0.0 } else { margin }
+}
+
+// Rooms 0 to 2 have the sources, and only the door from 1 to 3 leads on to rooms 3 to 5.
+test "a room behind a moving door goes only the way that it settles" (seed: u32) {
+  var rng = random.new(seed)
+  var plan = random_rooms(edit rng, 6)
+  plan.sources.push(playing(rng.below(3), 0, Int.max_value(), [between(edit rng, 0.01, 1.0)]))
+  closed = random_coupling(edit rng, plan, 1, 3)
+  open = random_coupling(edit rng, plan, 1, 3)
+  door = Junction { from: 1, to: 3, coupling: closed, when_open: open }
+  plan.junctions.push(door)
+  for (from, to) in [(0, 1), (1, 2), (2, 0), (3, 4), (4, 5), (5, 3)] {
+    plan.junctions.push(Junction { from, to, coupling: random_coupling(edit rng, plan, from, to) })
+  }
+
+  var simulation = Simulation.new(plan)
+  var steady = settle(edit simulation, plan).map(levels => settled(levels))
+  for (is_open, before, after) in [(true, closed, open), (false, open, closed)] {
+    simulation.set_door(0, is_open)
+    levels = settle(edit simulation, plan)
+    dip = allowed_dip(plan, door, before, after, [steady[1], steady[3]])
+    for room in 3..6 { expect_one_way(steady[room], levels[room], dip) }
+
+    // The rooms settle just where they would have if the door had always been so.
+    var unmoved = Simulation.new(plan)
+    unmoved.set_door(0, is_open)
+    steady = levels.map(each => settled(each))
+    for room, each in settle(edit unmoved, plan) {
+      expect steady[room] < 60.0 or is_near(steady[room], settled(each))
+    }
+  }
+}
+
+test "so does each room in a row, when all their doors move at once" (seed: u32) {
+  var rng = random.new(seed)
+  var plan = random_rooms(edit rng, 4)
+  for to in 1..4 {
+    area = between(edit rng, 1.0, 4.0)
+    plan.junctions.push(Junction {
+      from: to - 1,
+      to,
+      coupling: hole(plan, to - 1, to, area / 100.0),
+      when_open: hole(plan, to - 1, to, area),
+    })
+  }
+
+  var simulation = Simulation.new(plan)
+  var steady = settle(edit simulation, plan).map(levels => settled(levels))
+  for is_open in [true, false] {
+    for door in 0..3 { simulation.set_door(door, is_open) }
+    levels = settle(edit simulation, plan)
+    for room in 1..4 { expect_one_way(steady[room], levels[room], 0.0) }
+    steady = levels.map(each => settled(each))
+  }
 }
