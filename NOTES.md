@@ -1,12 +1,10 @@
 # Notes
 
 ## Open questions about the spec
-1. What should happen to a run of loud ticks that's under way when its limit is changed? The ticket doesn't say, and none of its cases has one. For now the run carries on, as "Changing a limit" says below. Starting the count again would break rule 4, since a change could then hide a disturbance or report it twice. Two things follow that the owner may not want:
-   - A party that was reported by day isn't reported again when it goes on into quiet hours. A tool that wants both reports can list two limits, as README.md says.
-   - Ticks that were over the old decibels still count once those are raised, if the next tick is over the new ones. So a report's first ticks may have been under the limit that's in force when it comes.
+None.
 
 ## Rules that must always hold
-1. With all sources silent, total energy never rises.
+1. With all sources silent, total energy never rises, however doors move.
 2. A room with no connecting path receives exactly none.
 3. Paths are ranked by the energy that they delivered, and none that delivered any is left out.
 4. A disturbance is reported only after the limit has been exceeded for the chosen number of ticks, and then it is reported, once. Each tick is judged by the numbers that the limit had at that tick.
@@ -17,6 +15,8 @@
 9. A room with no connecting path is surveyed as exactly silent.
 10. Changing a limit changes no loudness, energy, ranking or survey, and no other limit's reports.
 11. A run in which no limit is changed gives the same answers as it did before limits could be changed.
+12. Where steady sound reaches a room only by one door, and moving the door settles the room at a lower level, no tick on the way is louder than before. Where it settles at a higher level, none is quieter. README.md gives the error that remains.
+13. The rules for a door that has moved change no level that the rooms settle at, and no answer of a run in which no door moves once the first tick has run.
 
 ## Other rules
 - What a path has "delivered" is all the energy that has entered the room by it, in all bands and unweighted. Energy that leaves and comes back counts again. So the top of `ranked_paths` needn't be what's heard most, which is what a survey says.
@@ -37,10 +37,16 @@
 - Levels are for air at 20 °C.
 - The cap of 9.2 joules and the rounding above are enough for the owner, and both have to stay tested.
 
+### Moving a door
+- A door has moved if it isn't as it was at the last tick. Setting it as it is, or moving it and back between two ticks, does nothing. Each band is taken apart, with all its sources together.
+- Where doors widen, a part that's about to get more by them than it would let out waits for that to arrive, and lets no more out by them until then. That's one tick for one door, and a tick more for each door in a row.
+- Where doors narrow, some of the energy that's still crossing into a part is lost: as much as the doors would have let back out of it. Each path in the part loses the same fraction, and the ranking still counts what arrived.
+
 ### Changing a limit
 - A change gives a limit new decibels and a new number of ticks, from the next tick on. The limit keeps its room and its position. Of several changes between two ticks, the last stands, and the change itself reports nothing.
 - Ticks that have run aren't judged again, so a change neither ends a run of loud ticks nor adds to it. Setting the same numbers, or changing them and back between two ticks, does nothing.
 - A run is reported at the first of its ticks at which it's at least as long as the limit then asks for, and never again, whatever the limit becomes. If the number of ticks is lowered to what a run has already lasted, or less, the next tick reports it if that's over the limit too. The report has the run's real first tick.
+- The owner accepts what follows: a party that was reported by day isn't reported again in quiet hours, and a report's first ticks may have been under the limit that's in force when it comes.
 - A change is refused if the limit isn't in the plan, if the decibels aren't finite, or if the number of ticks is under 1. The failure names the first of those.
 - A survey keeps the levels that the plan gave it.
 

@@ -45,6 +45,19 @@ A survey has a room, a period, a limit on its average loudness, and a number of 
 
 The method is statistical energy analysis, so it knows nothing of resonances or of where in a room someone stands. Steady levels don't depend on the tick, apart from rounding. For rises and decays, choose a tick that's well under the shortest reverberation time, such as 1 to 10 ms. A longer tick draws a decay out: one of half a second takes about 2% too long with 1 ms ticks, and 17% with 10 ms. Work and memory grow with the bands, the size of the building and the number of junctions at the sources' parts. The tower in hosts/c/tower.c, with 400 rooms, 5,400 junctions, 20 sources and 8 bands, takes about 30 ms a tick. Noises take memory but don't add to a tick's work, so a recording can have one for every tick. A survey in each of the tower's rooms adds about 40% to a tick, and 19 MB however long they last.
 
+### Moving a door
+
+Sound takes a tick to cross a door, so the quieter side hears a move one tick later. If steady sound reaches a room only by that door, the room is then never louder than before on its way to a lower level, or quieter on its way to a higher one, apart from rounding. That goes for each band. If the move raises one band and lowers another, their sum can go both ways, as it would in a real room.
+
+**One error remains, when a door opens between rooms that are almost equally loud.** The energy that's crossing an open door has to come out of the rooms, so both can dip before they settle. Let *m* be 20 log10(1 + 2π × hertz × tick × the open door's loss factor out of the louder room). If the rooms were more than *m* dB apart, the quieter one doesn't dip. If they were closer, it dips by at most *m* dB, as may the rooms beyond it.
+
+| *m*, for a door of 1.8 m² | 1 ms ticks | 10 ms | 100 ms |
+|-|-|-|-|
+| Out of a room of 50 m³ | 0.03 dB | 0.27 dB | 2.4 dB |
+| Out of a room of 8 m³ | 0.17 dB | 1.6 dB | 9.4 dB |
+
+That's for a door whose two directions agree physically. For any other that lets more through both ways, compare the flow of energy that it adds each way, in place of the rooms' levels. Shutting a door has no such error.
+
 ### Quiet hours
 
 List one limit for the room, and change it between ticks. If limit 0 is a bedroom's, this allows 55 dB by day and 45 dB in quiet hours, each for 100 ticks:
@@ -64,6 +77,7 @@ These are proved of the Stet source, for every plan and every order of calls. Th
 - **A room with no connecting path receives exactly none.** If no chain of junctions leads from a source to a room in some band, none of that band gets there from it, and the ranking blames it for none. A junction breaks a chain if its loss factor in that direction has been 0 at every tick so far, as with a sealed door that has stayed shut. A band that no source has a path in reads `-INFINITY`. If that's every band, so does the room's loudness: its ranking is empty, it's never reported as disturbed, and a survey of it hears nothing and doesn't fail.
 - **Paths are ranked by the energy that they delivered.** That's all that has entered the room by a path since the start, or since `restart_ranking`, which changes nothing else. Each path that delivered any is listed once with its amounts, the largest first, and ties go as NOTES.md says. The energy is unweighted, and counts again if it leaves and comes back, so the top path isn't always the loudest.
 - **Energy keeps its source, its first junction and its band.** No source gains more energy in a band than its own noises gave out in that band. Energy is tagged with the junction by which it first leaves the source's part, and keeps that tag even if it comes back. Each part keeps and passes on exactly its shares, rounded down, and each band's level comes from all that the room holds in that band.
+- **A tick runs with the shares that the doors give, unless a door has just moved.** A door that's set before the first tick, or as it already was, hasn't moved. The rules here hold in the ticks after a move too, but the shares in those ticks, and so all that "Moving a door" says of levels, are only tested.
 - **A disturbance is reported only after the limit has been exceeded for the chosen number of ticks** in a row. Each such run is reported once, as soon as it's long enough, with its room, its first tick and the loudness then. If the limit changes during a run, the count carries on: each tick has to be over the decibels that applied at that tick, and the run has to be as long as the limit now asks. So a report doesn't always mean that the room was over the new decibels for that long.
 - **Changing a limit changes nothing but its decibels and its number of ticks,** and no other call changes those. Each limit's reports depend only on its own numbers and its room's loudness.
 - **A survey's paths account for all that it heard in its period.** Each tick of the period adds just what the room then holds by each path, and no other tick adds anything. A reading has one entry for each path that was heard, and no others. The paths' energy adds up to the energy behind the survey's averages. Each path's own average and share, the order of the paths, and which is named at the peak are only tested.
@@ -92,4 +106,4 @@ A failed check or a lack of memory aborts the process, unless the call is inside
 
 ## What's only tested
 
-The shares that the loss tables give, with doors open and closed, and the step from watts to attojoules and on to decibels are tested against textbook values, and against a plain model on random buildings. So it's only tested that sound does get through where there's a path. A survey's averages, shares and order are tested against that model too, and against the owner's cases in tests/surveys.tests. Limits that change are tested against the model, and against the owner's cases in tests/limits.tests. None of this has been compared with a real building. The C interface is tested by the programs in hosts/c/, which also check that many noises don't slow a run, that a survey in each room at most doubles the tower's time, and that a night's survey fits in a small heap. Stet's compiler, runtime and standard library are trusted.
+The shares that the loss tables give, with doors open and closed, and the step from watts to attojoules and on to decibels are tested against textbook values, and against a plain model on random buildings. So it's only tested that sound does get through where there's a path. A survey's averages, shares and order are tested against that model too, and against the owner's cases in tests/surveys.tests. Moving doors are tested against the model, against the owner's cases in tests/doors.tests, and there on drawn buildings for a level that goes the wrong way. Limits that change are tested against the model, and against the owner's cases in tests/limits.tests. None of this has been compared with a real building. The C interface is tested by the programs in hosts/c/, which also check that many noises don't slow a run, that a survey in each room at most doubles the tower's time, and that a night's survey fits in a small heap. Stet's compiler, runtime and standard library are trusted.

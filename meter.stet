@@ -82,7 +82,7 @@ pub fn band_averages(plan: Plan, room: Int, by_band: [Tally], ticks: Int) -> Lis
   by_band.map(attojoules => decibels.average(attojoules, ticks, volume))
 }
 
-fn held_in(sounds: [List<Sound>], room: Size, band: Size) -> Tally {
+pub fn held_in(sounds: [List<Sound>], room: Size, band: Size) -> Tally {
   proved require every bands in sounds { band < bands.size and bands[band].has_part(room) }
   claim result == held(sounds, room, band)
   claim if is_spared(sounds, room, band) { result == 0 }

@@ -67,6 +67,10 @@ spec fn rounded_share(energy: Int, share: Share) -> Int {
   energy * share / whole
 }
 
+// How a part's split differs just after a door has moved. It lets no more out by the doors in
+// `waits_at` than their narrower position would, and absorbs more by `extra_rate`.
+pub data Easing { waits_at: List<Size> = [], extra_rate: F64 = 0.0 }
+
 // `is_open` is by junction, `outlets` is by part, and `splits` is by band and then by part.
 pub type Network {
   pub readonly is_open: List<Bool>,
@@ -100,6 +104,10 @@ pub spec fn Network.follows(self, plan: Plan) -> Bool {
     })
     and has_both_ends(@outlets, plan.junctions, plan.junctions.size)
     and every band, splits in @splits { all_follow(splits, plan, @is_open, band, @outlets) }
+}
+
+pub spec fn Network.is_laid_out_as(self, other: Network) -> Bool {
+  @is_open == other.is_open and @outlets == other.outlets
 }
 
 // Says whether each of the first `done` junctions is an outlet of both its parts.
@@ -224,15 +232,31 @@ pub fn Network.set_door(edit self, plan: Plan, door: Size, is_open: Bool) {
   }
 }
 
+pub fn Network.ease(edit self, plan: Plan, band: Size, part: Size, easing: Easing) {
+  proved require plan.is_valid() and @follows(plan)
+  proved require band < plan.bands.size and part < plan.parts.size
+  claim @follows(plan) and @is_laid_out_as(old self)
+
+  @splits[band][part] = split_for(plan, @is_open, band, part, @outlets[part], easing)
+}
+
 // A part's energy is split so that for each 1 that stays, each loss carries off its rate. That's
 // the implicit Euler step: it's stable, and its steady levels are exact, however long the tick is.
-fn split_for(plan: Plan, is_open: [Bool], band: Size, part: Size, outlets: [Outlet]) -> Split {
+fn split_for(
+  plan: Plan,
+  is_open: [Bool],
+  band: Size,
+  part: Size,
+  outlets: [Outlet],
+  easing: Easing = Easing {},
+) -> Split {
   proved require plan.is_valid() and is_open.size == plan.junctions.size
   proved require band < plan.bands.size and part < plan.parts.size
   proved require every outlet in outlets { outlet.leaves(plan, part) }
   claim result.follows(plan, is_open, band, part, outlets)
 
   var remaining = 1.0 + plan.rate(band, plan.parts[part].losses[band])
+  if easing.extra_rate > 0.0 { remaining += easing.extra_rate }
   kept = to_share(1.0 / remaining)
 
   var shares = List<Share>.filled(outlets.size, 0)
@@ -240,7 +264,12 @@ fn split_for(plan: Plan, is_open: [Bool], band: Size, part: Size, outlets: [Outl
     invariant remaining >= 1.0
 
     junction = plan.junctions[outlet.junction]
-    factor = loss_factor(junction, is_open[outlet.junction], part, band)
+    var factor = loss_factor(junction, is_open[outlet.junction], part, band)
+    if easing.waits_at.has(outlet.junction) {
+      other = loss_factor(junction, not is_open[outlet.junction], part, band)
+      if other < factor { factor = other }
+    }
+
     if factor == 0.0 { continue }
 
     rate = plan.rate(band, factor)
@@ -251,7 +280,7 @@ fn split_for(plan: Plan, is_open: [Bool], band: Size, part: Size, outlets: [Outl
   Split { shares, kept }
 }
 
-inline fn loss_factor(junction: Junction, is_open: Bool, leaving: Size, band: Size) -> F64 {
+pub inline fn loss_factor(junction: Junction, is_open: Bool, leaving: Size, band: Size) -> F64 {
   coupling = if is_open and junction.when_open is some(open) { open } else { junction.coupling }
   if leaving == junction.from { coupling.forward[band] } else { coupling.backward[band] }
 }

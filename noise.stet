@@ -4,6 +4,7 @@
 must only panic explicitly
 
 import ./decibels { silence }
+import ./doorways { Doorways }
 import ./meter
 import ./network { Network }
 import ./plan { BadPlan, Energy, Plan, Source, Tally, to_joules }
@@ -31,7 +32,8 @@ pub data NotASurvey { survey: Int }
 pub type BadChange = no_such_limit | bad_decibels | bad_ticks
 
 // A building and the sound in it. `sounds` is by source and then by band. `doors` has what was open
-// at each tick so far. `plan` has the limits as they began, and `watches` has them as they are now.
+// at each tick so far, and `last_network` has the shares that the last tick ran with. `plan` has
+// the limits as they began, and `watches` has them as they are now.
 //
 // Every claim here is proved, including those that begin `every pub method`. The C header puts
 // those under "not proved" even in a release, which is a mistake in how Stet labels them: a method
@@ -41,15 +43,17 @@ pub type BadChange = no_such_limit | bad_decibels | bad_ticks
 pub type Simulation {
   plan: Plan,
   network: Network,
+  doorways: Doorways,
   timetables: List<Timetable>,
   sounds: List<List<Sound>>,
   watches: List<Watch>,
   surveyors: List<Surveyor>,
   tick: Int = 0,
   doors: ProofOnly<List<List<Bool>>> = proof_only([]),
+  last_network: ProofOnly<Network>,
 }
   claim @plan.is_valid() and @tick >= 0
-  claim @network.follows(@plan)
+  claim @network.follows(@plan) and @doorways.fits(@plan)
   claim come_from(@sounds, @plan, @network)
 
   // Each source has a timetable, which has just what its noises give out in the next tick.
@@ -62,6 +66,11 @@ pub type Simulation {
 
   // Proved of each method: only a door changes what the junctions carry.
   claim every pub method except [set_door] { @network == old @network }
+
+  // Proved of each method: only a door that moves gives a tick anything to ease.
+  claim every pub method except [set_door] {
+    if (old @doorways).are_still() { @doorways.are_still() }
+  }
 
   // **Isolation.** Proved of each method: no energy gets into a zone that's sealed in its band.
   claim every pub method { stays_out(old self, self) }
@@ -186,6 +195,9 @@ export fn Simulation.new(plan: Plan) -> Simulation fails BadPlan {
     }
   }
 
+  // No door has moved yet.
+  claim if succeeds { result.doorways.are_still() }
+
   // **Disturbance.** Each limit starts as the plan gives it.
   claim if succeeds {
     every index, each in result.watches { identical(each.limit, plan.limits[index]) }
@@ -202,7 +214,16 @@ export fn Simulation.new(plan: Plan) -> Simulation fails BadPlan {
   timetables = plan.sources.map(source => Timetable.new(plan, source))
   watches = plan.limits.map(limit => Watch.new(limit))
   surveyors = plan.surveys.map(survey => Surveyor.new(survey, sounds))
-  Simulation { plan, network, timetables, sounds, watches, surveyors }
+  Simulation {
+    plan,
+    network,
+    doorways: Doorways.new(),
+    timetables,
+    sounds,
+    watches,
+    surveyors,
+    last_network: proof_only(network),
+  }
 }
 
 // Returns how many ticks have run, which is also the number of the next one.
@@ -338,12 +359,13 @@ export fn Simulation.read_survey(self, survey: Int) -> Reading fails NotASurvey 
   found.reading(@plan, @network.outlets)
 }
 
-// Opens or closes a door, from the next tick on. What has already crossed it still arrives.
+// Opens or closes a door, from the next tick on. The room beyond hears that a tick later, since
+// energy takes a tick to cross.
 export fn Simulation.set_door(edit self, junction: Int, is_open: Bool) fails NotADoor {
   claim succeeds == @plan.is_door(junction)
 
   // **Ranking.** A door changes no tally, and moves no energy until the next tick.
-  claim identical(self, Simulation { ..old self, network: @network })
+  claim identical(self, Simulation { ..old self, network: @network, doorways: @doorways })
   claim @network.outlets == old @network.outlets
   claim if fails {
     identical(self, old self)
@@ -351,7 +373,13 @@ export fn Simulation.set_door(edit self, junction: Int, is_open: Bool) fails Not
     @network.is_open == (old @network.is_open).with_item_at(junction, is_open)
   }
 
+  // A door hasn't moved if it's set before the first tick, or as it already was.
+  claim if @tick == 0 or @network.is_open == old @network.is_open {
+    identical(@doorways, old @doorways)
+  }
+
   if @plan.junctions.get(junction)?.when_open is none { fail NotADoor { junction } }
+  if @tick > 0 and is_open != @network.is_open[junction] { @doorways.note_move(@plan, junction) }
   @network.set_door(@plan, junction, is_open)
 }
 
@@ -403,13 +431,21 @@ export fn Simulation.step(edit self) -> List<Disturbance> fails TooLoud {
     succeeds and energy_in(@sounds) <= energy_in(old @sounds)
   }
 
+  // The shares are those that the doors give, unless one has just moved. Even then, there are none
+  // where a junction now carries nothing.
+  claim if succeeds {
+    @last_network.follows(@plan)
+      and @last_network.is_laid_out_as(@network)
+      and if (old @doorways).are_still() { @last_network == @network }
+  }
+
   // **Ranking.** Each tally grows by just the energy that enters its part by its path.
   claim if succeeds {
     every source, bands in old @sounds {
       every band, before in bands {
         @sounds[source][band].tallies_arrivals(
           before,
-          @network,
+          @last_network,
           band,
           (old self).next_output(source, band),
         )
@@ -423,7 +459,7 @@ export fn Simulation.step(edit self) -> List<Disturbance> fails TooLoud {
       every band, before in bands {
         @sounds[source][band].keeps_tags(
           before,
-          @network,
+          @last_network,
           band,
           (old self).next_output(source, band),
         )
@@ -476,9 +512,12 @@ export fn Simulation.step(edit self) -> List<Disturbance> fails TooLoud {
     @tick == old @tick + 1 and @doors == old @doors + [@network.is_open]
   }
 
-  proof @network.keeps_seals(@plan)
   emissions = @emissions()
-  step_sounds(edit @sounds, @network, emissions)
+  eased = @doorways.ease(@plan, @network, @sounds, emissions)
+  network = eased else @network
+  proof network.keeps_seals(@plan)
+  step_sounds(edit @sounds, network, emissions)
+  @last_network = proof_only(network)
 
   levels = @plan.limits.map(limit => meter.loudness(@plan, @sounds, limit.room))
 

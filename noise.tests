@@ -11,6 +11,7 @@ fn Simulation.run(edit self, ticks: Int) {
 fn Simulation.is_same_as(self, other: Simulation) -> Bool {
   @plan == other.plan
     and @network == other.network
+    and @doorways == other.doorways
     and @timetables == other.timetables
     and @sounds == other.sounds
     and @tick == other.tick

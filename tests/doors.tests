@@ -223,3 +223,52 @@ test "so does each room in a row, when all their doors move at once" (seed: u32)
     steady = levels.map(each => settled(each))
   }
 }
+
+test "between rooms that are almost equally loud, the dip is as README.md says" {
+  (second, most) = each((1000, 0.03), (100, 0.27), (10, 2.4))
+  var plan = small_room(second, 1e-4, Coupling { forward: [0.00005], backward: [0.0003125] })
+  plan.parts[1].losses = [1e-7]
+  plan.sources = [playing(0, 0, 20 * second, [1e-4])]
+
+  var run = Run.new(plan)
+  run.until(10 * second)
+  run.simulation.set_door(0, true)
+  run.until(20 * second)
+
+  steady = run.levels[10 * second - 1]
+  expect settled(run.levels) > steady
+  expect run.levels[10 * second..].all(level => level >= steady - most)
+}
+
+test "a bang in the tick that a door moves is as loud as if the door had always been so" {
+  (is_open, bang_in) = (each(true, false), each(0, 1))
+  var plan = small_room(100, 1e-9, Coupling { forward: [5e-7], backward: [3.125e-6] })
+  plan.sources.push(playing(bang_in, 100, 1, [1.0]))
+
+  var moved = Run.new(plan), unmoved = Run.new(plan)
+  moved.simulation.set_door(0, not is_open)
+  unmoved.simulation.set_door(0, is_open)
+  moved.until(100)
+  moved.simulation.set_door(0, is_open)
+  moved.until(110)
+  unmoved.until(110)
+  for tick in 101..110 { expect is_near(moved.levels[tick], unmoved.levels[tick]) }
+}
+
+test "a door that's set before the first tick is exactly like a junction that's always so" (
+  seed: u32,
+) {
+  var rng = random.new(seed)
+  var plan = random_rooms(edit rng, 2)
+  (closed, open) = (random_coupling(edit rng, plan, 0, 1), random_coupling(edit rng, plan, 0, 1))
+  plan.junctions = [Junction { from: 0, to: 1, coupling: open }]
+  var fixed = Simulation.new(plan)
+  plan.junctions = [Junction { from: 0, to: 1, coupling: closed, when_open: open }]
+  var opened = Simulation.new(plan)
+
+  for _ in 0..10 {
+    for is_open in [true, false, true] { opened.set_door(0, is_open) }
+    expect opened.step() == fixed.step() and opened.total_joules() == fixed.total_joules()
+    for room in 0..2 { expect opened.loudness(room) == fixed.loudness(room) }
+  }
+}

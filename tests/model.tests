@@ -15,10 +15,14 @@ fn Tag.is_of(self, source: Int, first_junction: Int?) -> Bool {
   @source == source and @first_junction == first_junction
 }
 
-// Its amounts are in joules.
+// A junction, a band and the part that sound leaves by it.
+data Way { junction: Int, band: Int, from: Int }
+
+// Its amounts are in joules. `went_open` has the ways by which sound last left as by an open door.
 type Model {
   plan: Plan,
   open_doors: Set<Int> = Set(),
+  went_open: Set<Way> = Set(),
   held: Map<Tag, F64> = Map(),
   arriving: Map<Tag, F64> = Map(),
   delivered: Map<Tag, F64> = Map(),
@@ -28,19 +32,61 @@ fn add(edit amounts: Map<Tag, F64>, tag: Tag, joules: F64) {
   if joules > 0.0 { amounts.get_or_insert(tag, 0.0) += joules }
 }
 
-// Returns the junction, the far part and the loss factor of each way out.
-fn Model.exits(self, tag: Tag) -> List<(Int, Int, F64)> {
-  var exits = List<(Int, Int, F64)>()
+// Returns each way out of a part, and the part that it leads to.
+fn Model.exits(self, band: Int, part: Int) -> List<(Way, Int)> {
+  var exits = List<(Way, Int)>()
   for index, junction in @plan.junctions {
-    var coupling = junction.coupling
-    if @open_doors.has(index) { coupling = junction.when_open else panic("it's a door") }
-    if junction.from == tag.part { exits.push((index, junction.to, coupling.forward[tag.band])) }
-    if junction.to == tag.part {
-      exits.push((index, junction.from, coupling.backward[tag.band]))
-    }
+    way = Way { junction: index, band, from: part }
+    if junction.from == part { exits.push((way, junction.to)) }
+    if junction.to == part { exits.push((way, junction.from)) }
   }
 
   exits
+}
+
+fn Model.radians(self, band: Int) -> F64 { 2.0 * pi * @plan.bands[band].hertz * @plan.tick_seconds }
+
+fn Model.rate(self, way: Way, is_open: Bool) -> F64 {
+  junction = @plan.junctions[way.junction]
+  coupling = if is_open { junction.when_open else panic("it's a door") } else { junction.coupling }
+  factors = if way.from == junction.from { coupling.forward } else { coupling.backward }
+  @radians(way.band) * factors[way.band]
+}
+
+fn Model.rate_now(self, way: Way) -> F64 { @rate(way, @open_doors.has(way.junction)) }
+
+// Returns how much of a part's energy is shared out in a tick for each 1 that stays.
+fn Model.for_each_kept(self, band: Int, part: Int, rate_of: fn(Way) -> F64) -> F64 {
+  var sum = 1.0 + @radians(band) * @plan.parts[part].losses[band]
+  for (way, _) in @exits(band, part) { sum += rate_of(way) }
+  sum
+}
+
+// Follows NOTES.md's rules for a door that has moved. Returns the ways out of a part that wait, and
+// the fraction of its energy that isn't lost.
+fn Model.ease(self, band: Int, part: Int) -> (List<Way>, F64) {
+  here = total(@held, tag => tag.band == band and tag.part == part)
+  due = here + total(@arriving, tag => tag.band == band and tag.part == part)
+  soon = max(here, due / @for_each_kept(band, part, way => @rate_now(way)))
+
+  var wider = List<Way>(), gain = 0.0, stopped_in = 0.0, stopped_out = 0.0
+  for (way, to) in @exits(band, part) {
+    rise = @rate_now(way) - @rate(way, @went_open.has(way))
+    if rise > 0.0 {
+      wider.push(way)
+      gain -= rise * soon
+    }
+
+    back = Way { ..way, from: to }
+    came_open = @went_open.has(back)
+    there = total(@held, tag => tag.band == band and tag.part == to)
+    more_in = (@rate_now(back) - @rate(back, came_open)) * there
+    if more_in > 0.0 { gain += more_in } else { stopped_in -= more_in }
+    stopped_out += max(0.0, @rate(way, came_open) - @rate_now(way)) * here
+  }
+
+  lost = min(stopped_in, stopped_out)
+  (if gain > 0.0 { wider } else { [] }, if lost > 0.0 { 1.0 - lost / due } else { 1.0 })
 }
 
 // Returns whether any noise played.
@@ -56,22 +102,30 @@ fn Model.step(edit self, tick: Int) -> Bool {
     }
   }
 
+  var went_open = Set<Way>(), left = Map<(Int, Int), F64>()
+  for band in 0..@plan.bands.size {
+    for part in 0..@plan.parts.size {
+      (waiting, fraction) = @ease(band, part)
+      left[(band, part)] = fraction
+      for (way, _) in @exits(band, part) {
+        if @open_doors.has(way.junction) != waiting.has(way) { went_open.add(way) }
+      }
+    }
+  }
+
+  @went_open = went_open
   for tag, joules in replace(edit @arriving, Map()) {
     add(edit @held, tag, joules)
     add(edit @delivered, tag, joules)
   }
 
   for tag, joules in replace(edit @held, Map()) {
-    radians = 2.0 * pi * @plan.bands[tag.band].hertz * @plan.tick_seconds
-    exits = @exits(tag)
-    var losses = @plan.parts[tag.part].losses[tag.band]
-    for (_, _, factor) in exits { losses += factor }
-
-    stays = joules / (1.0 + radians * losses)
+    shared_by = @for_each_kept(tag.band, tag.part, way => @rate(way, went_open.has(way)))
+    stays = joules * left[(tag.band, tag.part)] / shared_by
     add(edit @held, tag, stays)
-    for (junction, part, factor) in exits {
-      moved = Tag { ..tag, first_junction: tag.first_junction else junction, part }
-      add(edit @arriving, moved, stays * radians * factor)
+    for (way, part) in @exits(tag.band, tag.part) {
+      moved = Tag { ..tag, first_junction: tag.first_junction else way.junction, part }
+      add(edit @arriving, moved, stays * @rate(way, went_open.has(way)))
     }
   }
 
