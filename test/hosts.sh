@@ -5,11 +5,15 @@ set -eu
 stet build --lib c noise.stet -o dist/c
 
 compile() {
-  cc -O2 -Wall -Wextra -Werror -iquote dist/c "hosts/c/$1.c" dist/c/libnoise.a -pthread -lm -o "dist/$1"
+  cc -O2 -Wall -Wextra -Werror -iquote dist/c "hosts/c/$1.c" dist/c/noise_try.c \
+    dist/c/libnoise.a -pthread -lm -o "dist/$1"
 }
 
 compile interface_test
 dist/interface_test
+
+compile memory_test
+dist/memory_test
 
 compile demo
 dist/demo > dist/demo.txt
