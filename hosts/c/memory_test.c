@@ -11,11 +11,11 @@ static noise_Heap *heap_for_reading(size_t bytes) {
   return &heap;
 }
 
-static noise_Plan crowd(size_t count) {
+static noise_Plan crowd(size_t count, int64_t ticks) {
   static double watts[] = LOW_AND_HIGH(1e-5, 1e-6);
   static noise_Noise noise;
   static noise_Source sources[MOST_SOURCES];
-  noise = (noise_Noise){.start = 0, .ticks = 1000, .watts = table(watts, BANDS)};
+  noise = (noise_Noise){.start = 0, .ticks = ticks, .watts = table(watts, BANDS)};
   for (size_t i = 0; i < count; i++) sources[i] = (noise_Source){.part = 0, .noises = {&noise, 1, 0}};
   noise_Plan plan = two_rooms(BANDS);
   plan.sources = (noise_SourceList){sources, count, 0};
@@ -40,7 +40,7 @@ static noise_Simulation start(const noise_Plan *plan) {
 
 static void test_a_ranking_that_runs_out_of_memory_leaves_the_simulation(void) {
   heap = (noise_Heap){.limit = CAP};
-  noise_Plan plan = crowd(MOST_SOURCES);
+  noise_Plan plan = crowd(MOST_SOURCES, 1000);
   noise_Simulation simulation = start(&plan);
   EXPECT(is_near(noise_Simulation_loudness(&simulation, 1).ok, 50.52));
 
@@ -51,6 +51,57 @@ static void test_a_ranking_that_runs_out_of_memory_leaves_the_simulation(void) {
   noise_free_heap(&heap);
 }
 
+enum { LOUDNESS, BAND_LEVELS, RANKED_PATHS, READ_SURVEY, DESCRIBE, KINDS_OF_READ };
+
+// Makes one of the calls that need memory and change nothing, and frees what it returns.
+static noise_TryStatus try_to_read(noise_Heap *reading, const noise_Simulation *simulation, int kind) {
+  noise_F64OrNotARoom loudness;
+  noise_F64ListOrNotARoom levels;
+  noise_PathListOrNotARoom paths;
+  noise_ReadingOrNotASurvey survey;
+  noise_Text text;
+  noise_TryStatus status;
+  switch (kind) {
+    case LOUDNESS:
+      return noise_try_Simulation_loudness(reading, simulation, 1, &loudness);
+    case BAND_LEVELS:
+      status = noise_try_Simulation_band_levels(reading, simulation, 1, &levels);
+      return status == noise_RETURNED ? noise_try_drop_F64List(reading, &levels.ok) : status;
+    case RANKED_PATHS:
+      status = noise_try_Simulation_ranked_paths(reading, simulation, 1, &paths);
+      return status == noise_RETURNED ? noise_try_drop_PathList(reading, &paths.ok) : status;
+    case READ_SURVEY:
+      status = noise_try_Simulation_read_survey(reading, simulation, 0, &survey);
+      return status == noise_RETURNED ? noise_try_drop_Reading(reading, &survey.ok) : status;
+    default:
+      status = noise_try_BadPlan_describe(reading, &(noise_BadPlan){.flaw = noise_Flaw_no_bands}, &text);
+      return status == noise_RETURNED ? noise_try_drop_Text(reading, &text) : status;
+  }
+}
+
+// Each kind of read gets more and more room, so that it stops at one allocation after another.
+static void test_no_read_that_stops_loses_any_simulation(void) {
+  heap = (noise_Heap){.limit = CAP};
+  noise_Plan plan = crowd(50, INT64_MAX);
+  plan.surveys = (noise_SurveyList){&(noise_Survey){.room = 1, .ticks = INT64_MAX}, 1, 0};
+  noise_Simulation asked = start(&plan), other = start(&plan);
+  double level = noise_Simulation_loudness(&asked, 1).ok;
+
+  for (int kind = 0; kind < KINDS_OF_READ; kind++) {
+    noise_TryStatus status = noise_OUT_OF_MEMORY;
+    for (size_t bytes = 1; status == noise_OUT_OF_MEMORY; bytes += 64) {
+      status = try_to_read(heap_for_reading(bytes), &asked, kind);
+      run(&asked, 1);
+      run(&other, 1);
+      EXPECT(is_near(noise_Simulation_loudness(&asked, 1).ok, level));
+      EXPECT(noise_Simulation_loudness(&other, 1).ok == noise_Simulation_loudness(&asked, 1).ok);
+    }
+    EXPECT(status == noise_RETURNED);
+  }
+  noise_free_heap(&heap);
+}
+
 int main(void) {
+  test_no_read_that_stops_loses_any_simulation();
   test_a_ranking_that_runs_out_of_memory_leaves_the_simulation();
 }
