@@ -17,6 +17,7 @@ None.
 11. A run in which no limit is changed gives the same answers as it did before limits could be changed.
 12. Where steady sound reaches a room only by one door, and moving the door settles the room at a lower level, no tick on the way is louder than before. Where it settles at a higher level, none is quieter. README.md gives the error that remains.
 13. The rules for a door that has moved change no level that the rooms settle at, and no answer of a run in which no door moves once the first tick has run.
+14. A tool that follows README.md doesn't crash when a cap on memory is reached, and a read that runs out loses no simulation.
 
 ## Other rules
 - What a path has "delivered" is all the energy that has entered the room by it, in all bands and unweighted. Energy that leaves and comes back counts again. So the top of `ranked_paths` needn't be what's heard most, which is what a survey says.

@@ -69,6 +69,23 @@ List one limit for the room, and change it between ticks. If limit 0 is a bedroo
 
 The numbers apply from the next tick until they're changed again, so it's just as good to call only when quiet hours begin and end. Ticks that have run aren't judged again. A party at 50 dB that goes on into quiet hours is reported at their 100th tick, and its `first_tick` is `quiet_from`. One at 60 dB is over both limits, so it's one disturbance, counted from when it began and reported once. To have it reported again in quiet hours, leave limit 0 at 55, and list a second that you set to `DBL_MAX` by day and 45 in quiet hours. Surveys keep the levels that the plan gave them.
 
+### Capping memory
+
+Make a simulation inside `noise_TRY(&heap, …)`, where `heap` is a zeroed `noise_Heap` whose `limit` is the cap in bytes. A limit of 0 is no cap. Every call that changes or frees what a heap made needs a `noise_TRY` with that same heap, and a plain call would corrupt memory. That includes freeing the reports from `step`.
+
+**If any call with a heap is stopped, even one that only reads, all that the heap made is freed.** That's the simulation, every other simulation that shares the heap, and each list, reading or text that they returned with it. Don't read, change or free any of those again. Later calls with that heap give `noise_HEAP_LOST`, but a plain call would read freed memory and can crash.
+
+So give each simulation its own heap, and **never read with a simulation's heap.** Give `loudness`, `band_levels`, `ranked_paths`, `read_survey` and `noise_BadPlan_describe` a heap of their own, with its own cap:
+
+    noise_Heap reading = {.limit = 100000};
+    noise_PathListOrNotARoom paths;
+    if (noise_TRY(&reading, paths = noise_Simulation_ranked_paths(&simulation, room)) == noise_RETURNED) {
+        // Use `paths` here.
+    }
+    noise_free_heap(&reading);  // This frees `paths` too.
+
+If that runs out, only what `reading` holds is lost, and the simulation can still be read and stepped. Start the next read with a newly zeroed heap. The two caps together are the most memory that's used. A plain read is safe for the simulation too, but it has no cap, and aborts if the machine runs out.
+
 ## What's proved
 
 These are proved of the Stet source, for every plan and every order of calls. The library counts energy in whole attojoules, and the proofs are about those counts. **The formulas on the way in and out are only tested:** from watts to attojoules, from loss tables to the shares that a part passes on, and from attojoules to joules, decibels and a weighted loudness. So a rule about loudness is proved of the number that `loudness` returns, but it's only tested that the number is right.
@@ -98,7 +115,7 @@ Even a release's header puts the `every pub method` claims of `Simulation` under
 
 ## What's checked at run time
 
-A failed check or a lack of memory aborts the process, unless the call is inside `noise_TRY(NULL, …)`. If that stops a call that changes a simulation, don't use or free the simulation again. You can pass a `noise_Heap` in place of `NULL` to cap the memory, but then every call that changes or frees what it made needs a `noise_TRY` with that same heap. A plain call would corrupt memory.
+A failed check or a lack of memory aborts the process, unless the call is inside `noise_TRY(NULL, …)`. If that stops a call that changes a simulation, don't use or free the simulation again. "Capping memory" says what's lost if you pass a heap in place of `NULL`.
 
 - **Counters.** The counts of ticks, the running totals of energy and the sums over sources and noises are checked for overflow. It would take 2^63 steps of work or more to reach one.
 - **What C passes in.** A `kind` that isn't in its enum stops the call before the plan is looked at. Pointers and sizes can't be checked, so they have to be true.
@@ -106,4 +123,4 @@ A failed check or a lack of memory aborts the process, unless the call is inside
 
 ## What's only tested
 
-The shares that the loss tables give, with doors open and closed, and the step from watts to attojoules and on to decibels are tested against textbook values, and against a plain model on random buildings. So it's only tested that sound does get through where there's a path. A survey's averages, shares and order are tested against that model too, and against the owner's cases in tests/surveys.tests. Moving doors are tested against the model, against the owner's cases in tests/doors.tests, and there on drawn buildings for a level that goes the wrong way. Limits that change are tested against the model, and against the owner's cases in tests/limits.tests. None of this has been compared with a real building. The C interface is tested by the programs in hosts/c/, which also check that many noises don't slow a run, that a survey in each room at most doubles the tower's time, and that a night's survey fits in a small heap. Stet's compiler, runtime and standard library are trusted.
+The shares that the loss tables give, with doors open and closed, and the step from watts to attojoules and on to decibels are tested against textbook values, and against a plain model on random buildings. So it's only tested that sound does get through where there's a path. A survey's averages, shares and order are tested against that model too, and against the owner's cases in tests/surveys.tests. Moving doors are tested against the model, against the owner's cases in tests/doors.tests, and there on drawn buildings for a level that goes the wrong way. Limits that change are tested against the model, and against the owner's cases in tests/limits.tests. None of this has been compared with a real building. The C interface is tested by the programs in hosts/c/, which also check that many noises don't slow a run, that a survey in each room at most doubles the tower's time, that a night's survey fits in a small heap, and that a read that runs out of its own heap loses no simulation. Stet's compiler, runtime and standard library are trusted.

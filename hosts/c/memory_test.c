@@ -5,10 +5,12 @@ enum { BANDS = 2, MOST_SOURCES = 1000, CAP = 1100000 };
 
 static noise_Heap heap;
 
-// Gives a call that only reads the heap that README.md advises, with room for `bytes` more.
+// Gives a call that only reads the heap that README.md advises, with room for `bytes`.
 static noise_Heap *heap_for_reading(size_t bytes) {
-  heap.limit = heap.size + bytes;
-  return &heap;
+  static noise_Heap reading;
+  noise_free_heap(&reading);
+  reading = (noise_Heap){.limit = bytes};
+  return &reading;
 }
 
 static noise_Plan crowd(size_t count, int64_t ticks) {
@@ -101,7 +103,25 @@ static void test_no_read_that_stops_loses_any_simulation(void) {
   noise_free_heap(&heap);
 }
 
+// README.md warns of this: any stopped call loses all that its heap holds, and nothing else.
+static void test_a_design_that_is_too_big_loses_just_the_others_on_its_heap(void) {
+  noise_Plan small = crowd(1, 1000);
+  noise_Heap shared = {.limit = CAP / 10};
+  noise_SimulationOrBadPlan lost, too_big;
+  EXPECT(noise_try_Simulation_new(&shared, &small, &lost) == noise_RETURNED);
+  heap = (noise_Heap){.limit = CAP};
+  noise_Simulation kept = start(&small);
+
+  noise_Plan large = crowd(MOST_SOURCES, 1000);
+  EXPECT(noise_try_Simulation_new(&shared, &large, &too_big) == noise_OUT_OF_MEMORY && shared.size == 0);
+  EXPECT(noise_try_Simulation_restart_ranking(&shared, &lost.ok) == noise_HEAP_LOST);
+  run(&kept, 1);
+  EXPECT(is_near(noise_Simulation_loudness(&kept, 1).ok, 20.52));
+  noise_free_heap(&heap);
+}
+
 int main(void) {
+  test_a_design_that_is_too_big_loses_just_the_others_on_its_heap();
   test_no_read_that_stops_loses_any_simulation();
   test_a_ranking_that_runs_out_of_memory_leaves_the_simulation();
 }
