@@ -24,3 +24,6 @@ dist/tower
 
 compile many_noises_test
 dist/many_noises_test
+
+compile night_test
+dist/night_test

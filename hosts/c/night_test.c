@@ -1,0 +1,87 @@
+// Checks that a long run doesn't slow down because it has many surveys. Each run is timed against
+// one with a single survey, so the speed of the machine doesn't matter.
+#include <time.h>
+#include "cases.h"
+
+enum { SECOND = 100, NIGHT = 8 * 3600 * SECOND, MOST_TIMES_SLOWER = 3 };
+
+static noise_Survey surveys[NIGHT / SECOND];
+
+typedef struct {
+  noise_Simulation simulation;
+  double seconds;
+} Run;
+
+// The music plays all night in room 0.
+static noise_Plan music(size_t bands) {
+  static double watts[] = LOW_AND_HIGH(0.01, 0.001);
+  static noise_Noise noise;
+  static noise_Source source = {.part = 0, .noises = {&noise, 1, 0}};
+  noise = (noise_Noise){.start = 0, .ticks = NIGHT, .watts = table(watts, bands)};
+  noise_Plan plan = two_rooms(bands);
+  plan.sources = (noise_SourceList){&source, 1, 0};
+  return plan;
+}
+
+static Run start(const noise_Plan *plan) {
+  noise_SimulationOrBadPlan made = noise_Simulation_new(plan);
+  EXPECT(made.kind == noise_SimulationOrBadPlan_ok);
+  return (Run){.simulation = made.ok};
+}
+
+static void run_for(Run *run, int ticks) {
+  clock_t began = clock();
+  for (int i = 0; i < ticks; i++) {
+    noise_DisturbanceListOrTooLoud reports = noise_Simulation_step(&run->simulation);
+    EXPECT(reports.kind == noise_DisturbanceListOrTooLoud_ok);
+    noise_drop_DisturbanceList(&reports.ok);
+  }
+  run->seconds += (double)(clock() - began) / CLOCKS_PER_SEC;
+}
+
+// They take turns, so that a busy machine slows both alike. It gives up on one that's far behind.
+static void race(const char *title, Run *one, Run *many, int ticks) {
+  for (int tick = 0; tick < ticks; tick += 1000) {
+    run_for(one, 1000);
+    run_for(many, 1000);
+    if (many->seconds > MOST_TIMES_SLOWER * one->seconds + 1) break;
+  }
+  printf("%s: %.3f s, against %.3f s with one\n", title, many->seconds, one->seconds);
+  EXPECT(many->seconds <= MOST_TIMES_SLOWER * one->seconds);
+  noise_drop_Simulation(&one->simulation);
+}
+
+static noise_Survey period(int64_t start, int64_t ticks) {
+  return (noise_Survey){.room = 1, .start = start, .ticks = ticks, .average_limit_db = 50, .event_level_db = 55};
+}
+
+// Runs the first `count` surveys against one that covers all the ticks.
+static Run race_surveys(const char *title, size_t count, int ticks) {
+  noise_Plan plan = music(2);
+  noise_Survey whole = period(0, ticks);
+  plan.surveys = (noise_SurveyList){&whole, 1, 0};
+  Run one = start(&plan);
+  plan.surveys = (noise_SurveyList){surveys, count, 0};
+  Run many = start(&plan);
+  race(title, &one, &many, ticks);
+  return many;
+}
+
+static void test_a_night_is_surveyed_second_by_second(bool is_reversed) {
+  enum { COUNT = NIGHT / SECOND };
+  for (int i = 0; i < COUNT; i++) surveys[i] = period(SECOND * (is_reversed ? COUNT - 1 - i : i), SECOND);
+  Run log = race_surveys(is_reversed ? "a one-second log in reverse" : "a one-second log", COUNT, NIGHT);
+
+  for (int i = 0; i < COUNT; i++) {
+    noise_Reading reading = noise_Simulation_read_survey(&log.simulation, i).ok;
+    EXPECT(reading.ticks == SECOND && reading.verdict == noise_Verdict_fails_on_average);
+    EXPECT(is_near(reading.average_db, surveys[i].start == 0 ? 50.15 : 50.52));
+    noise_drop_Reading(&reading);
+  }
+  noise_drop_Simulation(&log.simulation);
+}
+
+int main(void) {
+  test_a_night_is_surveyed_second_by_second(false);
+  test_a_night_is_surveyed_second_by_second(true);
+}
