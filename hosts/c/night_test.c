@@ -81,7 +81,32 @@ static void test_a_night_is_surveyed_second_by_second(bool is_reversed) {
   noise_drop_Simulation(&log.simulation);
 }
 
+// This is a fixed sequence, so every run draws the same plans.
+static int64_t draw_below(int64_t limit) {
+  static uint64_t state = 1;
+  state = state * 6364136223846793005u + 1442695040888963407u;
+  return (int64_t)(state >> 33) % limit;
+}
+
+// The surveys are in no order, and on average a tick is in at most one. They end early in the run,
+// start all through it, or mostly start after it on round numbers and never end.
+static void test_surveys_cost_nothing_outside_their_periods(void) {
+  enum { COUNT = 20000, TICKS = 400000 };
+  const struct { int64_t first, choices, spacing, longest; } kinds[] = {
+    {0, 10, 1, 10}, {0, TICKS, 1, TICKS / COUNT}, {0, TICKS, 1 << 16, INT64_MAX}, {TICKS, 1, 1, INT64_MAX},
+  };
+  for (int kind = 0; kind < 4; kind++) {
+    for (int i = 0; i < COUNT; i++) {
+      int64_t start = kinds[kind].first + draw_below(kinds[kind].choices) * kinds[kind].spacing;
+      surveys[i] = period(start, 1 + draw_below(kinds[kind].longest));
+    }
+    Run drawn = race_surveys("drawn surveys", COUNT, TICKS);
+    noise_drop_Simulation(&drawn.simulation);
+  }
+}
+
 int main(void) {
+  test_surveys_cost_nothing_outside_their_periods();
   test_a_night_is_surveyed_second_by_second(false);
   test_a_night_is_surveyed_second_by_second(true);
 }
