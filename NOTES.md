@@ -61,4 +61,5 @@ None.
 - The verdict is pending until the period's last tick has run. Then it fails on average if the average is over its limit, on events if there are more than allowed, or on both, and otherwise passes. A level that's exactly at the limit or the event level isn't over it.
 - If nothing has been counted, or only exact silence, every level is minus infinity, and there's no peak tick, peak path or listed path.
 - A plan is refused if a survey names no room, starts before tick 0, lasts less than a tick, has decibels that aren't finite, or allows fewer than 0 events. A period may end after the last tick that can be counted, and then stays pending. Reading a survey that isn't in the plan is refused.
-- A survey's memory doesn't grow with its ticks. One in each of the tower's 400 rooms at most doubles its time.
+- A survey's memory doesn't grow with its ticks, and it takes no time outside its period. A night that's surveyed second by second takes at most three times as long as with one survey.
+- A survey in each of the tower's 400 rooms at most doubles its time.

@@ -3,6 +3,7 @@
 // A panic would abort the tool, so every index and sum here and in the imports has to be proved.
 must only panic explicitly
 
+import ./agenda { Agenda }
 import ./decibels { silence }
 import ./doorways { Doorways }
 import ./meter
@@ -48,6 +49,7 @@ pub type Simulation {
   sounds: List<List<Sound>>,
   watches: List<Watch>,
   surveyors: List<Surveyor>,
+  agenda: Agenda,
   tick: Int = 0,
   doors: ProofOnly<List<List<Bool>>> = proof_only([]),
   last_network: ProofOnly<Network>,
@@ -104,6 +106,9 @@ pub type Simulation {
 
   // **Survey.** Each survey has counted just the ticks of its period that have run.
   claim surveyor.are_at(@surveyors, @tick, @plan, @network.outlets)
+
+  // A tick visits just the surveys that it's in the period of.
+  claim @agenda.is_at(@tick, @plan.surveys)
 
   // **Isolation.** A survey has heard nothing in a room that no source has had a path to.
   claim are_silent_if_cut_off(@surveyors, @plan, @doors)
@@ -222,6 +227,7 @@ export fn Simulation.new(plan: Plan) -> Simulation fails BadPlan {
     sounds,
     watches,
     surveyors,
+    agenda: Agenda.new(plan.surveys),
     last_network: proof_only(network),
   }
 }
@@ -527,7 +533,8 @@ export fn Simulation.step(edit self) -> List<Disturbance> fails TooLoud {
   }
 
   @doors = proof_only(@doors + [@network.is_open])
-  survey_all(edit @surveyors, @plan, @network, @sounds, @tick, @doors)
+  survey_all(edit @surveyors, @agenda, @plan, @network, @sounds, @tick, @doors)
+  @agenda.move_to(@tick, @plan.surveys)
   reports = watch.observe_all(edit @watches, levels, @tick)
   prove every index, limit in @plan.limits {
     if @plan.is_cut_off(@doors, limit.room) { levels[index] == silence }
@@ -538,9 +545,10 @@ export fn Simulation.step(edit self) -> List<Disturbance> fails TooLoud {
   reports
 }
 
-// Shows each survey the sounds as they are after `ticks_run` ticks.
+// Shows each survey that's under way the sounds as they are after `ticks_run` ticks.
 fn survey_all(
   edit surveyors: [Surveyor],
+  agenda: Agenda,
   plan: Plan,
   network: Network,
   sounds: [List<Sound>],
@@ -549,6 +557,7 @@ fn survey_all(
 ) {
   proved require plan.is_valid() and network.follows(plan) and come_from(sounds, plan, network)
   proved require ticks_run > 0 and surveyor.are_at(surveyors, ticks_run - 1, plan, network.outlets)
+  proved require agenda.is_at(ticks_run - 1, plan.surveys)
   proved require doors.size == ticks_run
     and avoid_sealed_zones(sounds, plan, doors)
     and are_silent_if_cut_off(surveyors, plan, doors[..ticks_run - 1])
@@ -572,7 +581,25 @@ fn survey_all(
     was_always_spared(plan, network, sounds, doors, each.survey.room)
   }
 
-  for edit each in surveyors { each.listen(plan, network.outlets, sounds, ticks_run - 1) }
+  for index in agenda.under_way {
+    invariant every other, each in surveyors {
+      before = (old surveyors)[other]
+      if _rest.has(other) or not agenda.under_way.has(other) {
+        identical(each, before)
+      } else {
+        each.has_listened(
+          before,
+          sounds,
+          meter.loudness(plan, sounds, each.survey.room),
+          ticks_run - 1,
+        )
+          and each.is_at(ticks_run, plan, network.outlets)
+          and if plan.is_cut_off(doors, each.survey.room) { each.is_silent() }
+      }
+    }
+
+    surveyors[index].listen(plan, network.outlets, sounds, ticks_run - 1)
+  }
 }
 
 proof fn was_always_spared(

@@ -46,6 +46,8 @@ pub data Survey {
   events_allowed: Int,
 }
 
+pub spec fn Survey.covers(self, tick: Int) -> Bool { @start <= tick < @start + @ticks }
+
 // Returns how many of the period's ticks are among the first `ticks_run`.
 pub spec fn Survey.ticks_within(self, ticks_run: Int) -> Int {
   max(0, min(ticks_run, @start + @ticks) - @start)

@@ -106,7 +106,7 @@ pub spec fn Surveyor.has_listened(
   tick: Int,
 ) -> Bool {
   survey = before.survey
-  if not survey.start <= tick < survey.start + survey.ticks { return identical(self, before) }
+  if not survey.covers(tick) { return identical(self, before) }
 
   identical(@survey, survey)
     and identical(@peaks.history, before.peaks.history + [loudness])
@@ -130,8 +130,7 @@ pub fn Surveyor.new(survey: Survey, sounds: [List<Sound>]) -> Surveyor {
   Surveyor { survey, peaks: Peaks.new(survey.event_level_db), heard: nothing, at_peak: nothing }
 }
 
-// Takes the sounds as they are after `tick`, and counts them if that's in the period. Only the
-// proof reads `outlets`.
+// Counts the sounds as they are after `tick`. Only the proof reads `outlets` and `tick`.
 pub fn Surveyor.listen(
   edit self,
   plan: Plan,
@@ -140,7 +139,9 @@ pub fn Surveyor.listen(
   tick: Int,
 ) {
   proved require plan.is_valid() and meter.can_read(plan, sounds, @survey.room)
-  proved require 0 <= tick < Int.max_value() and @is_at(tick, plan, outlets)
+  proved require 0 <= tick < Int.max_value()
+    and @survey.covers(tick)
+    and @is_at(tick, plan, outlets)
   proved require @heard.matches(sounds) and @at_peak.matches(sounds)
   claim @has_listened(old self, sounds, meter.loudness(plan, sounds, @survey.room), tick)
   claim identical(@survey, old @survey) and @is_at(tick + 1, plan, outlets)
@@ -149,9 +150,6 @@ pub fn Surveyor.listen(
       and every band in 0..plan.bands.size { meter.is_spared(sounds, @survey.room, band) } {
     @is_silent()
   }
-
-  // The period's end may be too late to fit in an Int.
-  if tick < @survey.start or tick - @survey.start >= @survey.ticks { return }
 
   @heard.add(sounds, @survey.room)
   if @peaks.observe(meter.loudness(plan, sounds, @survey.room)) {
