@@ -282,3 +282,26 @@ test "a refused tick isn't counted" {
   for _ in 0..2 { expect simulation.step() fails TooLoud { source: 0 } }
   expect before.ticks == 10 and before.verdict == :pending and simulation.read_survey(0) == before
 }
+
+test "silence between two noises is counted as exactly that" {
+  var plan = music([(0, 6000, 1), (2000, 2000, 0)].map(((start, ticks, events_allowed)) => {
+    Survey { room: 1, start, ticks, average_limit_db: 40.0, event_level_db: 45.0, events_allowed }
+  }))
+
+  plan.limits = [Limit { room: 1, decibels: 45.0, ticks: 100 }]
+  plan.sources[0].noises = [0, 5000].map(start => Noise { start, ticks: 200, watts: [0.01, 0.001] })
+
+  var simulation = Simulation.new(plan), reports = List<(Int, Int)>()
+  for tick in 0..6000 {
+    for report in simulation.step() { reports.push((tick, report.first_tick)) }
+  }
+
+  expect reports == [(103, 4), (5103, 5004)]
+  whole = simulation.read_survey(0)
+  expect is_near(whole.average_db, 38.76) and whole.ticks_over == 412 and whole.events == 2
+  expect whole.verdict == :fails_on_events
+
+  between = simulation.read_survey(1)
+  expect_silent(between)
+  expect between.ticks == 2000 and between.verdict == :passes
+}

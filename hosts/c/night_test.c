@@ -1,15 +1,17 @@
-// Checks that a long run doesn't slow down because it has many surveys. Each run is timed against
-// one with a single survey, so the speed of the machine doesn't matter.
+// Checks that a long run doesn't slow down because it has many surveys or limits. Each run is timed
+// against one with a single survey or limit, so the speed of the machine doesn't matter.
 #include <time.h>
 #include "cases.h"
 
-enum { SECOND = 100, NIGHT = 8 * 3600 * SECOND, MOST_TIMES_SLOWER = 3 };
+enum { SECOND = 100, NIGHT = 8 * 3600 * SECOND, MOST_LIMITS = 61, MOST_TIMES_SLOWER = 3 };
 
 static noise_Survey surveys[NIGHT / SECOND];
 
 typedef struct {
   noise_Simulation simulation;
   double seconds;
+  size_t report_count;
+  struct { int64_t tick; noise_Disturbance disturbance; } reports[MOST_LIMITS];  // These are the first.
 } Run;
 
 // The music plays all night in room 0.
@@ -34,6 +36,11 @@ static void run_for(Run *run, int ticks) {
   for (int i = 0; i < ticks; i++) {
     noise_DisturbanceListOrTooLoud reports = noise_Simulation_step(&run->simulation);
     EXPECT(reports.kind == noise_DisturbanceListOrTooLoud_ok);
+    for (size_t j = 0; j < reports.ok.size; j++, run->report_count++) {
+      if (run->report_count >= MOST_LIMITS) continue;
+      run->reports[run->report_count].tick = noise_Simulation_ticks_run(&run->simulation) - 1;
+      run->reports[run->report_count].disturbance = reports.ok.data[j];
+    }
     noise_drop_DisturbanceList(&reports.ok);
   }
   run->seconds += (double)(clock() - began) / CLOCKS_PER_SEC;
@@ -81,6 +88,25 @@ static void test_a_night_is_surveyed_second_by_second(bool is_reversed) {
   noise_drop_Simulation(&log.simulation);
 }
 
+static void test_a_room_has_many_limits(void) {
+  noise_Limit limits[MOST_LIMITS];
+  for (int i = 0; i < MOST_LIMITS; i++) limits[i] = (noise_Limit){.room = 1, .decibels = 20 + i, .ticks = SECOND};
+  noise_Plan plan = music(8);
+  plan.limits = (noise_LimitList){limits, 1, 0};
+  Run one = start(&plan);
+  plan.limits.size = MOST_LIMITS;
+  Run many = start(&plan);
+  race("61 limits", &one, &many, NIGHT);
+
+  EXPECT(is_near(noise_Simulation_loudness(&many.simulation, 1).ok, 53.03) && many.report_count == 34);
+  for (int i = 0; i < 34; i++) {
+    EXPECT(many.reports[i].disturbance.limit == i);
+    if (i < 20) EXPECT(many.reports[i].tick == 100 && many.reports[i].disturbance.first_tick == 1);
+  }
+  EXPECT(many.reports[33].tick == 128 && many.reports[33].disturbance.first_tick == 29);
+  noise_drop_Simulation(&many.simulation);
+}
+
 // This is a fixed sequence, so every run draws the same plans.
 static int64_t draw_below(int64_t limit) {
   static uint64_t state = 1;
@@ -106,6 +132,7 @@ static void test_surveys_cost_nothing_outside_their_periods(void) {
 }
 
 int main(void) {
+  test_a_room_has_many_limits();
   test_surveys_cost_nothing_outside_their_periods();
   test_a_night_is_surveyed_second_by_second(false);
   test_a_night_is_surveyed_second_by_second(true);

@@ -1,6 +1,6 @@
 // Times a tower of 400 rooms, 1,200 panels and 5,400 junctions, with 20 sources in 8 bands and a
 // limit on every room. It also checks that the energy never rises once the sources have stopped,
-// and that a survey in every room at most doubles the time.
+// that the limits at most triple the time, and that a survey in every room at most doubles it.
 #include <math.h>
 #include <stdio.h>
 #include <stdlib.h>
@@ -10,7 +10,7 @@
 // Each cell of the tower has a room, the floor under it, and two of its walls.
 enum { WIDTH = 5, DEPTH = 4, STORIES = 20, CELLS = WIDTH * DEPTH * STORIES };
 enum { ROOM, FLOOR, EAST_WALL, NORTH_WALL, PARTS_PER_CELL };
-enum { BANDS = 8, SOURCES = 20, LOUD_TICKS = 100, QUIET_TICKS = 100, TICKS = LOUD_TICKS + QUIET_TICKS };
+enum { BANDS = 8, SOURCES = 20, LOUD_TICKS = 100, MINUTE = 6000 };
 
 static noise_Part parts[CELLS * PARTS_PER_CELL];
 static noise_Junction junctions[CELLS * 15];
@@ -63,14 +63,14 @@ static Run start(const noise_Plan *plan) {
 }
 
 static void step(Run *run, int tick) {
-  clock_t began = clock();
   double before = noise_Simulation_total_joules(&run->simulation);
+  clock_t began = clock();
   noise_DisturbanceListOrTooLoud reports = noise_Simulation_step(&run->simulation);
+  run->seconds += (double)(clock() - began) / CLOCKS_PER_SEC;
   expect(reports.kind == noise_DisturbanceListOrTooLoud_ok, "the tick runs");
   expect(tick < LOUD_TICKS || noise_Simulation_total_joules(&run->simulation) <= before, "the energy doesn't rise");
   run->disturbances += reports.ok.size;
   noise_drop_DisturbanceList(&reports.ok);
-  run->seconds += (double)(clock() - began) / CLOCKS_PER_SEC;
 }
 
 static void check_readings(const noise_Simulation *simulation) {
@@ -86,6 +86,39 @@ static void check_readings(const noise_Simulation *simulation) {
     noise_drop_Reading(&reading.ok);
   }
   expect(passes > 0 && passes < CELLS, "some rooms pass, but not all");
+}
+
+// Times a plan with and without its limits, each with and without the surveys, which it makes last
+// all the ticks. Returns the number of disturbances.
+static size_t compare(const char *title, noise_Plan plan, noise_SurveyList surveys, int ticks) {
+  enum { BARE, LIMITED = 1, SURVEYED = 2, BOTH = LIMITED | SURVEYED };
+  for (size_t i = 0; i < surveys.size; i++) surveys.data[i].ticks = ticks;
+  Run runs[BOTH + 1];
+  for (int kind = BARE; kind <= BOTH; kind++) {
+    noise_Plan own = plan;
+    if (!(kind & LIMITED)) own.limits = (noise_LimitList){0};
+    if (kind & SURVEYED) own.surveys = surveys;
+    runs[kind] = start(&own);
+  }
+
+  // They take turns, so that a busy machine slows all alike.
+  for (int tick = 0; tick < ticks; tick++) {
+    for (int kind = BARE; kind <= BOTH; kind++) step(&runs[kind], tick);
+  }
+
+  size_t disturbances = runs[LIMITED].disturbances;
+  printf("%s: %zu disturbances, %.3f ms a tick, %.3f with limits, %.3f with surveys, %.3f with both\n", title, disturbances,
+         1000 * runs[BARE].seconds / ticks, 1000 * runs[LIMITED].seconds / ticks, 1000 * runs[SURVEYED].seconds / ticks,
+         1000 * runs[BOTH].seconds / ticks);
+  expect(disturbances > plan.sources.size && disturbances < CELLS, "some neighbors are disturbed, but not all");
+  expect(runs[BOTH].disturbances == disturbances, "surveys change no report");
+  expect(runs[LIMITED].seconds <= 3 * runs[BARE].seconds && runs[BOTH].seconds <= 3 * runs[SURVEYED].seconds,
+         "a limit in each room at most triples the time");
+  expect(runs[SURVEYED].seconds <= 2 * runs[BARE].seconds && runs[BOTH].seconds <= 2 * runs[LIMITED].seconds,
+         "a survey in each room at most doubles the time");
+  check_readings(&runs[BOTH].simulation);
+  for (int kind = BARE; kind <= BOTH; kind++) noise_drop_Simulation(&runs[kind].simulation);
+  return disturbances;
 }
 
 int main(void) {
@@ -106,7 +139,7 @@ int main(void) {
   for (int cell = 0; cell < CELLS; cell++) {
     add_cell(cell);
     limits[cell] = (noise_Limit){.room = cell * PARTS_PER_CELL, .decibels = 45, .ticks = 50};
-    surveys[cell] = (noise_Survey){.room = cell * PARTS_PER_CELL, .ticks = TICKS, .average_limit_db = 40, .event_level_db = 45};
+    surveys[cell] = (noise_Survey){.room = cell * PARTS_PER_CELL, .average_limit_db = 40, .event_level_db = 45};
   }
 
   noise_Noise music = {.start = 0, .ticks = LOUD_TICKS, .watts = table(watts)};
@@ -121,22 +154,7 @@ int main(void) {
     .sources = {sources, SOURCES, 0},
     .limits = {limits, CELLS, 0},
   };
-  Run plain = start(&plan);
-  plan.surveys = (noise_SurveyList){surveys, CELLS, 0};
-  Run surveyed = start(&plan);
-
-  // They take turns, so that a busy machine slows both alike.
-  for (int tick = 0; tick < TICKS; tick++) {
-    step(&plain, tick);
-    step(&surveyed, tick);
-  }
-
-  printf("%zu junctions, %zu disturbances, %.1f ms a tick, or %.1f ms with surveys\n", junction_count,
-         plain.disturbances, 1000 * plain.seconds / TICKS, 1000 * surveyed.seconds / TICKS);
-  expect(plain.disturbances > SOURCES && plain.disturbances < CELLS, "some neighbors are disturbed, but not all");
-  expect(surveyed.disturbances == plain.disturbances, "surveys change no report");
-  expect(surveyed.seconds <= 2 * plain.seconds, "a survey in each room at most doubles the time");
-  check_readings(&surveyed.simulation);
-  noise_drop_Simulation(&plain.simulation);
-  noise_drop_Simulation(&surveyed.simulation);
+  noise_SurveyList each_room = {surveys, CELLS, 0};
+  compare("two seconds", plan, each_room, 2 * LOUD_TICKS);
+  expect(compare("a quiet minute", plan, each_room, MINUTE) == 202, "the minute has 202 disturbances");
 }
