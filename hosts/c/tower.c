@@ -73,7 +73,8 @@ static void step(Run *run, int tick) {
   noise_drop_DisturbanceList(&reports.ok);
 }
 
-static void check_readings(const noise_Simulation *simulation) {
+// Returns how many rooms pass.
+static int check_readings(const noise_Simulation *simulation) {
   int passes = 0;
   for (int cell = 0; cell < CELLS; cell++) {
     noise_ReadingOrNotASurvey reading = noise_Simulation_read_survey(simulation, cell);
@@ -85,7 +86,7 @@ static void check_readings(const noise_Simulation *simulation) {
     expect(fabs(shares - reading.ok.peak.is_some) < 1e-12, "the shares add up to 1, unless the room was silent");
     noise_drop_Reading(&reading.ok);
   }
-  expect(passes > 0 && passes < CELLS, "some rooms pass, but not all");
+  return passes;
 }
 
 // Times a plan with and without its limits, each with and without the surveys, which it makes last
@@ -110,13 +111,13 @@ static size_t compare(const char *title, noise_Plan plan, noise_SurveyList surve
   printf("%s: %zu disturbances, %.3f ms a tick, %.3f with limits, %.3f with surveys, %.3f with both\n", title, disturbances,
          1000 * runs[BARE].seconds / ticks, 1000 * runs[LIMITED].seconds / ticks, 1000 * runs[SURVEYED].seconds / ticks,
          1000 * runs[BOTH].seconds / ticks);
-  expect(disturbances > plan.sources.size && disturbances < CELLS, "some neighbors are disturbed, but not all");
   expect(runs[BOTH].disturbances == disturbances, "surveys change no report");
   expect(runs[LIMITED].seconds <= 3 * runs[BARE].seconds && runs[BOTH].seconds <= 3 * runs[SURVEYED].seconds,
          "a limit in each room at most triples the time");
   expect(runs[SURVEYED].seconds <= 2 * runs[BARE].seconds && runs[BOTH].seconds <= 2 * runs[LIMITED].seconds,
          "a survey in each room at most doubles the time");
-  check_readings(&runs[BOTH].simulation);
+  int passes = check_readings(&runs[BOTH].simulation);
+  expect(passes > 0 && (passes < CELLS) == (disturbances > 0), "some rooms pass, and all do just in silence");
   for (int kind = BARE; kind <= BOTH; kind++) noise_drop_Simulation(&runs[kind].simulation);
   return disturbances;
 }
@@ -155,6 +156,15 @@ int main(void) {
     .limits = {limits, CELLS, 0},
   };
   noise_SurveyList each_room = {surveys, CELLS, 0};
-  compare("two seconds", plan, each_room, 2 * LOUD_TICKS);
-  expect(compare("a quiet minute", plan, each_room, MINUTE) == 202, "the minute has 202 disturbances");
+  expect(compare("two seconds", plan, each_room, 2 * LOUD_TICKS) == 202, "two seconds have 202 disturbances");
+  expect(compare("a quiet minute", plan, each_room, MINUTE) == 202, "so has the minute");
+
+  // However few of the sources are playing, listening doesn't cost much more than their sound does.
+  for (int playing = 6; playing >= 0; playing -= 3) {
+    for (int i = playing; i < SOURCES; i++) sources[i].noises.size = 0;
+    char title[40];
+    snprintf(title, sizeof title, "%d playing", playing);
+    size_t disturbances = compare(title, plan, each_room, playing > 0 ? 4 * LOUD_TICKS : MINUTE);
+    expect((disturbances > 0) == (playing > 0), "neighbors are disturbed unless it's silent");
+  }
 }
