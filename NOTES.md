@@ -35,6 +35,7 @@ None.
 - A source's noises may be in any order, and add up where they overlap.
 - Paths that tie are in the order of their sources, and then of their junctions. What a source gave straight to its own room comes before its other paths in a tie.
 - A level that's exactly at a limit isn't over it. Disturbances in the same tick are in the order of their limits.
+- 61 limits on one room take at most three times as long as one, and a limit in each of the tower's rooms at most triples its time, even if the run is mostly silent.
 - Levels are for air at 20 °C.
 - The cap of 9.2 joules and the rounding above are enough for the owner, and both have to stay tested.
 
@@ -62,4 +63,4 @@ None.
 - If nothing has been counted, or only exact silence, every level is minus infinity, and there's no peak tick, peak path or listed path.
 - A plan is refused if a survey names no room, starts before tick 0, lasts less than a tick, has decibels that aren't finite, or allows fewer than 0 events. A period may end after the last tick that can be counted, and then stays pending. Reading a survey that isn't in the plan is refused.
 - A survey's memory doesn't grow with its ticks, and it takes no time outside its period. A night that's surveyed second by second takes at most three times as long as with one survey.
-- A survey in each of the tower's 400 rooms at most doubles its time.
+- A survey in each of the tower's 400 rooms at most doubles its time, with its limits or without, even if the run is mostly silent.

@@ -43,7 +43,7 @@ Test a result's `kind` before you use its `ok`. Don't use a simulation on one th
 
 A survey has a room, a period, a limit on its average loudness, and a number of loud events that it allows. To decide what to fix, read its `paths`, which go by what's heard: the weighted energy that was in the room during the period. `ranked_paths` goes by the unweighted energy that came in, so it can blame a wall for 97% where a vent is 86% of what's heard. NOTES.md has a survey's rules.
 
-The method is statistical energy analysis, so it knows nothing of resonances or of where in a room someone stands. Steady levels don't depend on the tick, apart from rounding. For rises and decays, choose a tick that's well under the shortest reverberation time, such as 1 to 10 ms. A longer tick draws a decay out: one of half a second takes about 2% too long with 1 ms ticks, and 17% with 10 ms. Work and memory grow with the bands, the size of the building and the number of junctions at the sources' parts. The tower in hosts/c/tower.c, with 400 rooms, 5,400 junctions, 20 sources and 8 bands, takes about 30 ms a tick. Noises take memory but don't add to a tick's work, so a recording can have one for every tick. A survey in each of the tower's rooms adds about 40% to a tick, and 19 MB however long they last.
+The method is statistical energy analysis, so it knows nothing of resonances or of where in a room someone stands. Steady levels don't depend on the tick, apart from rounding. For rises and decays, choose a tick that's well under the shortest reverberation time, such as 1 to 10 ms. A longer tick draws a decay out: one of half a second takes about 2% too long with 1 ms ticks, and 17% with 10 ms. Work and memory grow with the bands, the size of the building and the number of junctions at the sources' parts. The tower in hosts/c/tower.c, with 400 rooms, 5,400 junctions, 20 sources and 8 bands, takes about 30 ms a tick. Noises take memory but don't add to a tick's work, so a recording can have one for every tick. A room's loudness is worked out once a tick, however many limits and surveys it has, and only from the sources and bands that have any energy. A survey takes no time outside its period, so a night can have one for every second. A limit in each of the tower's rooms adds about 30% to its time, loud or quiet. A survey in each adds about 60%, and 19 MB however long they last.
 
 ### Moving a door
 
@@ -84,7 +84,7 @@ So give each simulation its own heap, and **never read with a simulation's heap.
     }
     noise_free_heap(&reading);  // This frees `paths` too.
 
-If that runs out, only what `reading` holds is lost, and the simulation can still be read and stepped. Start the next read with a newly zeroed heap. The two caps together are the most memory that's used. A plain read is safe for the simulation too, but it has no cap, and aborts if the machine runs out.
+If that runs out, only what `reading` holds is lost, and the simulation can still be read and stepped. Start the next read with a newly zeroed heap. The library stays within the sum of the two caps. A plain read is safe for the simulation too, but it has no cap, and aborts if the machine runs out.
 
 ## What's proved
 
@@ -119,8 +119,8 @@ A failed check or a lack of memory aborts the process, unless the call is inside
 
 - **Counters.** The counts of ticks, the running totals of energy and the sums over sources and noises are checked for overflow. It would take 2^63 steps of work or more to reach one.
 - **What C passes in.** A `kind` that isn't in its enum stops the call before the plan is looked at. Pointers and sizes can't be checked, so they have to be true.
-- **Memory.** A valid plan can need more than there is: 32 bytes for each part, times the bands, times the junctions at the sources' parts. With 8 bands, each noise adds up to about 600 bytes. Each survey takes its memory at the start: for each band of each source, about 110 bytes and 32 more for each junction at its part.
+- **Memory.** A valid plan can need more than there is: 32 bytes for each part, times the bands, times the junctions at the sources' parts. With 8 bands, each noise adds up to about 600 bytes. Each survey takes its memory at the start: for each band of each source, about 110 bytes and 32 more for each junction at its part. A tick just after a door has moved may briefly need about 100 bytes more for each part and 16 for each junction, times the bands.
 
 ## What's only tested
 
-The shares that the loss tables give, with doors open and closed, and the step from watts to attojoules and on to decibels are tested against textbook values, and against a plain model on random buildings. So it's only tested that sound does get through where there's a path. A survey's averages, shares and order are tested against that model too, and against the owner's cases in tests/surveys.tests. Moving doors are tested against the model, against the owner's cases in tests/doors.tests, and there on drawn buildings for a level that goes the wrong way. Limits that change are tested against the model, and against the owner's cases in tests/limits.tests. None of this has been compared with a real building. The C interface is tested by the programs in hosts/c/, which also check that many noises don't slow a run, that a survey in each room at most doubles the tower's time, that a night's survey fits in a small heap, and that a read that runs out of its own heap loses no simulation. Stet's compiler, runtime and standard library are trusted.
+The shares that the loss tables give, with doors open and closed, and the step from watts to attojoules and on to decibels are tested against textbook values, and against a plain model on random buildings. So it's only tested that sound does get through where there's a path. A survey's averages, shares and order are tested against that model too, and against the owner's cases in tests/surveys.tests. Moving doors are tested against the model, against the owner's cases in tests/doors.tests, and there on drawn buildings for a level that goes the wrong way. Limits that change are tested against the model, and against the owner's cases in tests/limits.tests. None of this has been compared with a real building. The C interface is tested by the programs in hosts/c/, which also check that many noises don't slow a run, that many limits or a survey for every second at most triple its time, that a survey in each room at most doubles the tower's, loud or quiet, that a night's survey fits in a small heap, and that a read that runs out of its own heap loses no simulation. Stet's compiler, runtime and standard library are trusted.

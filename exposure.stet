@@ -1,5 +1,6 @@
 // Adds up the energy that a room has held, tick by tick, for each path and band.
 
+import ./gauge { Place }
 import ./meter
 import ./network { Outlet, are_in_order }
 import ./plan { Plan, Tally }
@@ -157,12 +158,13 @@ pub fn Exposure.new(sounds: [List<Sound>]) -> Exposure {
   Exposure { doses: sounds.map(bands => bands.map(sound => Dose.new(sound))) }
 }
 
-// Adds what the room holds now.
-pub fn Exposure.add(edit self, sounds: [List<Sound>], room: Size) {
+// Adds what the room holds now. Only the sounds at `sounding` have any energy.
+pub fn Exposure.add(edit self, sounds: [List<Sound>], sounding: [Place], room: Size) {
   proved require @matches(sounds) and every bands in sounds {
     every sound in bands { sound.has_part(room) }
   }
 
+  proved require gauge.has_all_energy(sounding, sounds)
   claim @has_added(old self, sounds, room)
 
   // The paths together gain just the energy that the room's levels are worked out from.
@@ -170,19 +172,26 @@ pub fn Exposure.add(edit self, sounds: [List<Sound>], room: Size) {
     @energy(band) == (old self).energy(band) + meter.held(sounds, room, band)
   }
 
-  for source, edit doses in @doses { add_bands(edit doses, sounds[source], room) }
-}
+  for done, Place { source, band } in sounding {
+    invariant @matches(sounds) and every other, doses in @doses {
+      every at, dose in doses {
+        before = (old @doses)[other][at]
+        if gauge.has(sounding[..done], other, at) {
+          dose.has_added(before, sounds[other][at], room)
+        } else {
+          dose == before
+        }
+      }
+    }
 
-fn add_bands(edit doses: [Dose], bands: [Sound], room: Size) {
-  proved require all_match(doses, bands) and every sound in bands { sound.has_part(room) }
-  claim all_match(doses, bands) and all_have_added(doses, old doses, bands, room)
-  claim every band: Int {
-    energy_of(doses, band)
-      == energy_of(old doses, band)
-        + if 0 <= band < bands.size { bands[band].held(room) } else { 0 }
+    invariant every at: Int {
+      @energy(at) == (old self).energy(at) + gauge.held_by(sounding[..done], sounds, room, at)
+    }
+
+    // In a large building most sounds are out of earshot, and their doses are far off in memory.
+    sound = sounds[source][band]
+    if sound.held_in(room) > 0 { @doses[source][band].add(sound, room) }
   }
-
-  for band, edit dose in doses { dose.add(bands[band], room) }
 }
 
 pub fn Exposure.clear(edit self) {

@@ -58,7 +58,28 @@ pub fn loudness(plan: Plan, sounds: [List<Sound>], room: Int) -> F64 {
   claim if every band in 0..plan.bands.size { is_spared(sounds, room, band) } { result == silence }
   claim if every band in 0..plan.bands.size { held(sounds, room, band) == 0 } { result == silence }
 
-  weigh(plan, band_levels(plan, sounds, room))
+  loudness_of(plan, room, held_by_band(plan, sounds, room))
+}
+
+pub fn held_by_band(plan: Plan, sounds: [List<Sound>], room: Int) -> List<Tally> {
+  proved require can_read(plan, sounds, room)
+  claim result.size == plan.bands.size
+  claim every band, energy in result { energy == held(sounds, room, band) }
+  claim every band, energy in result {
+    if is_spared(sounds, room, band) { energy == 0 }
+  }
+
+  List.filled_by(plan.bands.size, band => held_in(sounds, room, band))
+}
+
+// Returns a room's loudness, from the energy that it holds in each band.
+pub fn loudness_of(plan: Plan, room: Int, by_band: [Tally]) -> F64 {
+  proved require plan.is_valid() and plan.is_room(room) and by_band.size == plan.bands.size
+  claim if every energy in by_band { energy == 0 } { identical(result, silence) }
+
+  if by_band.all(energy => energy == 0) { return silence }
+  volume = plan.room_volume(room) else never
+  weigh(plan, by_band.map(energy => decibels.level(energy, volume)))
 }
 
 // Weights a level for each band, and adds them up into a loudness.
@@ -88,6 +109,11 @@ pub fn held_in(sounds: [List<Sound>], room: Size, band: Size) -> Tally {
   claim if is_spared(sounds, room, band) { result == 0 }
 
   var total: Tally = 0
-  for bands in sounds { total += bands[band].held_in(room) }
+  for source, bands in sounds {
+    invariant total <= source * Int.max_value()
+
+    total += bands[band].held_in(room)
+  }
+
   total
 }

@@ -6,6 +6,7 @@ must only panic explicitly
 import ./agenda { Agenda }
 import ./decibels { silence }
 import ./doorways { Doorways }
+import ./gauge { Gauge }
 import ./meter
 import ./network { Network }
 import ./plan { BadPlan, Energy, Plan, Source, Tally, to_joules }
@@ -50,6 +51,7 @@ pub type Simulation {
   watches: List<Watch>,
   surveyors: List<Surveyor>,
   agenda: Agenda,
+  gauge: Gauge = Gauge.new(),
   tick: Int = 0,
   doors: ProofOnly<List<List<Bool>>> = proof_only([]),
   last_network: ProofOnly<Network>,
@@ -525,15 +527,13 @@ export fn Simulation.step(edit self) -> List<Disturbance> fails TooLoud {
   step_sounds(edit @sounds, network, emissions)
   @last_network = proof_only(network)
 
-  levels = @plan.limits.map(limit => meter.loudness(@plan, @sounds, limit.room))
-
   @tick += 1
   for source, edit timetable in @timetables {
     timetable.move_to(@tick, @plan, @plan.sources[source])
   }
 
   @doors = proof_only(@doors + [@network.is_open])
-  survey_all(edit @surveyors, @agenda, @plan, @network, @sounds, @tick, @doors)
+  levels = listen(edit @surveyors, edit @gauge, @agenda, @plan, @network, @sounds, @tick, @doors)
   @agenda.move_to(@tick, @plan.surveys)
   reports = watch.observe_all(edit @watches, levels, @tick)
   prove every index, limit in @plan.limits {
@@ -545,22 +545,28 @@ export fn Simulation.step(edit self) -> List<Disturbance> fails TooLoud {
   reports
 }
 
-// Shows each survey that's under way the sounds as they are after `ticks_run` ticks.
-fn survey_all(
+// Shows each survey that's under way the sounds as they are after `ticks_run` ticks, and returns
+// the loudness of each limit's room.
+fn listen(
   edit surveyors: [Surveyor],
+  edit gauge: Gauge,
   agenda: Agenda,
   plan: Plan,
   network: Network,
   sounds: [List<Sound>],
   ticks_run: Int,
   doors: ProofOnly<List<List<Bool>>>,
-) {
+) -> List<F64> {
   proved require plan.is_valid() and network.follows(plan) and come_from(sounds, plan, network)
   proved require ticks_run > 0 and surveyor.are_at(surveyors, ticks_run - 1, plan, network.outlets)
   proved require agenda.is_at(ticks_run - 1, plan.surveys)
   proved require doors.size == ticks_run
     and avoid_sealed_zones(sounds, plan, doors)
     and are_silent_if_cut_off(surveyors, plan, doors[..ticks_run - 1])
+  claim result.size == plan.limits.size and every index, limit in plan.limits {
+    identical(result[index], meter.loudness(plan, sounds, limit.room))
+  }
+
   claim surveyor.are_at(surveyors, ticks_run, plan, network.outlets)
   claim are_silent_if_cut_off(surveyors, plan, doors)
   claim every index, each in surveyors {
@@ -581,7 +587,11 @@ fn survey_all(
     was_always_spared(plan, network, sounds, doors, each.survey.room)
   }
 
+  if agenda.under_way.is_empty() and plan.limits.is_empty() { return [] }
+
+  gauge.start_over(plan, sounds)
   for index in agenda.under_way {
+    invariant gauge.is_true_of(plan, sounds)
     invariant every other, each in surveyors {
       before = (old surveyors)[other]
       if _rest.has(other) or not agenda.under_way.has(other) {
@@ -598,8 +608,14 @@ fn survey_all(
       }
     }
 
-    surveyors[index].listen(plan, network.outlets, sounds, ticks_run - 1)
+    surveyors[index].listen(plan, network.outlets, sounds, edit gauge, ticks_run - 1)
   }
+
+  plan.limits.map(limit => {
+    invariant gauge.is_true_of(plan, sounds)
+
+    gauge.loudness(plan, sounds, limit.room)
+  })
 }
 
 proof fn was_always_spared(

@@ -66,6 +66,10 @@ pub spec fn Sound.held(self, part: Int) -> Int {
   if part == @part { crossed + @direct } else { crossed }
 }
 
+pub proof fn Sound.holds_no_more_than_it_has(self) {
+  claim every part: Int { 0 <= @held(part) <= @energy() }
+}
+
 pub spec fn Sound.respects_seals(self, before: Sound, network: Network, band: Int) -> Bool {
   every zone: Set<Int> {
     if network.seals(band, zone) and before.avoids(zone) { @avoids(zone) }
@@ -174,7 +178,11 @@ pub fn Sound.held_in(self, part: Size) -> Energy {
   claim if @spares(part) { result == 0 }
 
   var held = if part == @part { @direct } else { 0 }
-  for field in @routes { held += field.held_in(part) }
+  for index, field in @routes {
+    invariant held <= @direct + @routes[..index].sum(each => each.total)
+
+    held += field.held_in(part)
+  }
 
   held
 }

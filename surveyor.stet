@@ -2,6 +2,7 @@
 
 import ./decibels { silence }
 import ./exposure { Exposure }
+import ./gauge { Gauge }
 import ./hearing { HeardPath }
 import ./meter
 import ./network { Outlet }
@@ -136,13 +137,17 @@ pub fn Surveyor.listen(
   plan: Plan,
   outlets: [List<Outlet>],
   sounds: [List<Sound>],
+  edit gauge: Gauge,
   tick: Int,
 ) {
   proved require plan.is_valid() and meter.can_read(plan, sounds, @survey.room)
   proved require 0 <= tick < Int.max_value()
     and @survey.covers(tick)
     and @is_at(tick, plan, outlets)
-  proved require @heard.matches(sounds) and @at_peak.matches(sounds)
+  proved require @heard.matches(sounds)
+    and @at_peak.matches(sounds)
+    and gauge.is_true_of(plan, sounds)
+  claim gauge.is_true_of(plan, sounds)
   claim @has_listened(old self, sounds, meter.loudness(plan, sounds, @survey.room), tick)
   claim identical(@survey, old @survey) and @is_at(tick + 1, plan, outlets)
   claim if (old self).is_silent()
@@ -151,10 +156,11 @@ pub fn Surveyor.listen(
     @is_silent()
   }
 
-  @heard.add(sounds, @survey.room)
-  if @peaks.observe(meter.loudness(plan, sounds, @survey.room)) {
+  loudness = gauge.loudness(plan, sounds, @survey.room)
+  @heard.add(sounds, gauge.sounding, @survey.room)
+  if @peaks.observe(loudness) {
     @at_peak.clear()
-    @at_peak.add(sounds, @survey.room)
+    @at_peak.add(sounds, gauge.sounding, @survey.room)
   }
 }
 
