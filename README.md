@@ -119,7 +119,7 @@ A failed check or a lack of memory aborts the process, unless the call is inside
 
 - **Counters.** The counts of ticks, the running totals of energy and the sums over sources and noises are checked for overflow. It would take 2^63 steps of work or more to reach one.
 - **What C passes in.** A `kind` that isn't in its enum stops the call before the plan is looked at. Pointers and sizes can't be checked, so they have to be true.
-- **Memory.** A valid plan can need more than there is: 32 bytes for each part, times the bands, times the junctions at the sources' parts. With 8 bands, each noise adds up to about 600 bytes. Each survey takes its memory at the start: for each band of each source, about 110 bytes and 32 more for each junction at its part. A tick just after a door has moved may briefly need about 100 bytes more for each part and 16 for each junction, times the bands.
+- **Memory.** A valid plan can need more than there is: 32 bytes for each part, times the bands, times the junctions at the sources' parts. With 8 bands, each noise adds up to about 600 bytes. Each survey takes its memory at the start: for each band of each source, about 110 bytes and 32 more for each junction at its part. A tick just after a door has moved may briefly need up to about 100 bytes more for each part and 50 for each junction, times the bands.
 
 ## What's only tested
 

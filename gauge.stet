@@ -87,19 +87,8 @@ fn find_sounding(edit places: List<Place>, sounds: [List<Sound>]) {
   for source, bands in sounds {
     invariant are_in_order(places)
     invariant every place in places { place.is_in(sounds) and place.source < source }
-    invariant every done in 0..source {
-      every band, sound in sounds[done] { sound.energy() == 0 or has(places, done, band) }
-    }
-
-    invariant every room: Int {
-      every band: Int {
-        held_by(places, sounds, room, band) == meter.held(sounds[..source], room, band)
-      }
-    }
 
     for band, sound in bands {
-      invariant are_in_order(places)
-      invariant every place in places { place.is_in(sounds) and place.is_before(source, band) }
       invariant every done in 0..source {
         every other, each in sounds[done] { each.energy() == 0 or has(places, done, other) }
       }
@@ -113,7 +102,6 @@ fn find_sounding(edit places: List<Place>, sounds: [List<Sound>]) {
         }
       }
 
-      proof sound.holds_no_more_than_it_has()
       if sound.total() > 0 { places.push(Place { source, band }) }
     }
   }

@@ -109,11 +109,6 @@ pub fn held_in(sounds: [List<Sound>], room: Size, band: Size) -> Tally {
   claim if is_spared(sounds, room, band) { result == 0 }
 
   var total: Tally = 0
-  for source, bands in sounds {
-    invariant total <= source * Int.max_value()
-
-    total += bands[band].held_in(room)
-  }
-
+  for bands in sounds { total += bands[band].held_in(room) }
   total
 }

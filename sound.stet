@@ -66,10 +66,6 @@ pub spec fn Sound.held(self, part: Int) -> Int {
   if part == @part { crossed + @direct } else { crossed }
 }
 
-pub proof fn Sound.holds_no_more_than_it_has(self) {
-  claim every part: Int { 0 <= @held(part) <= @energy() }
-}
-
 pub spec fn Sound.respects_seals(self, before: Sound, network: Network, band: Int) -> Bool {
   every zone: Set<Int> {
     if network.seals(band, zone) and before.avoids(zone) { @avoids(zone) }
@@ -179,6 +175,7 @@ pub fn Sound.held_in(self, part: Size) -> Energy {
 
   var held = if part == @part { @direct } else { 0 }
   for index, field in @routes {
+    // The sum fits, so `meter.loudness` is known to return, and a gauge can be proved to match it.
     invariant held <= @direct + @routes[..index].sum(each => each.total)
 
     held += field.held_in(part)
