@@ -94,7 +94,7 @@ These are proved of the Stet source, for every plan and every order of calls. Th
 - **A room with no connecting path receives exactly none.** If no chain of junctions leads from a source to a room in some band, none of that band gets there from it, and the ranking blames it for none. A junction breaks a chain if its loss factor in that direction has been 0 at every tick so far, as with a sealed door that has stayed shut. A band that no source has a path in reads `-INFINITY`. If that's every band, so does the room's loudness: its ranking is empty, it's never reported as disturbed, and a survey of it hears nothing and doesn't fail.
 - **Paths are ranked by the energy that they delivered.** That's all that has entered the room by a path since the start, or since `restart_ranking`, which changes nothing else. Each path that delivered any is listed once with its amounts, the largest first, and ties go as NOTES.md says. The energy is unweighted, and counts again if it leaves and comes back, so the top path isn't always the loudest.
 - **Energy keeps its source, its first junction and its band.** No source gains more energy in a band than its own noises gave out in that band. Energy is tagged with the junction by which it first leaves the source's part, and keeps that tag even if it comes back. Each part keeps and passes on exactly its shares, rounded down, and each band's level comes from all that the room holds in that band.
-- **A tick runs with the shares that the doors give, unless a door has just moved.** A door that's set before the first tick, or as it already was, hasn't moved. The rules here hold in the ticks after a move too, but the shares in those ticks, and so all that "Moving a door" says of levels, are only tested.
+- **Until a door moves, each tick runs with just the shares that the doors give.** A door that's set before the first tick, or as it already was, hasn't moved. The other rules here hold after a move too. But the shares in those ticks and their return to normal are only tested, and so is all that "Moving a door" says of levels.
 - **A disturbance is reported only after the limit has been exceeded for the chosen number of ticks** in a row. Each such run is reported once, as soon as it's long enough, with its room, its first tick and the loudness then. If the limit changes during a run, the count carries on: each tick has to be over the decibels that applied at that tick, and the run has to be as long as the limit now asks. So a report doesn't always mean that the room was over the new decibels for that long.
 - **Changing a limit changes nothing but its decibels and its number of ticks,** and no other call changes those. Each limit's reports depend only on its own numbers and its room's loudness.
 - **A survey's paths account for all that it heard in its period.** Each tick of the period adds just what the room then holds by each path, and no other tick adds anything. A reading has one entry for each path that was heard, and no others. The paths' energy adds up to the energy behind the survey's averages. Each path's own average and share, the order of the paths, and which is named at the peak are only tested.
