@@ -14,7 +14,7 @@ None.
 8. A survey only listens: it changes no other answer, and a finished one never changes.
 9. A room with no connecting path is surveyed as exactly silent.
 10. Changing a limit changes no loudness, energy, ranking or survey, and no other limit's reports.
-11. A run in which no limit is changed gives the same answers as it did before limits could be changed.
+11. A run in which no limit is changed and no door moves gives the same answers as it did before limits could be changed.
 12. Where steady sound reaches a room only by one door, and moving the door settles the room at a lower level, no tick on the way is louder than before. Where it settles at a higher level, none is quieter. README.md gives the error that remains.
 13. The rules for a door that has moved change no level that the rooms settle at, and no answer of a run in which no door moves once the first tick has run.
 14. A tool that follows README.md doesn't crash when a cap on memory is reached, and a read that runs out loses no simulation.

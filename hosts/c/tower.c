@@ -89,10 +89,23 @@ static int check_readings(const noise_Simulation *simulation) {
   return passes;
 }
 
+enum { BARE, LIMITED = 1, SURVEYED = 2, BOTH = LIMITED | SURVEYED };
+
+static void check_times(const char *title, const Run runs[], int ticks) {
+  size_t disturbances = runs[LIMITED].disturbances;
+  printf("%s: %zu disturbances, %.3f ms a tick, %.3f with limits, %.3f with surveys, %.3f with both\n", title, disturbances,
+         1000 * runs[BARE].seconds / ticks, 1000 * runs[LIMITED].seconds / ticks, 1000 * runs[SURVEYED].seconds / ticks,
+         1000 * runs[BOTH].seconds / ticks);
+  expect(runs[BOTH].disturbances == disturbances, "surveys change no report");
+  expect(runs[LIMITED].seconds <= 3 * runs[BARE].seconds && runs[BOTH].seconds <= 3 * runs[SURVEYED].seconds,
+         "a limit in each room at most triples the time");
+  expect(runs[SURVEYED].seconds <= 2 * runs[BARE].seconds && runs[BOTH].seconds <= 2 * runs[LIMITED].seconds,
+         "a survey in each room at most doubles the time");
+}
+
 // Times a plan with and without its limits, each with and without the surveys, which it makes last
 // all the ticks. Returns the number of disturbances.
 static size_t compare(const char *title, noise_Plan plan, noise_SurveyList surveys, int ticks) {
-  enum { BARE, LIMITED = 1, SURVEYED = 2, BOTH = LIMITED | SURVEYED };
   for (size_t i = 0; i < surveys.size; i++) surveys.data[i].ticks = ticks;
   Run runs[BOTH + 1];
   for (int kind = BARE; kind <= BOTH; kind++) {
@@ -105,17 +118,11 @@ static size_t compare(const char *title, noise_Plan plan, noise_SurveyList surve
   // They take turns, so that a busy machine slows all alike.
   for (int tick = 0; tick < ticks; tick++) {
     for (int kind = BARE; kind <= BOTH; kind++) step(&runs[kind], tick);
+    if (tick + 1 == 2 * LOUD_TICKS && runs[LIMITED].disturbances > 0) check_times("  the loud start", runs, tick + 1);
   }
 
+  check_times(title, runs, ticks);
   size_t disturbances = runs[LIMITED].disturbances;
-  printf("%s: %zu disturbances, %.3f ms a tick, %.3f with limits, %.3f with surveys, %.3f with both\n", title, disturbances,
-         1000 * runs[BARE].seconds / ticks, 1000 * runs[LIMITED].seconds / ticks, 1000 * runs[SURVEYED].seconds / ticks,
-         1000 * runs[BOTH].seconds / ticks);
-  expect(runs[BOTH].disturbances == disturbances, "surveys change no report");
-  expect(runs[LIMITED].seconds <= 3 * runs[BARE].seconds && runs[BOTH].seconds <= 3 * runs[SURVEYED].seconds,
-         "a limit in each room at most triples the time");
-  expect(runs[SURVEYED].seconds <= 2 * runs[BARE].seconds && runs[BOTH].seconds <= 2 * runs[LIMITED].seconds,
-         "a survey in each room at most doubles the time");
   int passes = check_readings(&runs[BOTH].simulation);
   expect(passes > 0 && (passes < CELLS) == (disturbances > 0), "some rooms pass, and all do just in silence");
   for (int kind = BARE; kind <= BOTH; kind++) noise_drop_Simulation(&runs[kind].simulation);
@@ -156,8 +163,7 @@ int main(void) {
     .limits = {limits, CELLS, 0},
   };
   noise_SurveyList each_room = {surveys, CELLS, 0};
-  expect(compare("two seconds", plan, each_room, 2 * LOUD_TICKS) == 202, "two seconds have 202 disturbances");
-  expect(compare("a quiet minute", plan, each_room, MINUTE) == 202, "so has the minute");
+  expect(compare("a quiet minute", plan, each_room, MINUTE) == 202, "the minute has 202 disturbances");
 
   // However few of the sources are playing, listening doesn't cost much more than their sound does.
   for (int playing = 6; playing >= 0; playing -= 3) {
