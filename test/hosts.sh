@@ -1,5 +1,6 @@
 #!/bin/sh
-# Builds the library for C, and runs the C programs against it. It runs in the package's folder.
+# Builds the library for C, and runs the C programs against it, but for tower.sh's.
+# It runs in the package's folder.
 set -eu
 
 stet build --lib c noise.stet -o dist/c
@@ -18,9 +19,6 @@ dist/memory_test
 compile demo
 dist/demo > dist/demo.txt
 diff hosts/c/demo.expected dist/demo.txt
-
-compile tower
-dist/tower
 
 compile many_noises_test
 dist/many_noises_test
