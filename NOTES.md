@@ -5,19 +5,16 @@ None.
 
 ## Rules that must always hold
 1. With all sources silent, total energy never rises, however doors move.
-2. A room with no connecting path receives exactly none.
+2. A room with no connecting path receives exactly none, and is surveyed as exactly silent.
 3. Paths are ranked by the energy that they delivered, and none that delivered any is left out.
 4. A disturbance is reported only after the limit has been exceeded for the chosen number of ticks, and then it is reported, once. Each tick is judged by the numbers that the limit had at that tick.
 5. Energy is blamed on the source that made it and the first junction that it crossed, and stays in its band.
 6. A mistake in a plan or a call is refused, changes nothing and doesn't crash the tool.
-7. A survey's paths account for all that it heard in its period, with nothing left out, counted twice or taken from outside it.
-8. A survey only listens: it changes no other answer, and a finished one never changes.
-9. A room with no connecting path is surveyed as exactly silent.
-10. Changing a limit changes no loudness, energy, ranking or survey, and no other limit's reports.
-11. A run in which no limit is changed and no door moves gives the same answers as it did before limits could be changed.
-12. Where steady sound reaches a room only by one door, and moving the door settles the room at a lower level, no tick on the way is louder than before. Where it settles at a higher level, none is quieter. README.md gives the error that remains.
-13. The rules for a door that has moved change no level that the rooms settle at, and no answer of a run in which no door moves once the first tick has run.
-14. A tool that follows README.md doesn't crash when a cap on memory is reached, and a read that runs out loses no simulation.
+7. A survey's paths account for all that it heard in its period, with nothing left out, counted twice or taken from outside it. A finished survey never changes.
+8. Surveys and limits only listen. Having a survey, or changing a limit, changes no loudness, energy or ranking, and no other survey's or limit's answers.
+9. Where steady sound reaches a room only by one door, and moving the door settles the room at a lower level, no tick on the way is louder than before. Where it settles at a higher level, none is quieter. README.md gives the error that remains.
+10. After a door moves, the rooms settle at the levels that they would have if it had always been so.
+11. A tool that follows README.md doesn't crash when a cap on memory is reached, and a read that runs out loses no simulation.
 
 ## Other rules
 - What a path has "delivered" is all the energy that has entered the room by it, in all bands and unweighted. Energy that leaves and comes back counts again. So the top of `ranked_paths` needn't be what's heard most, which is what a survey says.
@@ -25,9 +22,9 @@ None.
 - A loss table holds a loss factor for each band, as in statistical energy analysis. The tool works those out from its materials, or from decibels of transmission loss.
 - A `kind` that isn't in its enum, or a plan that's too big for memory, is the tool's fault, like a bad pointer. Rule 6 doesn't cover it, and it can abort the tool.
 - Energy takes one tick to cross a junction. In between it counts in the total, but in no room's loudness or ranking.
-- Energy is counted in whole attojoules. What a noise gives out in a tick is rounded to the nearest, and every share of it is rounded down. Each path and band is rounded apart, so the error grows with their number, and in a small room. With 1 ms ticks, a sound at 0 dB reads up to 0.1 dB low from one source in two flats, and up to 2 dB low from 20 sources in a room of 10 m³. At 20 dB, the second is within 0.05 dB. A tick that's ten times shorter moves those levels up by 10 dB.
+- Energy is counted in whole attojoules. What a noise gives out in a tick is rounded to the nearest, and every share of it is rounded down. Each path and band is rounded apart, so the error grows with their number, and in a small room. With two bands and 1 ms ticks, a sound at 0 dB reads up to 0.1 dB low from one source in two flats, and up to 2 dB low from 20 sources in a room of 10 m³. At 20 dB, the second is within 0.05 dB. The error is larger with more bands: in that room, a sound at 0 dB can read 5 dB low with 8 bands, and as exact silence with 21. A tick that's ten times shorter moves those levels up by 10 dB.
 - A share that rounds down to nothing stays where it was. So a faint level can also read a little high, and a room that absorbs nothing keeps a trace of its sound for ever.
-- One band of one source can have at most 9.2 joules in the building, which is about 140 dB in a bedroom with short ticks, but 107 dB with ticks of a minute. A tick that would add more fails with `TooLoud`, and keeps failing, so the tool has to start again with a quieter plan. A noise that gives out more than that in a single tick is refused with the plan.
+- One band of one source can have at most 9.2 joules in the building, which is about 140 dB in a bedroom with short ticks, but 107 dB with ticks of a minute. A source in a panel can reach that cap long before any room is at 140 dB, since a panel that loses little holds most of the energy. For example, 10 watts at 31.5 Hz can reach it in 2.5 seconds, with the room next to it at 69 dB(A). A tick that would add more fails with `TooLoud`, and keeps failing, so the tool has to start again with a quieter plan. A noise that gives out more than that in a single tick is refused with the plan.
 - A loss factor is refused if 2π × hertz × factor × tick is over 1e18, since nothing of a joule would be left to count.
 - Of several mistakes in a plan, the first is reported, in the order of the plan's fields.
 - A junction's two directions are taken as given. Nothing checks that they agree physically.

@@ -43,7 +43,9 @@ Test a result's `kind` before you use its `ok`. Don't use a simulation on one th
 
 A survey has a room, a period, a limit on its average loudness, and a number of loud events that it allows. To decide what to fix, read its `paths`, which go by what's heard: the weighted energy that was in the room during the period. `ranked_paths` goes by the unweighted energy that came in, so it can blame a wall for 97% where a vent is 86% of what's heard. NOTES.md has a survey's rules.
 
-The method is statistical energy analysis, so it knows nothing of resonances or of where in a room someone stands. Steady levels don't depend on the tick, apart from rounding. For rises and decays, choose a tick that's well under the shortest reverberation time, such as 1 to 10 ms. A longer tick draws a decay out: one of half a second takes about 2% too long with 1 ms ticks, and 17% with 10 ms. Work and memory grow with the bands, the size of the building and the number of junctions at the sources' parts. The tower in hosts/c/tower.c, with 400 rooms, 5,400 junctions, 20 sources and 8 bands, takes about 30 ms a tick. Noises take memory but don't add to a tick's work, so a recording can have one for every tick. A room's loudness is worked out once a tick, however many limits and surveys it has, and only from the sources and bands that have any energy. A survey takes no time outside its period, so a night can have one for every second. A limit in each of the tower's rooms adds about 30% to its time, loud or quiet. A survey in each adds about 60%, and 19 MB however long they last.
+**Try a fix before you trust it,** because a survey can name a dead end as the path that's heard most. Sound that goes into a kitchen, comes back and then crosses the party wall is still blamed on the kitchen's opening. In one such plan the opening has 45% of what's heard, and yet walling it up makes the neighbor's room 2 dB louder.
+
+The method is statistical energy analysis, so it knows nothing of resonances or of where in a room someone stands. Steady levels don't depend on the tick, apart from rounding. For rises and decays, choose a tick that's well under the shortest reverberation time, such as 1 to 10 ms. A longer tick draws a decay out: one of half a second takes about 2% too long with 1 ms ticks, and 17% with 10 ms. Rooms with a wide opening between them need a shorter tick still: with 10 m² between two rooms of 30 m³, that decay takes about 40% too long with 10 ms ticks. Work and memory grow with the bands, the size of the building and the number of junctions at the sources' parts. The tower in hosts/c/tower.c, with 400 rooms, 5,400 junctions, 20 sources and 8 bands, takes about 30 ms a tick. A source takes time at every tick, even while it's silent. Noises take memory but don't add to a tick's work, so a recording can have one for every tick. A room's loudness is worked out once a tick, however many limits and surveys it has, and only from the sources and bands that have any energy. A survey takes no time outside its period, so a night can have one for every second. A limit in each of the tower's rooms adds about 30% to its time, loud or quiet. A survey in each adds about 60%, and 19 MB however long they last.
 
 ### Moving a door
 
