@@ -1,6 +1,5 @@
+import ./helpers { is_within_a_millionth }
 import ./samples { bedroom, floor, studio, two_flats, wall }
-
-fn is_near(energy: Int, expected: F64) -> Bool { (F64(energy) / expected - 1.0).abs() < 1e-6 }
 
 test "a part's energy is split in the ratio of its loss factors" {
   var field = Field.new(4)
@@ -9,9 +8,9 @@ test "a part's energy is split in the ratio of its loss factors" {
 
   per_factor = 7.853981634  // 2 pi * 125 Hz * 0.01 s
   stays = 1e12 / (1.0 + per_factor * (0.03 + 1e-5 + 4e-5))
-  expect is_near(field.cells[studio].held, stays)
-  expect is_near(field.cells[wall].arriving, stays * per_factor * 1e-5)
-  expect is_near(field.cells[floor].arriving, stays * per_factor * 4e-5)
+  expect is_within_a_millionth(F64(field.cells[studio].held), stays)
+  expect is_within_a_millionth(F64(field.cells[wall].arriving), stays * per_factor * 1e-5)
+  expect is_within_a_millionth(F64(field.cells[floor].arriving), stays * per_factor * 4e-5)
 }
 
 test "energy crosses one junction a tick" {

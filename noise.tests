@@ -1,23 +1,42 @@
+import ./exposure { Exposure }
+import ./helpers { after, is_within_a_millionth, run_to }
+import ./peaks
 import ./plan { Band, Junction, Limit, Noise, Part, Source, Survey }
 import ./samples {
-  both_ways, studio_to_floor, studio_to_wall, bedroom, closet, closet_door, room, studio, two_flats,
-  wall, with_closet,
+  bedroom, closet, closet_door, even_coupling, plain_room, studio, studio_to_floor, studio_to_wall,
+  two_flats, wall, with_closet,
 }
 
-fn Simulation.run(edit self, ticks: Int) {
-  for _ in 0..ticks { _ = @step() }
-}
-
+// A simulation has no `==`, since some of its fields are only for proofs. This compares the rest.
 fn Simulation.is_same_as(self, other: Simulation) -> Bool {
   @plan == other.plan
     and @network == other.network
     and @doorways == other.doorways
     and @timetables == other.timetables
     and @sounds == other.sounds
+    and @watches.map(watch.state_of) == other.watches.map(watch.state_of)
+    and @surveyors.map(survey_state) == other.surveyors.map(survey_state)
+    and @agenda == other.agenda
+    and @gauge == other.gauge
     and @tick == other.tick
 }
 
-fn is_near(number: F64, expected: F64) -> Bool { (number / expected - 1.0).abs() < 1e-6 }
+fn survey_state(each: Surveyor) -> (Survey, Exposure, Exposure, peaks.State) {
+  (each.survey, each.heard, each.at_peak, peaks.state_of(each.peaks))
+}
+
+// Gives a plan a limit and a survey, so that `is_same_as` has those to compare.
+fn with_listeners(plan: Plan) -> Plan {
+  Plan {
+    ..plan,
+    limits: [Limit { room: studio, decibels: 0.0, ticks: 3 }],
+    surveys: [first_ticks(studio, 99)],
+  }
+}
+
+fn first_ticks(room: Int, ticks: Int) -> Survey {
+  Survey { room, start: 0, ticks, average_limit_db: 0.0, event_level_db: 0.0, events_allowed: 0 }
+}
 
 // Nothing is absorbed here, so the total is all that the sources have given out.
 fn without_losses(take noises: List<Noise>) -> Plan {
@@ -46,8 +65,7 @@ test "noises play for just their ticks, in any order, and add up where they over
 }
 
 test "once the music stops, the total falls at every tick until it's exactly none" {
-  var simulation = Simulation.new(two_flats())
-  simulation.run(200)
+  var simulation = after(200, two_flats())
   expect simulation.total_joules() > 0.0
 
   while simulation.total_joules() > 0.0 {
@@ -58,8 +76,7 @@ test "once the music stops, the total falls at every tick until it's exactly non
 }
 
 test "energy keeps the tag of its first junction, even when it comes back" {
-  var simulation = Simulation.new(two_flats())
-  simulation.run(200)
+  simulation = after(200, two_flats())
   sound = simulation.sounds[0][0]
   by_wall = sound.routes[0]
   by_floor = sound.routes[1]
@@ -72,17 +89,15 @@ test "a tick with too much energy to count is refused, and changes nothing" {
   blast = Noise { start: 0, ticks: 99, watts: [0.0, 200.0] }
   plan.sources.push(Source { part: wall, noises: [blast, blast] })
 
-  var simulation = Simulation.new(plan)
-  simulation.run(2)
+  var simulation = after(2, with_listeners(plan))
   before = copy simulation
   expect simulation.step() fails TooLoud { source: 1 }
-  expect simulation.is_same_as(before) and is_near(simulation.total_joules(), 8.04)
+  expect simulation.is_same_as(before) and is_within_a_millionth(simulation.total_joules(), 8.04)
 }
 
 test "noises that are too loud together are refused from their tick on, and not before" {
   blast = Noise { start: 2, ticks: 1, watts: [0.0, 900.0] }
-  var simulation = Simulation.new(without_losses([blast, blast, blast]))
-  simulation.run(2)
+  var simulation = after(2, without_losses([blast, blast, blast]))
   for _ in 0..3 { expect simulation.step() fails TooLoud { source: 0 } }
   expect simulation.ticks_run() == 2 and simulation.total_joules() == 0.0
 }
@@ -99,14 +114,13 @@ test "a band can be filled to the last attojoule that can be counted, and no fur
     Noise { start: 1, ticks: 1, watts: [F64(last) * 1e-18, 0.0] },
   ]
 
-  var simulation = Simulation.new(plan)
-  simulation.run(1)
+  var simulation = after(1, plan)
   if last == 1024 {
     expect simulation.step() fails TooLoud { source: 0 }
     return
   }
 
-  simulation.run(5)
+  run_to(edit simulation, 6)
   expect simulation.sounds[0][0].total() == Int.max_value()
   expect simulation.loudness(bedroom).is_finite()
 }
@@ -121,7 +135,7 @@ test "a room settles at the textbook level, however long the tick is" {
     sources: [Source { part: 0, noises: [Noise { start: 0, ticks: 1000, watts: [1e-3] }] }],
   })
 
-  simulation.run(1000)
+  run_to(edit simulation, 1000)
   expect simulation.band_levels(0).map(level => level.to_fixed(1)) == ["84.1"]
   expect simulation.loudness(0).to_fixed(1) == "81.1"
 }
@@ -136,15 +150,14 @@ test "a room falls by 60 dB in its reverberation time" {
 
   _ = simulation.step()
   start = simulation.loudness(0)
-  simulation.run(1000)
+  run_to(edit simulation, 1001)
   expect (start - simulation.loudness(0)).round() == 60.0
 }
 
 test "a band that no source sounds in stays silent" {
   var plan = two_flats()
   plan.sources[0].noises[0].watts[0] = 0.0
-  var simulation = Simulation.new(plan)
-  simulation.run(50)
+  simulation = after(50, plan)
   levels = simulation.band_levels(bedroom)
   expect levels[0] == -F64.infinity() and levels[1] > 0.0
   expect simulation.loudness(bedroom) == levels[1]
@@ -152,9 +165,8 @@ test "a band that no source sounds in stays silent" {
 
 test "a room with no junctions stays exactly silent" {
   var plan = two_flats()
-  plan.parts.push(room())
-  var simulation = Simulation.new(plan)
-  simulation.run(50)
+  plan.parts.push(plain_room)
+  simulation = after(50, plan)
   expect simulation.loudness(4) == -F64.infinity()
 }
 
@@ -184,25 +196,23 @@ test "only a room has a loudness or a ranking" {
 }
 
 test "sound passes a sealed door only while it's open" {
-  var simulation = Simulation.new(with_closet())
-  simulation.run(20)
+  var simulation = after(20, with_closet())
   expect simulation.loudness(closet) == -F64.infinity()
 
   simulation.set_door(closet_door, true)
-  simulation.run(30)
+  run_to(edit simulation, 50)
 
   // In a steady state, 1e-3 comes in for the 0.03 + 2e-3 that goes out, which is 15.1 dB less.
   drop = simulation.band_levels(studio)[0] - simulation.band_levels(closet)[0]
   expect drop.to_fixed(1) == "15.1"
 
   simulation.set_door(closet_door, false)
-  simulation.run(150)
+  run_to(edit simulation, 200)
   expect simulation.loudness(closet) == -F64.infinity() and simulation.loudness(studio) > 70.0
 }
 
 test "opening and closing a door between two ticks changes nothing" {
-  var simulation = Simulation.new(with_closet())
-  simulation.run(5)
+  var simulation = after(5, with_listeners(with_closet()))
   before = copy simulation
   for is_open in [true, true, false] { simulation.set_door(closet_door, is_open) }
   expect simulation.is_same_as(before)
@@ -220,22 +230,20 @@ fn Simulation.order(self, part: Int) -> List<(Size, Size?)> {
 
 test "a thicker wall does little when the music comes through the floor" {
   var plan = two_flats()
-  var before = Simulation.new(plan)
-  plan.junctions[studio_to_wall].coupling = both_ways(1e-7, 1e-6)
-  var after = Simulation.new(plan)
-  before.run(100)
-  after.run(100)
+  thin = after(100, plan)
+  plan.junctions[studio_to_wall].coupling = even_coupling(1e-7, 1e-6)
+  thick = after(100, plan)
 
-  expect before.order(bedroom) == [(0, studio_to_floor), (0, studio_to_wall)]
-  expect after.ranked_paths(bedroom)[1].joules < before.ranked_paths(bedroom)[1].joules / 90.0
-  expect 0.0 < before.loudness(bedroom) - after.loudness(bedroom) < 0.5
+  expect thin.order(bedroom) == [(0, studio_to_floor), (0, studio_to_wall)]
+  expect thick.ranked_paths(bedroom)[1].joules < thin.ranked_paths(bedroom)[1].joules / 90.0
+  expect 0.0 < thin.loudness(bedroom) - thick.loudness(bedroom) < 0.5
 }
 
 test "a source's own room gets all that it gave out, by no junction" {
   var simulation = Simulation.new(two_flats())
   expect simulation.ranked_paths(studio).is_empty()
 
-  simulation.run(300)
+  run_to(edit simulation, 300)
   direct = simulation.ranked_paths(studio)[0]
   expect direct.first_junction is none and direct.attojoules == 2_200_000_000_000_000
   expect direct.joules == 2.2e-3 and direct.joules_by_band == [2e-3, 2e-4]
@@ -243,15 +251,14 @@ test "a source's own room gets all that it gave out, by no junction" {
 
 test "an open door takes the lead, and a restarted ranking forgets it once it's closed" {
   var plan = with_closet()
-  plan.junctions.push(Junction { from: wall, to: closet, coupling: both_ways(1e-4, 1e-5) })
-  var simulation = Simulation.new(plan)
-  simulation.run(20)
+  plan.junctions.push(Junction { from: wall, to: closet, coupling: even_coupling(1e-4, 1e-5) })
+  var simulation = after(20, plan)
   expect simulation.order(closet) == [(0, studio_to_wall), (0, studio_to_floor)]
 
   simulation.set_door(closet_door, true)
-  simulation.run(10)
+  run_to(edit simulation, 30)
   simulation.set_door(closet_door, false)
-  simulation.run(150)
+  run_to(edit simulation, 180)
   expect simulation.order(closet) == [(0, closet_door), (0, studio_to_wall), (0, studio_to_floor)]
 
   loudness = simulation.loudness(closet)
@@ -259,21 +266,20 @@ test "an open door takes the lead, and a restarted ranking forgets it once it's 
   expect simulation.order(closet).is_empty() and simulation.order(studio).is_empty()
   expect simulation.loudness(closet) == loudness
 
-  simulation.run(10)
+  run_to(edit simulation, 190)
   expect simulation.order(closet) == [(0, studio_to_wall), (0, studio_to_floor)]
 }
 
 test "paths that tie are in the order of their sources" {
   var plan = two_flats()
   plan.sources = [Source { part: wall, noises: [] }, plan.sources[0], plan.sources[0]]
-  var simulation = Simulation.new(plan)
-  simulation.run(50)
+  simulation = after(50, plan)
   expect simulation.order(bedroom)
     == [(1, studio_to_floor), (2, studio_to_floor), (1, studio_to_wall), (2, studio_to_wall)]
 }
 
 test "a source's paths that tie are in the order of their junctions" {
-  var plan = two_flats(), gap = both_ways(1e-3, 1e-3)
+  var plan = two_flats(), gap = even_coupling(1e-3, 1e-3)
 
   // Junctions 4 to 6 are alike. The middle one is drawn from the other end.
   for (from, to) in [(studio, bedroom), (bedroom, studio), (studio, bedroom)] {
@@ -282,8 +288,7 @@ test "a source's paths that tie are in the order of their junctions" {
 
   // So little is given out that rounding leaves each the same whole number of attojoules.
   plan.sources[0].noises = [Noise { start: 0, ticks: 1, watts: [1e-13, 0.0] }]
-  var simulation = Simulation.new(plan)
-  simulation.run(2)
+  simulation = after(2, plan)
   expect simulation.order(bedroom) == [(0, 4), (0, 5), (0, 6)]
   expect simulation.ranked_paths(bedroom).map(path => path.attojoules) == [6, 6, 6]
 }
@@ -293,12 +298,12 @@ test "in a tie, a direct path comes before its source's others, and after an ear
   clap = Source { part: 0, noises: [Noise { start: 0, ticks: 1, watts: [1.0, 1.0] }] }
   var simulation = Simulation.new(Plan {
     ..two_flats(),
-    parts: List.filled(2, Part { ..room(), losses: [0.0, 0.0] }),
-    junctions: [Junction { from: 0, to: 1, coupling: both_ways(1e16, 1e16) }],
+    parts: List.filled(2, Part { ..plain_room, losses: [0.0, 0.0] }),
+    junctions: [Junction { from: 0, to: 1, coupling: even_coupling(1e16, 1e16) }],
     sources: [clap, clap],
   })
 
-  simulation.run(3)
+  run_to(edit simulation, 3)
   expect simulation.order(0) == [(0, none), (0, 0), (1, none), (1, 0)]
   expect simulation.ranked_paths(0).all(path => path.attojoules == 20_000_000_000_000_000)
 }
@@ -306,8 +311,7 @@ test "in a tie, a direct path comes before its source's others, and after an ear
 test "a path can deliver more over time than the building can hold at once" {
   var plan = two_flats()
   plan.sources[0].noises[0].watts = [20.0, 20.0]
-  var simulation = Simulation.new(plan)
-  simulation.run(200)
+  simulation = after(200, plan)
   expect simulation.ranked_paths(studio)[0].joules == 80.0
 }
 
@@ -349,22 +353,13 @@ test "extreme numbers are refused or give sane answers" (
   plan.tick_seconds = extremes[tick]
   plan.bands[0] = Band { hertz: extremes[hertz], weighting_db: extremes[weighting] }
   plan.parts[closet].shape = :room(extremes[volume])
-  plan.junctions[closet_door].when_open = both_ways(extremes[factor], extremes[factor])
+  plan.junctions[closet_door].when_open = even_coupling(extremes[factor], extremes[factor])
   plan.sources[0].noises[0].watts = [extremes[watts], extremes[watts]]
-  plan.surveys = [
-    Survey {
-      room: closet,
-      start: 0,
-      ticks: 5,
-      average_limit_db: 0.0,
-      event_level_db: 0.0,
-      events_allowed: 0,
-    },
-  ]
+  plan.surveys = [first_ticks(closet, 5)]
 
   var simulation = Simulation.new(plan) catch _ { return }
   simulation.set_door(closet_door, true)
-  simulation.run(5) catch _ {}
+  run_to(edit simulation, 5) catch _ {}
   expect simulation.loudness(closet) < F64.infinity() and simulation.total_joules().is_finite()
   expect simulation.ranked_paths(closet).all(path => path.joules.is_finite())
 
@@ -376,8 +371,7 @@ test "extreme numbers are refused or give sane answers" (
 fn bedroom_level(watts: F64) -> F64 {
   var plan = Plan { ..two_flats(), tick_seconds: 0.001 }
   plan.sources[0].noises = [Noise { start: 0, ticks: 1000, watts: [watts, watts] }]
-  var simulation = Simulation.new(plan)
-  simulation.run(1000)
+  simulation = after(1000, plan)
   simulation.loudness(bedroom)
 }
 
@@ -390,17 +384,17 @@ test "with one source and 1 ms ticks, rounding costs under 0.1 dB at the thresho
 // Twenty sources reach a box room through six panels, and each of those paths is rounded apart.
 fn box_room_level(watts: F64) -> F64 {
   var plan = Plan { ..two_flats(), tick_seconds: 0.001, junctions: [] }
-  plan.parts = [room(), Part { ..room(), shape: :room(10.0) }] + List.filled(6, plan.parts[wall])
+  plan.parts =
+    [plain_room, Part { ..plain_room, shape: :room(10.0) }] + List.filled(6, plan.parts[wall])
   for panel in 2..8 {
     for from in [studio, bedroom] {
-      plan.junctions.push(Junction { from, to: panel, coupling: both_ways(1e-5, 1e-4) })
+      plan.junctions.push(Junction { from, to: panel, coupling: even_coupling(1e-5, 1e-4) })
     }
   }
 
   music = Noise { start: 0, ticks: 400, watts: [watts, watts] }
   plan.sources = List.filled(20, Source { part: studio, noises: [music] })
-  var simulation = Simulation.new(plan)
-  simulation.run(400)
+  simulation = after(400, plan)
   simulation.loudness(bedroom)
 }
 

@@ -1,4 +1,4 @@
-import ./samples { bedroom, both_ways, two_flats, wall }
+import ./samples { bedroom, even_coupling, two_flats, wall }
 
 const nan = 0.0 / 0.0
 
@@ -42,7 +42,7 @@ test "every table is checked, including an open door's" {
   }
 
   var plan = two_flats()
-  plan.junctions[3].when_open = Coupling { ..both_ways(0.1, 0.1), backward: losses }
+  plan.junctions[3].when_open = Coupling { ..even_coupling(0.1, 0.1), backward: losses }
   expect_refused(plan, :junction(3), flaw)
   plan.junctions[2].coupling.forward = losses
   expect_refused(plan, :junction(2), flaw)

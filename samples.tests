@@ -10,11 +10,12 @@ pub const floor = 3
 pub const studio_to_wall = 0
 pub const studio_to_floor = 2
 
-pub fn both_ways(forward: F64, backward: F64) -> Coupling {
+// Each direction has the same loss factor in both bands.
+pub fn even_coupling(forward: F64, backward: F64) -> Coupling {
   Coupling { forward: [forward, forward], backward: [backward, backward] }
 }
 
-pub fn room() -> Part { Part { shape: :room(40.0), losses: [0.03, 0.004] } }
+pub const plain_room = Part { shape: :room(40.0), losses: [0.03, 0.004] }
 
 // Two rooms that share a wall and a floor. Music plays in the studio for the first two seconds.
 pub fn two_flats() -> Plan {
@@ -24,12 +25,12 @@ pub fn two_flats() -> Plan {
   Plan {
     tick_seconds: 0.01,
     bands: [Band { hertz: 125.0, weighting_db: -16.1 }, Band { hertz: 1000.0, weighting_db: 0.0 }],
-    parts: [room(), room(), panel, panel],
+    parts: [plain_room, plain_room, panel, panel],
     junctions: [
-      Junction { from: studio, to: wall, coupling: both_ways(1e-5, 1e-4) },
-      Junction { from: wall, to: bedroom, coupling: both_ways(1e-4, 1e-5) },
-      Junction { from: studio, to: floor, coupling: both_ways(4e-5, 4e-4) },
-      Junction { from: bedroom, to: floor, coupling: both_ways(4e-5, 4e-4) },
+      Junction { from: studio, to: wall, coupling: even_coupling(1e-5, 1e-4) },
+      Junction { from: wall, to: bedroom, coupling: even_coupling(1e-4, 1e-5) },
+      Junction { from: studio, to: floor, coupling: even_coupling(4e-5, 4e-4) },
+      Junction { from: bedroom, to: floor, coupling: even_coupling(4e-5, 4e-4) },
     ],
     sources: [Source { part: studio, noises: [music] }],
   }
@@ -41,12 +42,12 @@ pub const closet_door = 4
 // Adds a closet off the studio, behind a door that passes nothing while it's closed.
 pub fn with_closet() -> Plan {
   var plan = two_flats()
-  plan.parts.push(room())
+  plan.parts.push(plain_room)
   plan.junctions.push(Junction {
     from: closet,
     to: studio,
-    coupling: both_ways(0.0, 0.0),
-    when_open: both_ways(2e-3, 1e-3),
+    coupling: even_coupling(0.0, 0.0),
+    when_open: even_coupling(2e-3, 1e-3),
   })
 
   plan

@@ -1,3 +1,8 @@
+// Returns all that a watch stores, so that tests can compare two.
+pub fn state_of(watch: Watch) -> (Limit, Int, Bool) {
+  (watch.limit, watch.loud_ticks, watch.is_reported)
+}
+
 // Returns the positions of the levels that bring a report, under a limit of 30 dB.
 fn reports(ticks: Int, levels: [F64]) -> List<Int> {
   var watch = Watch.new(Limit { room: 0, decibels: 30.0, ticks }), found = List<Int>()

@@ -2,9 +2,10 @@
 
 import math { tau }
 import random
+import ../helpers { Recording, is_near_db }
 import ../noise { Simulation }
 import ../plan { Band, Coupling, Junction, Limit, Part, Plan, Survey }
-import ./cases { is_near, playing }
+import ./cases { playing }
 
 // A source plays for ten seconds in room 0, and reaches a small room by one door.
 fn small_room(ticks_a_second: Int, watts: F64, closed: Coupling) -> Plan {
@@ -22,26 +23,13 @@ fn small_room(ticks_a_second: Int, watts: F64, closed: Coupling) -> Plan {
   }
 }
 
-// `levels` has room 1's loudness at each tick so far, and `reports` the tick and the first tick of
-// each.
-type Run { simulation: Simulation, levels: List<F64> = [], reports: List<(Int, Int)> = [] }
-
-fn Run.new(plan: Plan) -> Run { Run { simulation: Simulation.new(plan) } }
-
-fn Run.until(edit self, end: Int) {
-  for tick in @simulation.ticks_run()..end {
-    for report in @simulation.step() { @reports.push((tick, report.first_tick)) }
-    @levels.push(@simulation.loudness(1))
-  }
-}
-
-fn Run.swing_in_silence(edit self, is_open: Bool) {
+fn swing_in_silence(edit simulation: Simulation, is_open: Bool) {
   for moves in 0..200 {
-    before = @simulation.total_joules()
-    @simulation.set_door(0, is_open == (moves % 2 == 1))
-    expect @simulation.total_joules() == before
-    _ = @simulation.step()
-    expect @simulation.total_joules() <= before
+    before = simulation.total_joules()
+    simulation.set_door(0, is_open == (moves % 2 == 1))
+    expect simulation.total_joules() == before
+    _ = simulation.step()
+    expect simulation.total_joules() <= before
   }
 }
 
@@ -57,34 +45,34 @@ test "shutting a door on a noise never makes the room louder" {
     events_allowed: 0,
   })
 
-  var run = Run.new(plan)
+  var run = Recording.new(plan)
   run.simulation.set_door(0, true)
   run.until(5 * second)
   run.simulation.set_door(0, false)
   run.until(10 * second)
 
   steady = run.levels[5 * second - 1]
-  expect is_near(steady, 51.57) and run.levels[5 * second..].all(level => level <= steady)
-  expect is_near(run.simulation.loudness(0), 54.09)
+  expect is_near_db(steady, 51.57) and run.levels[5 * second..].all(level => level <= steady)
+  expect is_near_db(run.simulation.loudness(0), 54.09)
   reading = run.simulation.read_survey(0)
-  expect reading.verdict == :passes and is_near(reading.peak_db, 51.57) and reading.events == 0
-  run.swing_in_silence(false)
+  expect reading.verdict == :passes and is_near_db(reading.peak_db, 51.57) and reading.events == 0
+  swing_in_silence(edit run.simulation, false)
 }
 
 test "opening a door to a noise never makes the room quieter" {
-  (second, report) = each((100, (120, 21)), (1000, (1196, 197)), (10, (12, 3)))
+  (second, report) = each((100, (120, 0, 21)), (1000, (1196, 0, 197)), (10, (12, 0, 3)))
   var plan = small_room(second, 1e-4, Coupling { forward: [5e-7], backward: [3.125e-6] })
   plan.limits.push(Limit { room: 1, decibels: 45.0, ticks: second })
 
-  var run = Run.new(plan)
+  var run = Recording.new(plan)
   run.until(5 * second)
   run.simulation.set_door(0, true)
   run.until(10 * second)
 
   steady = run.levels[5 * second - 1]
-  expect is_near(steady, 45.60) and run.levels[5 * second..].all(level => level >= steady)
-  expect is_near(run.simulation.loudness(1), 71.57) and run.reports == [report]
-  run.swing_in_silence(true)
+  expect is_near_db(steady, 45.60) and run.levels[5 * second..].all(level => level >= steady)
+  expect is_near_db(run.simulation.loudness(1), 71.57) and run.reports == [report]
+  swing_in_silence(edit run.simulation, true)
 }
 
 // Spreads numbers evenly over the powers of ten between the two.
@@ -115,7 +103,7 @@ fn hole(plan: Plan, from: Int, to: Int, area: F64) -> Coupling {
 }
 
 // A hole, a seal, or two numbers that have nothing to do with each other.
-fn random_coupling(edit rng: random.Rng, plan: Plan, from: Int, to: Int) -> Coupling {
+fn random_gap(edit rng: random.Rng, plan: Plan, from: Int, to: Int) -> Coupling {
   match rng.below(6) {
     0 => hole(plan, from, to, 0.0)
     1 => Coupling {
@@ -175,12 +163,12 @@ test "a room behind a moving door goes only the way that it settles" (seed: u32)
   var rng = random.new(seed)
   var plan = random_rooms(edit rng, 6)
   plan.sources.push(playing(rng.below(3), 0, Int.max_value(), [between(edit rng, 0.01, 1.0)]))
-  closed = random_coupling(edit rng, plan, 1, 3)
-  open = random_coupling(edit rng, plan, 1, 3)
+  closed = random_gap(edit rng, plan, 1, 3)
+  open = random_gap(edit rng, plan, 1, 3)
   door = Junction { from: 1, to: 3, coupling: closed, when_open: open }
   plan.junctions.push(door)
   for (from, to) in [(0, 1), (1, 2), (2, 0), (3, 4), (4, 5), (5, 3)] {
-    plan.junctions.push(Junction { from, to, coupling: random_coupling(edit rng, plan, from, to) })
+    plan.junctions.push(Junction { from, to, coupling: random_gap(edit rng, plan, from, to) })
   }
 
   var simulation = Simulation.new(plan)
@@ -196,7 +184,7 @@ test "a room behind a moving door goes only the way that it settles" (seed: u32)
     unmoved.set_door(0, is_open)
     steady = levels.map(each => settled(each))
     for room, each in settle(edit unmoved, plan) {
-      expect steady[room] < 60.0 or is_near(steady[room], settled(each))
+      expect steady[room] < 60.0 or is_near_db(steady[room], settled(each))
     }
   }
 }
@@ -230,7 +218,7 @@ test "between rooms that are almost equally loud, the dip is as README.md says" 
   plan.parts[1].losses = [1e-7]
   plan.sources = [playing(0, 0, 20 * second, [1e-4])]
 
-  var run = Run.new(plan)
+  var run = Recording.new(plan)
   run.until(10 * second)
   run.simulation.set_door(0, true)
   run.until(20 * second)
@@ -245,14 +233,14 @@ test "a bang in the tick that a door moves is as loud as if the door had always 
   var plan = small_room(100, 1e-9, Coupling { forward: [5e-7], backward: [3.125e-6] })
   plan.sources.push(playing(bang_in, 100, 1, [1.0]))
 
-  var moved = Run.new(plan), unmoved = Run.new(plan)
+  var moved = Recording.new(plan), unmoved = Recording.new(plan)
   moved.simulation.set_door(0, not is_open)
   unmoved.simulation.set_door(0, is_open)
   moved.until(100)
   moved.simulation.set_door(0, is_open)
   moved.until(110)
   unmoved.until(110)
-  for tick in 101..110 { expect is_near(moved.levels[tick], unmoved.levels[tick]) }
+  for tick in 101..110 { expect is_near_db(moved.levels[tick], unmoved.levels[tick]) }
 }
 
 test "a door that's set before the first tick is exactly like a junction that's always so" (
@@ -260,7 +248,7 @@ test "a door that's set before the first tick is exactly like a junction that's 
 ) {
   var rng = random.new(seed)
   var plan = random_rooms(edit rng, 2)
-  (closed, open) = (random_coupling(edit rng, plan, 0, 1), random_coupling(edit rng, plan, 0, 1))
+  (closed, open) = (random_gap(edit rng, plan, 0, 1), random_gap(edit rng, plan, 0, 1))
   plan.junctions = [Junction { from: 0, to: 1, coupling: open }]
   var fixed = Simulation.new(plan)
   plan.junctions = [Junction { from: 0, to: 1, coupling: closed, when_open: open }]

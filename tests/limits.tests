@@ -1,8 +1,8 @@
 // Changes limits during a run. The first six tests are cases that the owner worked out.
 
-import ../noise { Simulation }
+import ../helpers { Recording, is_near_db }
 import ../plan { Limit, Noise, Plan }
-import ./cases { is_near, music, period }
+import ./cases { music, period }
 
 // The music, with limits on room 1. Each is its decibels and its ticks.
 fn limited(limits: [(F64, Int)]) -> Plan {
@@ -12,24 +12,9 @@ fn limited(limits: [(F64, Int)]) -> Plan {
   }
 }
 
-// `reports` has the tick, the limit and the first tick of each so far, and `levels` its loudness.
-type Run { simulation: Simulation, reports: List<(Int, Int, Int)> = [], levels: List<F64> = [] }
-
-fn Run.new(plan: Plan) -> Run { Run { simulation: Simulation.new(plan) } }
-
-fn Run.until(edit self, end: Int) {
-  for tick in @simulation.ticks_run()..end {
-    for report in @simulation.step() {
-      expect report.room == 1
-      @reports.push((tick, report.limit, report.first_tick))
-      @levels.push(report.decibels)
-    }
-  }
-}
-
 // Runs 1,200 ticks. Each change is to limit 0, and has its time, its decibels and its ticks.
-fn run_with(plan: Plan, changes: [(Int, F64, Int)]) -> Run {
-  var run = Run.new(plan)
+fn run_with(plan: Plan, changes: [(Int, F64, Int)]) -> Recording {
+  var run = Recording.new(plan)
   for (at, decibels, ticks) in changes {
     run.until(at)
     run.simulation.set_limit(0, decibels, ticks)
@@ -42,7 +27,7 @@ fn run_with(plan: Plan, changes: [(Int, F64, Int)]) -> Run {
 test "a party that goes on into quiet hours is reported" {
   plan = limited([(55.0, 100)])
   run = run_with(plan, [(300, 45.0, 100)])
-  expect run.reports == [(399, 0, 300)] and is_near(run.levels[0], 50.52)
+  expect run.reports == [(399, 0, 300)] and is_near_db(run.levels[399], 50.52)
   expect run_with(plan, []).reports.is_empty()
 }
 
@@ -61,7 +46,7 @@ test "footsteps are reported once the limit has less patience" {
 
   run = run_with(plan, [(140, 45.0, 10)])
   expect run.reports == [(160, 0, 151), (210, 0, 201)]
-  expect run.levels.all(level => is_near(level, 50.40))
+  expect [160, 210].all(tick => is_near_db(run.levels[tick], 50.40))
 }
 
 test "of several changes between two ticks, the last stands" {
@@ -70,7 +55,7 @@ test "of several changes between two ticks, the last stands" {
 
 test "a change moves nothing else" {
   plan = Plan { ..limited([(55.0, 100), (45.0, 200)]), surveys: [period(0, 1000)] }
-  var changed = Run.new(plan), plain = Run.new(plan)
+  var changed = Recording.new(plan), plain = Recording.new(plan)
   for tick in 0..1200 {
     if tick == 104 { changed.simulation.set_limit(0, 48.0, 100) }
     changed.until(tick + 1)
@@ -85,12 +70,12 @@ test "a change moves nothing else" {
 
   expect changed.reports == [(203, 0, 104), (203, 1, 4)] and plain.reports == [(203, 1, 4)]
   reading = changed.simulation.read_survey(0)
-  expect is_near(reading.average_db, 50.48) and reading.events == 0
+  expect is_near_db(reading.average_db, 50.48) and reading.events == 0
   expect reading.verdict == :fails_on_average
 }
 
 test "a change is refused for its first mistake, and leaves the limit as it was" {
-  var run = Run.new(limited([(45.0, 100)]))
+  var run = Recording.new(limited([(45.0, 100)]))
   run.until(50)
   for limit in [1, -1, Int.max_value(), Int.min_value()] {
     expect run.simulation.set_limit(limit, 60.0, 10) fails :no_such_limit

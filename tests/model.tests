@@ -148,16 +148,19 @@ fn expect_close(joules: F64, expected: F64) {
   expect (joules - expected).abs() <= slack
 }
 
+fn joules_at(level: F64, volume: F64) -> F64 {
+  4e-10 * volume / (1.204 * 343.0 * 343.0) * F64(10).pow(level / 10.0)
+}
+
 fn Model.compare_room(self, simulation: Simulation, room: Int, volume: F64) {
-  joules_at_0_db = 4e-10 * volume / (1.204 * 343.0 * 343.0)
   var weighted = 0.0
   for band, level in simulation.band_levels(room) {
-    weighted += joules_at_0_db * F64(10).pow((level + @plan.bands[band].weighting_db) / 10.0)
+    weighted += joules_at(level + @plan.bands[band].weighting_db, volume)
     expected = total(@held, tag => tag.part == room and tag.band == band)
-    expect_close(joules_at_0_db * F64(10).pow(level / 10.0), expected)
+    expect_close(joules_at(level, volume), expected)
   }
 
-  expect_close(joules_at_0_db * F64(10).pow(simulation.loudness(room) / 10.0), weighted)
+  expect_close(joules_at(simulation.loudness(room), volume), weighted)
 
   paths = simulation.ranked_paths(room)
   places = paths.map(path => (-path.attojoules, path.source, Int(path.first_junction else -1)))
@@ -180,10 +183,6 @@ fn Model.compare_room(self, simulation: Simulation, room: Int, volume: F64) {
 
 // What the model held after a tick, and how loud the library said that a survey's room was.
 data Sample { held: Map<Tag, F64>, loudness: F64 }
-
-fn joules_at(level: F64, volume: F64) -> F64 {
-  4e-10 * volume / (1.204 * 343.0 * 343.0) * F64(10).pow(level / 10.0)
-}
 
 // Returns the mean weighted energy in a room, of the tags that are wanted.
 fn weighted_mean(plan: Plan, room: Int, samples: [Sample], is_wanted: fn(Tag) -> Bool) -> F64 {
@@ -290,10 +289,24 @@ fn random_plan(edit rng: random.Rng) -> Plan {
   Plan { tick_seconds: 0.1 / F64(100).pow(rng.float()), bands, parts, junctions, sources, limits }
 }
 
-// Returns whether the last levels make a run over the limit that's exactly as long as it asks for.
-fn is_due(limit: Limit, levels: [F64]) -> Bool {
-  run = levels.size - 1 - (levels.find_last_where(level => level <= limit.decibels) else -1)
-  run == limit.ticks
+// Returns the tick and the first tick of each report. `limits` has the limit as it stood at each.
+fn reports_for(levels: [F64], limits: [Limit]) -> List<(Int, Int)> {
+  var found = List<(Int, Int)>()
+  ticks = List.filled_by(levels.size, tick => Int(tick))
+  for run in ticks.split_where(tick => levels[tick] <= limits[tick].decibels) {
+    if run.first_where(tick => tick - run[0] + 1 >= limits[tick].ticks) is some(tick) {
+      found.push((tick, run[0]))
+    }
+  }
+
+  found
+}
+
+// Returns the report that the limit at `index` has at the last of these ticks, if it has one.
+fn last_report(index: Size, levels: [F64], limits: [Limit]) -> Disturbance? {
+  (tick, first_tick) = try reports_for(levels, limits).last()
+  if tick < levels.size - 1 { return none }
+  Disturbance { limit: index, room: limits[tick].room, first_tick, decibels: levels[tick] }
 }
 
 test "a random building behaves as the model does" (seed: u32) {
@@ -334,13 +347,8 @@ test "a random building behaves as the model does" (seed: u32) {
     for room in 0..2 { levels[room].push(simulation.loudness(room)) }
     var due = List<Disturbance>()
     for index, limit in plan.limits {
-      if not is_due(limit, levels[limit.room]) { continue }
-      due.push(Disturbance {
-        limit: index,
-        room: limit.room,
-        first_tick: tick + 1 - limit.ticks,
-        decibels: levels[limit.room][tick],
-      })
+      stood = List.filled(tick + 1, limit)
+      if last_report(index, levels[limit.room], stood) is some(report) { due.push(report) }
     }
 
     expect reports == due
@@ -401,19 +409,6 @@ test "surveys of a random building read as the model's do, and change no other a
   }
 }
 
-// Returns the tick and the first tick of each report. `limits` has the limit as it stood at each.
-fn reports_for(levels: [F64], limits: [Limit]) -> List<(Int, Int)> {
-  var found = List<(Int, Int)>()
-  ticks = List.filled_by(levels.size, tick => Int(tick))
-  for run in ticks.split_where(tick => levels[tick] <= limits[tick].decibels) {
-    if run.first_where(tick => tick - run[0] + 1 >= limits[tick].ticks) is some(tick) {
-      found.push((tick, run[0]))
-    }
-  }
-
-  found
-}
-
 test "limits that change report as the model's do, and change no other answer" (seed: u32) {
   var rng = random.new(seed)
   plan = Plan { ..random_plan(edit rng), surveys: [random_survey(edit rng)] }
@@ -437,12 +432,9 @@ test "limits that change report as the model's do, and change no other answer" (
     reports = simulation.step()
     var due = List<Disturbance>()
     for index, limit in limits {
-      decibels = simulation.loudness(limit.room)
-      levels[index].push(decibels)
+      levels[index].push(simulation.loudness(limit.room))
       stood[index].push(limit)
-      if reports_for(levels[index], stood[index]).last() is some((at, first_tick)) and at == tick {
-        due.push(Disturbance { limit: index, room: limit.room, first_tick, decibels })
-      }
+      if last_report(index, levels[index], stood[index]) is some(report) { due.push(report) }
     }
 
     expect reports == due

@@ -1,23 +1,14 @@
 // Runs surveys of small buildings, whose answers the owner worked out.
 
 import ../decibels { silence }
+import ../helpers { after, is_near_db, run_to }
 import ../noise { NotASurvey, Simulation, TooLoud }
-import ../plan { Band, Coupling, Junction, Limit, Noise, Part, Plan, Survey }
+import ../plan { Band, Coupling, Junction, Limit, Noise, Plan, Survey }
 import ../surveyor { Peak, Reading, Verdict }
-import ./cases { both_ways, is_near, music, period, playing, room }
+import ./cases { both_ways, music, period, playing, room }
 
-const wall = 0
-const vent = 1
-
-fn run_to(edit simulation: Simulation, tick: Int) {
-  while simulation.ticks_run() < tick { _ = simulation.step() }
-}
-
-fn after(ticks: Int, plan: Plan) -> Simulation {
-  var simulation = Simulation.new(plan)
-  run_to(edit simulation, ticks)
-  simulation
-}
+const by_wall = 0
+const by_vent = 1
 
 // Each is a source, a first junction and a share.
 fn expect_paths(reading: Reading, expected: [(Int, Int?, F64)]) {
@@ -41,12 +32,14 @@ test "the vent is what's heard, though the wall delivers more" {
 
   run_to(edit simulation, 1000)
   reading = simulation.read_survey(0)
-  expect is_near(reading.average_db, 50.48) and reading.verdict == :fails_on_average
-  expect is_near(reading.band_averages_db[0], 67.84) and is_near(reading.band_averages_db[1], 49.87)
-  expect is_near(reading.peak_db, 50.52) and reading.events == 0
-  expect_paths(reading, [(0, vent, 0.862), (0, wall, 0.138)])
-  expect is_near(reading.paths[0].average_db, 49.84) and is_near(reading.paths[1].average_db, 41.88)
-  expect simulation.ranked_paths(1).map(path => path.first_junction) == [wall, vent]
+  expect is_near_db(reading.average_db, 50.48) and reading.verdict == :fails_on_average
+  expect is_near_db(reading.band_averages_db[0], 67.84)
+    and is_near_db(reading.band_averages_db[1], 49.87)
+  expect is_near_db(reading.peak_db, 50.52) and reading.events == 0
+  expect_paths(reading, [(0, by_vent, 0.862), (0, by_wall, 0.138)])
+  expect is_near_db(reading.paths[0].average_db, 49.84)
+    and is_near_db(reading.paths[1].average_db, 41.88)
+  expect simulation.ranked_paths(1).map(path => path.first_junction) == [by_wall, by_vent]
 }
 
 fn slam() -> Plan {
@@ -67,11 +60,16 @@ test "a slam is one event, and the peak" {
 
   run_to(edit simulation, 500)
   reading = simulation.read_survey(0)
-  expect is_near(reading.average_db, 51.37) and reading.verdict == :passes
-  expect is_near(reading.peak_db, 57.44)
-  expect reading.peak == Peak { tick: 404, source: 1, first_junction: vent }
+  expect is_near_db(reading.average_db, 51.37) and reading.verdict == :passes
+  expect is_near_db(reading.peak_db, 57.44)
+  expect reading.peak == Peak { tick: 404, source: 1, first_junction: by_vent }
   expect reading.ticks == 200 and reading.ticks_over == 11 and reading.events == 1
-  expect_paths(reading, [(0, vent, 0.708), (1, vent, 0.177), (0, wall, 0.113), (1, wall, 0.002)])
+  expect_paths(reading, [
+    (0, by_vent, 0.708),
+    (1, by_vent, 0.177),
+    (0, by_wall, 0.113),
+    (1, by_wall, 0.002),
+  ])
 }
 
 test "a reading is the same long after its period, and if the ranking was restarted" {
@@ -99,18 +97,20 @@ test "footsteps are events, though they're never a disturbance" {
   for _ in 0..6000 { expect simulation.step().is_empty() }
   for index, verdict in [Verdict.fails_on_events, :passes, :fails_on_both] {
     reading = simulation.read_survey(index)
-    expect is_near(reading.average_db, 45.93) and reading.verdict == verdict
-    expect reading.band_averages_db[0] == silence and is_near(reading.band_averages_db[1], 45.93)
-    expect is_near(reading.peak_db, 52.43) and reading.ticks_over == 2040 and reading.events == 120
+    expect is_near_db(reading.average_db, 45.93) and reading.verdict == verdict
+    expect reading.band_averages_db[0] == silence and is_near_db(reading.band_averages_db[1], 45.93)
+    expect is_near_db(reading.peak_db, 52.43)
+      and reading.ticks_over == 2040
+      and reading.events == 120
   }
 }
 
 test "sound that's still ringing counts" {
   reading = after(1030, music([Survey { ..period(1010, 20), event_level_db: 30.0 }])).read_survey(0)
-  expect is_near(reading.average_db, 39.44)
-  expect is_near(reading.peak_db, 44.92) and reading.peak?.tick == 1010
+  expect is_near_db(reading.average_db, 39.44)
+  expect is_near_db(reading.peak_db, 44.92) and reading.peak?.tick == 1010
   expect reading.ticks_over == 18 and reading.events == 1
-  expect_paths(reading, [(0, vent, 0.863), (0, wall, 0.137)])
+  expect_paths(reading, [(0, by_vent, 0.863), (0, by_wall, 0.137)])
 }
 
 test "a room behind a sealed door is exactly silent until it opens" {
@@ -119,8 +119,8 @@ test "a room behind a sealed door is exactly silent until it opens" {
     period(500, 500),
   ])
 
-  when_open = both_ways(0.001, 0.001)
-  plan.junctions = [Junction { from: 0, to: 1, coupling: both_ways(0.0, 0.0), when_open }]
+  when_open = both_ways([0.001, 0.001])
+  plan.junctions = [Junction { from: 0, to: 1, coupling: both_ways([0.0, 0.0]), when_open }]
   var simulation = after(500, plan)
   simulation.set_door(0, true)
   run_to(edit simulation, 1000)
@@ -130,20 +130,20 @@ test "a room behind a sealed door is exactly silent until it opens" {
   expect sealed.verdict == :passes
 
   open = simulation.read_survey(1)
-  expect is_near(open.average_db, 78.22) and open.ticks_over == 499 and open.events == 1
+  expect is_near_db(open.average_db, 78.22) and open.ticks_over == 499 and open.events == 1
   expect_paths(open, [(0, 0, 1.0)])
 }
 
 test "an echoing room misleads the ranking, but not a survey" {
   var simulation = after(500, Plan {
     ..music([period(0, 1000)]),
-    parts: [room(50.0), room(30.0), Part { shape: :room(10.0), losses: [0.007, 0.00044] }],
+    parts: music([]).parts + [room(10.0, [0.007, 0.00044])],
     junctions: [
-      Junction { from: 0, to: 1, coupling: both_ways(1e-6, 1e-6) },
+      Junction { from: 0, to: 1, coupling: both_ways([1e-6, 1e-6]) },
       Junction {
         from: 1,
         to: 2,
-        coupling: both_ways(0.0, 0.0),
+        coupling: both_ways([0.0, 0.0]),
         when_open: Coupling { forward: [0.04, 0.0027], backward: [0.12, 0.0081] },
       },
     ],
@@ -154,7 +154,8 @@ test "an echoing room misleads the ranking, but not a survey" {
   run_to(edit simulation, 1000)
   reading = simulation.read_survey(0)
   expect_paths(reading, [(0, 0, 0.563), (1, 0, 0.437)])
-  expect is_near(reading.paths[0].average_db, 45.89) and is_near(reading.paths[1].average_db, 44.78)
+  expect is_near_db(reading.paths[0].average_db, 45.89)
+    and is_near_db(reading.paths[1].average_db, 44.78)
   expect simulation.ranked_paths(1).map(path => path.source) == [1, 0]
 }
 
@@ -199,7 +200,7 @@ test "paths with the same weighted energy tie, however it's spread over the band
   reading = after(7, Plan {
     tick_seconds: 0.01,
     bands: List.filled(3, Band { hertz: 500.0, weighting_db: -3.2 }),
-    parts: List.filled(2, Part { shape: :room(30.0), losses: [0.1, 0.1, 0.1] }),
+    parts: List.filled(2, room(30.0, [0.1, 0.1, 0.1])),
     sources: [playing(1, 0, 7, watts[..]), playing(1, 0, 7, watts[..].reversed())],
     surveys: [period(0, 7)],
   }).read_survey(0)
@@ -223,7 +224,7 @@ test "paths that are too faint to have a share are still listed, and in order" {
   plan.sources = [playing(1, 0, 100, [1.0, 0.0]), playing(1, 0, 100, [2.0, 0.0]), plan.sources[0]]
   reading = after(100, plan).read_survey(0)
   expect_paths(reading, [(2, none, 1.0), (1, none, 0.0), (0, none, 0.0)])
-  expect is_near(reading.paths[1].average_db - reading.paths[2].average_db, 3.01)
+  expect is_near_db(reading.paths[1].average_db - reading.paths[2].average_db, 3.01)
 }
 
 test "a level that's exactly at a limit or an event level isn't over it" {
@@ -250,7 +251,7 @@ test "a survey can add up more energy than the building can hold at once" {
   // Nothing is absorbed, so the room holds 9 joules in each band at every tick.
   simulation = after(1000, Plan {
     ..music([period(0, 1000)]),
-    parts: List.filled(2, Part { ..room(30.0), losses: [0.0, 0.0] }),
+    parts: List.filled(2, room(30.0, [0.0, 0.0])),
     junctions: [],
     sources: [playing(1, 0, 1, [900.0, 900.0])],
   })
@@ -298,7 +299,7 @@ test "silence between two noises is counted as exactly that" {
 
   expect reports == [(103, 4), (5103, 5004)]
   whole = simulation.read_survey(0)
-  expect is_near(whole.average_db, 38.76) and whole.ticks_over == 412 and whole.events == 2
+  expect is_near_db(whole.average_db, 38.76) and whole.ticks_over == 412 and whole.events == 2
   expect whole.verdict == :fails_on_events
 
   between = simulation.read_survey(1)
