@@ -2,6 +2,7 @@
 
 import ./noise { Simulation }
 import ./plan { Plan }
+import ./surveyor { Reading }
 
 // Runs ticks until `end` of them have run since the start.
 pub fn run_to(edit simulation: Simulation, end: Int) {
@@ -42,4 +43,14 @@ pub fn is_near_db(level: F64, expected: F64) -> Bool { (level - expected).abs() 
 
 pub fn is_within_a_millionth(number: F64, expected: F64) -> Bool {
   (number / expected - 1.0).abs() < 1e-6
+}
+
+// Each is a source, a first junction and a share.
+pub fn expect_paths(reading: Reading, expected: [(Int, Int?, F64)]) {
+  expect reading.paths.size == expected.size
+  for rank, (source, first_junction, share) in expected {
+    path = reading.paths[rank]
+    expect path.source == source and path.first_junction == first_junction
+    expect (path.share - share).abs() <= 0.001
+  }
 }

@@ -1,11 +1,11 @@
-// Moves doors during a run. The first two tests are cases that the owner worked out.
+// Moves doors during a run. The first three tests are cases that the owner worked out.
 
 import math { tau }
 import random
-import ../helpers { Recording, is_near_db }
+import ../helpers { Recording, expect_paths, is_near_db }
 import ../noise { Simulation }
 import ../plan { Band, Coupling, Junction, Limit, Part, Plan, Survey }
-import ./cases { playing }
+import ./cases { both_ways, period, playing }
 
 // A source plays for ten seconds in room 0, and reaches a small room by one door.
 fn small_room(ticks_a_second: Int, watts: F64, closed: Coupling) -> Plan {
@@ -35,7 +35,7 @@ fn swing_in_silence(edit simulation: Simulation, is_open: Bool) {
 
 test "shutting a door on a noise never makes the room louder" {
   second = each(100, 1000, 10)
-  var plan = small_room(second, 1e-6, Coupling { forward: [0.0], backward: [0.0] })
+  var plan = small_room(second, 1e-6, both_ways([0.0]))
   plan.surveys.push(Survey {
     room: 1,
     start: 0,
@@ -73,6 +73,31 @@ test "opening a door to a noise never makes the room quieter" {
   expect is_near_db(steady, 45.60) and run.levels[5 * second..].all(level => level >= steady)
   expect is_near_db(run.simulation.loudness(1), 71.57) and run.reports == [report]
   swing_in_silence(edit run.simulation, true)
+}
+
+test "shutting a door between two sources takes the same fraction from each path" {
+  var plan = small_room(100, 1e-4, both_ways([0.0]))
+  plan.sources.push(playing(1, 0, 1000, [1e-6]))
+  plan.surveys = [period(500, 1)]
+
+  var run = Recording.new(plan)
+  run.simulation.set_door(0, true)
+  run.until(500)
+  run.simulation.set_door(0, false)
+  run.simulation.restart_ranking()
+  run.until(501)
+
+  expect_paths(run.simulation.read_survey(0), [(0, 0, 0.911), (1, none, 0.084), (1, 0, 0.005)])
+  paths = run.simulation.ranked_paths(1)
+  expect paths.map(path => (path.source, path.first_junction)) == [(0, 0), (1, none), (1, 0)]
+  expect (paths[0].joules * 1e7).to_fixed(3) == "1.085"
+  expect (paths[1].joules * 1e8).to_fixed(3) == "1.000"
+  expect (paths[2].joules * 1e10).to_fixed(3) == "6.370"
+
+  run.until(1000)
+  for (tick, level) in [(499, 71.98), (500, 71.98), (501, 71.54), (999, 65.05)] {
+    expect is_near_db(run.levels[tick], level)
+  }
 }
 
 // Spreads numbers evenly over the powers of ten between the two.

@@ -1,4 +1,4 @@
-// Changes limits during a run. The first six tests are cases that the owner worked out.
+// Changes limits during a run. The first seven tests are cases that the owner worked out.
 
 import ../helpers { Recording, is_near_db }
 import ../plan { Limit, Noise, Plan }
@@ -93,6 +93,13 @@ test "a change is refused for its first mistake, and leaves the limit as it was"
   expect run.simulation.set_limit(0, F64.infinity(), 0) fails :bad_decibels
   run.until(1200)
   expect run.reports == [(103, 0, 4)]
+}
+
+test "a bang at the end of quiet hours is reported from the start of its run" {
+  var plan = limited([(45.0, 500)])
+  plan.sources[0].noises.push(Noise { start: 295, ticks: 2, watts: [0.0, 0.015] })
+  run = run_with(plan, [(300, 55.0, 100)])
+  expect run.reports == [(300, 0, 4)] and is_near_db(run.levels[300], 55.74)
 }
 
 test "a tool may set the same numbers before every tick" {

@@ -1,7 +1,7 @@
 // Runs surveys of small buildings, whose answers the owner worked out.
 
 import ../decibels { silence }
-import ../helpers { after, is_near_db, run_to }
+import ../helpers { after, expect_paths, is_near_db, run_to }
 import ../noise { NotASurvey, Simulation, TooLoud }
 import ../plan { Band, Coupling, Junction, Limit, Noise, Plan, Survey }
 import ../surveyor { Peak, Reading, Verdict }
@@ -9,16 +9,6 @@ import ./cases { both_ways, music, period, playing, room }
 
 const by_wall = 0
 const by_vent = 1
-
-// Each is a source, a first junction and a share.
-fn expect_paths(reading: Reading, expected: [(Int, Int?, F64)]) {
-  expect reading.paths.size == expected.size
-  for rank, (source, first_junction, share) in expected {
-    path = reading.paths[rank]
-    expect path.source == source and path.first_junction == first_junction
-    expect (path.share - share).abs() <= 0.001
-  }
-}
 
 fn expect_silent(reading: Reading) {
   expect reading.average_db == silence and reading.band_averages_db == [silence, silence]
