@@ -9,16 +9,13 @@ import ./doorways { Doorways }
 import ./gauge { Gauge }
 import ./meter
 import ./network { Network }
-import ./plan { BadPlan, Energy, Plan, Source, Tally, to_joules }
+import ./plan { BadPlan, Plan, Tally, to_joules }
 import ./ranking { Path }
-import ./sound { Sound, all_fit }
+import ./sound { Sound, come_from, energy_in, energy_of }
+import ./stepping { TooLoud, would_overflow }
 import ./surveyor { Reading, Surveyor }
 import ./timetable { Timetable }
 import ./watch { Disturbance, Watch }
-
-// One band of this source would have more than 9.2 joules in the building, which is too much to
-// count. That's about 140 dB in a bedroom, or less with ticks that are longer than its decay.
-pub data TooLoud { source: Size }
 
 // The part is a panel, or isn't in the plan.
 pub data NotARoom { part: Int }
@@ -61,9 +58,7 @@ pub type Simulation {
   claim come_from(@sounds, @plan, @network)
 
   // Each source has a timetable, which has just what its noises give out in the next tick.
-  claim @timetables.size == @plan.sources.size and every source, timetable in @timetables {
-    timetable.is_at(@tick, @plan, @plan.sources[source])
-  }
+  claim timetable.are_at(@timetables, @tick, @plan)
 
   // Proved of each method: the plan never changes.
   claim every pub method { identical(@plan, old @plan) }
@@ -123,12 +118,6 @@ pub type Simulation {
     }
   }
 
-spec fn come_from(sounds: [List<Sound>], plan: Plan, network: Network) -> Bool {
-  sounds.size == plan.sources.size and every source, bands in sounds {
-    all_fit(bands, network) and every sound in bands { sound.part == plan.sources[source].part }
-  }
-}
-
 spec fn avoid_sealed_zones(sounds: [List<Sound>], plan: Plan, doors: [List<Bool>]) -> Bool {
   every bands in sounds {
     every band, sound in bands {
@@ -164,17 +153,6 @@ proof fn Simulation.spares_what_is_cut_off(self, room: Int) {
       if @plan.has_no_path(@doors, @plan.sources[source], room, band) { sound.spares(room) }
     }
   }
-}
-
-spec fn energy_of(bands: [Sound]) -> Int { bands.sum(sound => sound.energy()) }
-spec fn energy_in(sounds: [List<Sound>]) -> Int { sounds.sum(bands => energy_of(bands)) }
-
-spec fn is_nothing(emitted: [Energy]) -> Bool {
-  every energy in emitted { energy == 0 }
-}
-
-spec fn is_silent(source: Source, tick: Int) -> Bool {
-  every noise in source.noises { not noise.start <= tick < noise.start + noise.ticks }
 }
 
 // Starts with a silent building. The plan is copied, so the caller needn't keep it.
@@ -429,13 +407,13 @@ export fn Simulation.set_limit(edit self, limit: Int, decibels: F64, ticks: Int)
 export fn Simulation.step(edit self) -> List<Disturbance> fails TooLoud {
   // **Mistakes.** A tick is refused just if a source would have too much energy to count.
   claim if succeeds {
-    every source in 0..@sounds.size { not (old self).would_overflow(source) }
+    every source in 0..@sounds.size { not would_overflow(old @sounds, @plan, source, old @tick) }
   } else {
-    fails TooLoud(problem) and @would_overflow(problem.source)
+    fails TooLoud(problem) and would_overflow(@sounds, @plan, problem.source, @tick)
   }
 
   // **Silence.** With all sources silent, the tick runs, and total energy doesn't rise.
-  claim if every source in @plan.sources { is_silent(source, old @tick) } {
+  claim if every source in @plan.sources { source.is_silent(old @tick) } {
     succeeds and energy_in(@sounds) <= energy_in(old @sounds)
   }
 
@@ -448,38 +426,13 @@ export fn Simulation.step(edit self) -> List<Disturbance> fails TooLoud {
   }
 
   // **Ranking.** Each tally grows by just the energy that enters its part by its path.
+  // **Blame.** Energy takes the tag of the first junction that it crosses, and keeps it. No source
+  // gains more energy in a band than its own noises gave out in that band.
   claim if succeeds {
     every source, bands in old @sounds {
       every band, before in bands {
-        @sounds[source][band].tallies_arrivals(
-          before,
-          @last_network,
-          band,
-          (old self).next_output(source, band),
-        )
-      }
-    }
-  }
-
-  // **Blame.** Energy takes the tag of the first junction that it crosses, and keeps it.
-  claim if succeeds {
-    every source, bands in old @sounds {
-      every band, before in bands {
-        @sounds[source][band].keeps_tags(
-          before,
-          @last_network,
-          band,
-          (old self).next_output(source, band),
-        )
-      }
-    }
-  }
-
-  // **Blame.** No source gains more energy in a band than its own noises gave out in that band.
-  claim if succeeds {
-    every source, bands in old @sounds {
-      every band, before in bands {
-        @sounds[source][band].energy() <= before.energy() + (old self).next_output(source, band)
+        emitted = @plan.given_out(@plan.sources[source], band, old @tick)
+        @sounds[source][band].has_stepped(before, @last_network, band, emitted)
       }
     }
   }
@@ -520,17 +473,15 @@ export fn Simulation.step(edit self) -> List<Disturbance> fails TooLoud {
     @tick == old @tick + 1 and @doors == old @doors + [@network.is_open]
   }
 
-  emissions = @emissions()
+  emissions = stepping.emissions(@timetables, @sounds, @plan, @tick)
   eased = @doorways.ease(@plan, @network, @sounds, emissions)
   network = eased else @network
   proof network.keeps_seals(@plan)
-  step_sounds(edit @sounds, network, emissions)
+  stepping.step_sounds(edit @sounds, network, emissions)
   @last_network = proof_only(network)
 
   @tick += 1
-  for source, edit timetable in @timetables {
-    timetable.move_to(@tick, @plan, @plan.sources[source])
-  }
+  for source, edit each in @timetables { each.move_to(@tick, @plan, @plan.sources[source]) }
 
   @doors = proof_only(@doors + [@network.is_open])
   levels = listen(edit @surveyors, edit @gauge, @agenda, @plan, @network, @sounds, @tick, @doors)
@@ -631,108 +582,4 @@ proof fn was_always_spared(
   require 0 <= room < plan.parts.size, doors.size > 0, plan.is_cut_off(doors, room)
   claim plan.is_cut_off(doors[..doors.size - 1], room)
   claim every band in 0..plan.bands.size { meter.is_spared(sounds, room, band) }
-}
-
-spec fn respect_seals(bands: [Sound], before: [Sound], network: Network) -> Bool {
-  bands.size == before.size
-    and every band, sound in bands { sound.respects_seals(before[band], network, band) }
-}
-
-spec fn have_stepped(bands: [Sound], before: [Sound], network: Network, emitted: [Energy]) -> Bool {
-  bands.size == before.size and bands.size == emitted.size and every band, sound in bands {
-    sound.energy() <= before[band].energy() + emitted[band]
-      and sound.keeps_tags(before[band], network, band, emitted[band])
-      and sound.tallies_arrivals(before[band], network, band, emitted[band])
-  }
-}
-
-// Says whether each band can take what's emitted into it, and still be counted.
-spec fn have_room(bands: [Sound], emitted: [Energy]) -> Bool {
-  emitted.size == bands.size and every band, sound in bands { sound.has_room_for(emitted[band]) }
-}
-
-spec fn all_have_room(sounds: [List<Sound>], emissions: [List<Energy>]) -> Bool {
-  emissions.size == sounds.size
-    and every source, bands in sounds { have_room(bands, emissions[source]) }
-}
-
-fn step_sounds(edit sounds: [List<Sound>], network: Network, emissions: [List<Energy>]) {
-  proved require all_have_room(sounds, emissions)
-    and every bands in sounds { all_fit(bands, network) }
-  claim every source, bands in sounds {
-    all_fit(bands, network)
-      and have_stepped(bands, (old sounds)[source], network, emissions[source])
-  }
-
-  spec is_quiet = every emitted in emissions { is_nothing(emitted) }
-  claim if is_quiet { energy_in(sounds) <= energy_in(old sounds) }
-  claim every source, bands in sounds { respect_seals(bands, (old sounds)[source], network) }
-
-  for source, edit bands in sounds { step_bands(edit bands, network, emissions[source]) }
-}
-
-fn step_bands(edit bands: [Sound], network: Network, emitted: [Energy]) {
-  proved require all_fit(bands, network) and have_room(bands, emitted)
-  claim all_fit(bands, network) and have_stepped(bands, old bands, network, emitted)
-
-  spec is_quiet = is_nothing(emitted)
-  claim if is_quiet { energy_of(bands) <= energy_of(old bands) }
-  claim respect_seals(bands, old bands, network)
-
-  for band, edit sound in bands { sound.step(network, band, emitted[band]) }
-}
-
-// Returns what a source's noises give out in one band in the next tick.
-spec fn Simulation.next_output(self, source: Int, band: Int) -> Int {
-  if 0 <= source < @plan.sources.size {
-    @plan.given_out(@plan.sources[source], band, @tick)
-  } else {
-    0
-  }
-}
-
-spec fn Simulation.would_overflow(self, source: Int) -> Bool {
-  0 <= source < @sounds.size and any band, sound in @sounds[source] {
-    sound.energy() + @next_output(source, band) > Int.max_value()
-  }
-}
-
-spec fn Simulation.gives_out(self, source: Int, emitted: [Energy]) -> Bool {
-  every band, energy in emitted { energy == @next_output(source, band) }
-}
-
-// Returns what each source gives out in each band in the next tick.
-fn Simulation.emissions(self) -> List<List<Energy>> fails TooLoud {
-  claim if fails TooLoud(problem) { @would_overflow(problem.source) }
-  claim if succeeds { all_have_room(@sounds, result) }
-  claim if succeeds {
-    every source, emitted in result { @gives_out(source, emitted) }
-  }
-
-  spec all_silent = every source in @plan.sources { is_silent(source, @tick) }
-  claim if all_silent {
-    succeeds and every emitted in result { is_nothing(emitted) }
-  }
-
-  var all = List<List<Energy>>()
-  for source in 0..@plan.sources.size { all.push(@emission(source)) }
-  all
-}
-
-fn Simulation.emission(self, source: Size) -> List<Energy> fails TooLoud {
-  proved require source < @sounds.size
-  claim if fails TooLoud(problem) { problem.source == source and @would_overflow(source) }
-  claim if succeeds {
-    have_room(@sounds[source], result) and @gives_out(source, result)
-  }
-
-  claim if is_silent(@plan.sources[source], @tick) { succeeds and is_nothing(result) }
-
-  var emitted = List<Energy>()
-  for band, energy in @timetables[source].output {
-    if energy > Int.max_value() - @sounds[source][band].total() { fail TooLoud { source } }
-    emitted.push(Energy(energy))
-  }
-
-  emitted
 }

@@ -31,6 +31,10 @@ pub data Noise { start: Int, ticks: Int, watts: List<F64> }
 // Something that makes noises in a part, such as a stereo in a room or feet on a floor.
 pub data Source { part: Int, noises: List<Noise> }
 
+pub spec fn Source.is_silent(self, tick: Int) -> Bool {
+  every noise in @noises { not noise.start <= tick < noise.start + noise.ticks }
+}
+
 // A room is disturbed once it has been louder than `decibels` for `ticks` ticks in a row.
 pub data Limit { room: Int, decibels: F64, ticks: Int }
 

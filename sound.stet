@@ -2,7 +2,7 @@
 
 import ./field { Cell, Field, counts_arrivals, holds_arrivals, is_cleared, is_untouched, passed_to }
 import ./network { Network, share_of }
-import ./plan { Energy, Tally }
+import ./plan { Energy, Plan, Tally }
 
 // `direct` has never left the source's `part`. The rest is in `routes`, which has a field for each
 // of that part's outlets. Energy stays in its field for good, even if it comes back. `emitted` is
@@ -29,6 +29,13 @@ pub spec fn all_fit(bands: [Sound], network: Network) -> Bool {
     and every sound in bands { sound.fits(network) and sound.part == bands[0].part }
 }
 
+// Says whether `sounds` has a sound for each of the plan's sources, and then for each band.
+pub spec fn come_from(sounds: [List<Sound>], plan: Plan, network: Network) -> Bool {
+  sounds.size == plan.sources.size and every source, bands in sounds {
+    all_fit(bands, network) and every sound in bands { sound.part == plan.sources[source].part }
+  }
+}
+
 pub spec fn Sound.has_part(self, part: Int) -> Bool {
   every field in @routes { part < field.cells.size }
 }
@@ -48,6 +55,9 @@ pub fn Sound.new(network: Network, part: Size) -> Sound {
 }
 
 pub spec fn Sound.energy(self) -> Int { @direct + @routes.sum(field => field.total) }
+
+pub spec fn energy_of(bands: [Sound]) -> Int { bands.sum(sound => sound.energy()) }
+pub spec fn energy_in(sounds: [List<Sound>]) -> Int { sounds.sum(bands => energy_of(bands)) }
 
 // Says whether the source is outside `zone`, and none of its energy has got in.
 pub spec fn Sound.avoids(self, zone: Set<Int>) -> Bool {
@@ -81,9 +91,22 @@ pub spec fn Sound.delivered(self, outlet: Int, part: Int) -> Tally {
   }
 }
 
+// Says whether it's `before` a tick later, if the source gave out `emitted` in that tick.
+pub spec fn Sound.has_stepped(
+  self,
+  before: Sound,
+  network: Network,
+  band: Int,
+  emitted: Int,
+) -> Bool {
+  @tallies_arrivals(before, network, band, emitted)
+    and @keeps_tags(before, network, band, emitted)
+    and @energy() <= before.energy() + emitted
+}
+
 // Says whether, in the tick since `before`, the tallies grew by just the energy that entered each
 // part: `emitted` from the source, and what was on its way in each route.
-pub spec fn Sound.tallies_arrivals(
+spec fn Sound.tallies_arrivals(
   self,
   before: Sound,
   network: Network,
@@ -101,13 +124,7 @@ pub spec fn Sound.tallies_arrivals(
 
 // Says whether, in the tick since `before`, energy changed its tag only by leaving the source's
 // part for the first time, when it took the tag of the outlet that it left by.
-pub spec fn Sound.keeps_tags(
-  self,
-  before: Sound,
-  network: Network,
-  band: Int,
-  emitted: Int,
-) -> Bool {
+spec fn Sound.keeps_tags(self, before: Sound, network: Network, band: Int, emitted: Int) -> Bool {
   if not (before.fits(network) and 0 <= band < network.splits.size) { return false }
   split = network.splits[band][before.part]
   untagged = before.direct + emitted

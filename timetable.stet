@@ -8,6 +8,12 @@ import ./plan { Noise, Plan, Source }
 pub type Timetable { pub readonly output: List<i128>, changes: Map<Int, List<i128>> = Map() }
   claim every _, change in @changes { change.size == @output.size }
 
+// Says whether each of the plan's sources has a timetable that's ready for `tick`.
+pub spec fn are_at(timetables: [Timetable], tick: Int, plan: Plan) -> Bool {
+  timetables.size == plan.sources.size
+    and every source, timetable in timetables { timetable.is_at(tick, plan, plan.sources[source]) }
+}
+
 // Says whether the output is what the source's noises give out at `tick`, and the changes lead from
 // each tick's output to the next one's.
 pub spec fn Timetable.is_at(self, tick: Int, plan: Plan, source: Source) -> Bool {

@@ -1,8 +1,9 @@
 // The owner's cases for answers that could surprise a user. README.md or NOTES.md warns of each.
 
 import ../helpers { after, expect_paths, is_near_db, run_to }
-import ../noise { Simulation, TooLoud }
+import ../noise { Simulation }
 import ../plan { BadPlan, Band, Coupling, Junction, Part, Plan }
+import ../stepping { TooLoud }
 import ./cases { both_ways, period, playing, room }
 
 // A source plays 0.001 watts at 1,000 Hz in part 0, for 1,000 ticks.

@@ -2,8 +2,9 @@
 
 import ../decibels { silence }
 import ../helpers { after, expect_paths, is_near_db, run_to }
-import ../noise { NotASurvey, Simulation, TooLoud }
+import ../noise { NotASurvey, Simulation }
 import ../plan { Band, Coupling, Junction, Limit, Noise, Plan, Survey }
+import ../stepping { TooLoud }
 import ../surveyor { Peak, Reading, Verdict }
 import ./cases { both_ways, music, period, playing, room }
 
