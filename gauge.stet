@@ -125,6 +125,22 @@ pub fn Gauge.loudness(edit self, plan: Plan, sounds: [List<Sound>], room: Int) -
   level
 }
 
+// Returns the loudness of each limit's room.
+pub fn Gauge.loudness_at_limits(edit self, plan: Plan, sounds: [List<Sound>]) -> List<F64> {
+  proved require plan.is_valid()
+    and every limit in plan.limits { meter.can_read(plan, sounds, limit.room) }
+  proved require @is_true_of(plan, sounds)
+  claim result.size == plan.limits.size and every index, limit in plan.limits {
+    identical(result[index], meter.loudness(plan, sounds, limit.room))
+  }
+
+  plan.limits.map(limit => {
+    invariant @is_true_of(plan, sounds)
+
+    @loudness(plan, sounds, limit.room)
+  })
+}
+
 // Returns the energy that a room holds in each band.
 fn Gauge.held_in(self, plan: Plan, sounds: [List<Sound>], room: Int) -> List<Tally> {
   proved require meter.can_read(plan, sounds, room) and has_all_energy(@sounding, sounds)

@@ -15,6 +15,10 @@ pub spec fn is_spared(sounds: [List<Sound>], room: Int, band: Int) -> Bool {
   every bands in sounds { 0 <= band < bands.size and bands[band].spares(room) }
 }
 
+pub spec fn is_spared_in_all(plan: Plan, sounds: [List<Sound>], room: Int) -> Bool {
+  every band in 0..plan.bands.size { is_spared(sounds, room, band) }
+}
+
 // Says whether each band's level is that of all the energy that the room holds in that band.
 pub spec fn are_levels(levels: [F64], plan: Plan, sounds: [List<Sound>], room: Int) -> Bool {
   volume = plan.room_volume(room) else return false

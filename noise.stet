@@ -3,17 +3,18 @@
 // A panic would abort the tool, so every index and sum here and in the imports has to be proved.
 must only panic explicitly
 
-import ./agenda { Agenda }
 import ./decibels { silence }
 import ./doorways { Doorways }
 import ./gauge { Gauge }
+import ./isolation
 import ./meter
 import ./network { Network }
 import ./plan { BadPlan, Plan, Tally, to_joules }
 import ./ranking { Path }
+import ./roster { Roster }
 import ./sound { Sound, come_from, energy_in, energy_of }
 import ./stepping { TooLoud, would_overflow }
-import ./surveyor { Reading, Surveyor }
+import ./surveyor { Reading }
 import ./timetable { Timetable }
 import ./watch { Disturbance, Watch }
 
@@ -30,9 +31,19 @@ pub data NotASurvey { survey: Int }
 // finite, or the number of ticks is under 1. If several are wrong, it's the first of them.
 pub type BadChange = no_such_limit | bad_decibels | bad_ticks
 
-// A building and the sound in it. `sounds` is by source and then by band. `doors` has what was open
-// at each tick so far, and `last_network` has the shares that the last tick ran with. `plan` has
-// the limits as they began, and `watches` has them as they are now.
+// A building and the sound in it. A program in C holds it as a handle, and can't see these fields.
+// - `plan` is the caller's plan, with the limits as they began.
+// - `network` has which doors are open, and the shares of energy that each part passes on.
+// - `doorways` remembers which doors have just moved, so that the next ticks can be eased.
+// - `timetables` has what each source gives out in the next tick.
+// - `sounds` has the energy in the building, by source and then by band.
+// - `watches` has each limit as it is now, and the run of loud ticks that it's counting.
+// - `roster` has what each survey has heard, and an agenda of which surveys are under way, so that
+//   a tick needn't visit the others.
+// - `gauge` works out a room's loudness once in a tick, however many limits and surveys ask for it.
+// - `tick` is how many ticks have run.
+// - `doors` and `last_network` are only for proofs. They have what was open at each tick so far,
+//   and the shares that the last tick ran with.
 //
 // Every claim here is proved, including those that begin `every pub method`. The C header puts
 // those under "not proved" even in a release, which is a mistake in how Stet labels them: a method
@@ -46,8 +57,7 @@ pub type Simulation {
   timetables: List<Timetable>,
   sounds: List<List<Sound>>,
   watches: List<Watch>,
-  surveyors: List<Surveyor>,
-  agenda: Agenda,
+  roster: Roster,
   gauge: Gauge = Gauge.new(),
   tick: Int = 0,
   doors: ProofOnly<List<List<Bool>>> = proof_only([]),
@@ -72,10 +82,12 @@ pub type Simulation {
   }
 
   // **Isolation.** Proved of each method: no energy gets into a zone that's sealed in its band.
-  claim every pub method { stays_out(old self, self) }
+  claim every pub method {
+    isolation.stays_out(old @sounds, @sounds, old @plan, old @network.is_open)
+  }
 
   // **Isolation.** A source has no energy in a zone that it's outside, if that was always sealed.
-  claim @doors.size == @tick and avoid_sealed_zones(@sounds, @plan, @doors)
+  claim @doors.size == @tick and isolation.avoid_sealed_zones(@sounds, @plan, @doors)
 
   // **Disturbance.** Each limit has a watch on its room, which has seen one level for each tick.
   claim @watches.size == @plan.limits.size and every index, each in @watches {
@@ -101,59 +113,20 @@ pub type Simulation {
   // **Ranking.** Proved of each method: only a tick or a restart changes a tally.
   claim every pub method except [step, restart_ranking] { @sounds == old @sounds }
 
-  // **Survey.** Each survey has counted just the ticks of its period that have run.
-  claim surveyor.are_at(@surveyors, @tick, @plan, @network.outlets)
-
-  // A tick visits just the surveys that it's in the period of.
-  claim @agenda.is_at(@tick, @plan.surveys)
+  // **Survey.** Each survey has counted just the ticks of its period that have run, and the next
+  // tick will visit just the surveys that it's in the period of.
+  claim @roster.is_at(@tick, @plan, @network)
 
   // **Isolation.** A survey has heard nothing in a room that no source has had a path to.
-  claim are_silent_if_cut_off(@surveyors, @plan, @doors)
+  claim isolation.are_silent_if_cut_off(@roster.surveyors, @plan, @doors)
 
   // **Survey.** Proved of each method: only a tick changes a survey, and not once it's finished.
-  claim every pub method except [step] { identical(@surveyors, old @surveyors) }
+  claim every pub method except [step] { identical(@roster.surveyors, old @roster.surveyors) }
   claim every pub method {
-    @network.outlets == old @network.outlets and every index, each in old @surveyors {
-      if each.is_finished() { identical(@surveyors[index], each) }
+    @network.outlets == old @network.outlets and every index, each in old @roster.surveyors {
+      if each.is_finished() { identical(@roster.surveyors[index], each) }
     }
   }
-
-spec fn avoid_sealed_zones(sounds: [List<Sound>], plan: Plan, doors: [List<Bool>]) -> Bool {
-  every bands in sounds {
-    every band, sound in bands {
-      every zone: Set<Int> {
-        if not zone.has(sound.part) and plan.always_sealed(doors, band, zone) { sound.avoids(zone) }
-      }
-    }
-  }
-}
-
-spec fn are_silent_if_cut_off(surveyors: [Surveyor], plan: Plan, doors: [List<Bool>]) -> Bool {
-  every each in surveyors {
-    if plan.is_cut_off(doors, each.survey.room) { each.is_silent() }
-  }
-}
-
-spec fn stays_out(before: Simulation, after: Simulation) -> Bool {
-  after.sounds.size == before.sounds.size and every source, bands in before.sounds {
-    after.sounds[source].size == bands.size and every band, sound in bands {
-      every zone: Set<Int> {
-        if before.plan.seals(before.network.is_open, band, zone) and sound.avoids(zone) {
-          after.sounds[source][band].avoids(zone)
-        }
-      }
-    }
-  }
-}
-
-proof fn Simulation.spares_what_is_cut_off(self, room: Int) {
-  require 0 <= room < @plan.parts.size
-  claim every source, bands in @sounds {
-    every band, sound in bands {
-      if @plan.has_no_path(@doors, @plan.sources[source], room, band) { sound.spares(room) }
-    }
-  }
-}
 
 // Starts with a silent building. The plan is copied, so the caller needn't keep it.
 export fn Simulation.new(plan: Plan) -> Simulation fails BadPlan {
@@ -190,7 +163,7 @@ export fn Simulation.new(plan: Plan) -> Simulation fails BadPlan {
 
   // **Survey.** None has heard anything yet.
   claim if succeeds {
-    every each in result.surveyors { each.is_silent() }
+    every each in result.roster.surveyors { each.is_silent() }
   }
 
   plan.check()
@@ -198,7 +171,7 @@ export fn Simulation.new(plan: Plan) -> Simulation fails BadPlan {
   sounds = plan.sources.map(source => List.filled(plan.bands.size, Sound.new(network, source.part)))
   timetables = plan.sources.map(source => Timetable.new(plan, source))
   watches = plan.limits.map(limit => Watch.new(limit))
-  surveyors = plan.surveys.map(survey => Surveyor.new(survey, sounds))
+  roster = Roster.new(plan, sounds)
   Simulation {
     plan,
     network,
@@ -206,8 +179,7 @@ export fn Simulation.new(plan: Plan) -> Simulation fails BadPlan {
     timetables,
     sounds,
     watches,
-    surveyors,
-    agenda: Agenda.new(plan.surveys),
+    roster,
     last_network: proof_only(network),
   }
 }
@@ -304,7 +276,7 @@ export fn Simulation.ranked_paths(self, room: Int) -> List<Path> fails NotARoom 
   }
 
   @check_room(room)
-  proof @spares_what_is_cut_off(room)
+  proof isolation.spares_what_is_cut_off(@plan, @network, @sounds, @doors, room)
   ranking.rank(@sounds, @network, room)
 }
 
@@ -329,7 +301,7 @@ export fn Simulation.read_survey(self, survey: Int) -> Reading fails NotASurvey 
 
   // **Survey.** A reading depends on nothing that changes, but for what its own survey has counted.
   claim if succeeds {
-    identical(result, @surveyors[survey].reading(@plan, @network.outlets))
+    identical(result, @roster.surveyors[survey].reading(@plan, @network.outlets))
   }
 
   // **Survey.** It has the period's ticks that have run, and a verdict once that's all of them.
@@ -341,7 +313,7 @@ export fn Simulation.read_survey(self, survey: Int) -> Reading fails NotASurvey 
   // **Isolation.** A room that no source has had a path to is surveyed as exactly silent.
   claim if succeeds and @plan.is_cut_off(@doors, @plan.surveys[survey].room) { result.is_silent() }
 
-  found = @surveyors.get(survey) else fail NotASurvey { survey }
+  found = @roster.surveyors.get(survey) else fail NotASurvey { survey }
   found.reading(@plan, @network.outlets)
 }
 
@@ -448,9 +420,9 @@ export fn Simulation.step(edit self) -> List<Disturbance> fails TooLoud {
 
   // **Survey.** Each counts its room as it is after the tick, just if that's in its period.
   claim if succeeds {
-    every index, each in @surveyors {
+    every index, each in @roster.surveyors {
       each.has_listened(
-        (old @surveyors)[index],
+        (old @roster.surveyors)[index],
         @sounds,
         meter.loudness(@plan, @sounds, each.survey.room),
         old @tick,
@@ -459,7 +431,7 @@ export fn Simulation.step(edit self) -> List<Disturbance> fails TooLoud {
   }
 
   // **Isolation.** No energy gets into a zone that's sealed in its band.
-  claim stays_out(old self, self)
+  claim isolation.stays_out(old @sounds, @sounds, old @plan, old @network.is_open)
   claim identical(@plan, old @plan) and @network == old @network
 
   // **Isolation.** A room that no source has had a path to is never reported.
@@ -482,104 +454,12 @@ export fn Simulation.step(edit self) -> List<Disturbance> fails TooLoud {
 
   @tick += 1
   for source, edit each in @timetables { each.move_to(@tick, @plan, @plan.sources[source]) }
-
   @doors = proof_only(@doors + [@network.is_open])
-  levels = listen(edit @surveyors, edit @gauge, @agenda, @plan, @network, @sounds, @tick, @doors)
-  @agenda.move_to(@tick, @plan.surveys)
-  reports = watch.observe_all(edit @watches, levels, @tick)
-  prove every index, limit in @plan.limits {
-    if @plan.is_cut_off(@doors, limit.room) { levels[index] == silence }
-  } by {
-    @spares_what_is_cut_off(limit.room)
-  }
+  proof isolation.spares_rooms_that_are_cut_off(@plan, @network, @sounds, @doors)
 
-  reports
-}
-
-// Shows each survey that's under way the sounds as they are after `ticks_run` ticks, and returns
-// the loudness of each limit's room.
-fn listen(
-  edit surveyors: [Surveyor],
-  edit gauge: Gauge,
-  agenda: Agenda,
-  plan: Plan,
-  network: Network,
-  sounds: [List<Sound>],
-  ticks_run: Int,
-  doors: ProofOnly<List<List<Bool>>>,
-) -> List<F64> {
-  proved require plan.is_valid() and network.follows(plan) and come_from(sounds, plan, network)
-  proved require ticks_run > 0 and surveyor.are_at(surveyors, ticks_run - 1, plan, network.outlets)
-  proved require agenda.is_at(ticks_run - 1, plan.surveys)
-  proved require doors.size == ticks_run
-    and avoid_sealed_zones(sounds, plan, doors)
-    and are_silent_if_cut_off(surveyors, plan, doors[..ticks_run - 1])
-  claim result.size == plan.limits.size and every index, limit in plan.limits {
-    identical(result[index], meter.loudness(plan, sounds, limit.room))
-  }
-
-  claim surveyor.are_at(surveyors, ticks_run, plan, network.outlets)
-  claim are_silent_if_cut_off(surveyors, plan, doors)
-  claim every index, each in surveyors {
-    each.has_listened(
-      (old surveyors)[index],
-      sounds,
-      meter.loudness(plan, sounds, each.survey.room),
-      ticks_run - 1,
-    )
-  }
-
-  prove every each in surveyors {
-    if plan.is_cut_off(doors, each.survey.room) {
-      each.is_silent()
-        and every band in 0..plan.bands.size { meter.is_spared(sounds, each.survey.room, band) }
-    }
-  } by {
-    was_always_spared(plan, network, sounds, doors, each.survey.room)
-  }
-
-  if agenda.under_way.is_empty() and plan.limits.is_empty() { return [] }
-
-  gauge.start_over(plan, sounds)
-  for index in agenda.under_way {
-    invariant gauge.is_true_of(plan, sounds)
-    invariant every other, each in surveyors {
-      before = (old surveyors)[other]
-      if _rest.has(other) or not agenda.under_way.has(other) {
-        identical(each, before)
-      } else {
-        each.has_listened(
-          before,
-          sounds,
-          meter.loudness(plan, sounds, each.survey.room),
-          ticks_run - 1,
-        )
-          and each.is_at(ticks_run, plan, network.outlets)
-          and if plan.is_cut_off(doors, each.survey.room) { each.is_silent() }
-      }
-    }
-
-    surveyors[index].listen(plan, network.outlets, sounds, edit gauge, ticks_run - 1)
-  }
-
-  plan.limits.map(limit => {
-    invariant gauge.is_true_of(plan, sounds)
-
-    gauge.loudness(plan, sounds, limit.room)
-  })
-}
-
-proof fn was_always_spared(
-  plan: Plan,
-  network: Network,
-  sounds: [List<Sound>],
-  doors: [List<Bool>],
-  room: Int,
-) {
-  require network.follows(plan),
-    come_from(sounds, plan, network),
-    avoid_sealed_zones(sounds, plan, doors)
-  require 0 <= room < plan.parts.size, doors.size > 0, plan.is_cut_off(doors, room)
-  claim plan.is_cut_off(doors[..doors.size - 1], room)
-  claim every band in 0..plan.bands.size { meter.is_spared(sounds, room, band) }
+  // Only surveys and limits read the gauge, so a tick without them doesn't pay for it.
+  if @roster.is_listening() or not @watches.is_empty() { @gauge.start_over(@plan, @sounds) }
+  @roster.listen(@plan, @network, @sounds, edit @gauge, @tick - 1)
+  if @watches.is_empty() { return [] }
+  watch.observe_all(edit @watches, @gauge.loudness_at_limits(@plan, @sounds), @tick)
 }

@@ -6,6 +6,7 @@ import ./samples {
   bedroom, closet, closet_door, even_coupling, plain_room, studio, studio_to_floor, studio_to_wall,
   two_flats, wall, with_closet,
 }
+import ./surveyor { Surveyor }
 
 // A simulation has no `==`, since some of its fields are only for proofs. This compares the rest.
 fn Simulation.is_same_as(self, other: Simulation) -> Bool {
@@ -15,8 +16,8 @@ fn Simulation.is_same_as(self, other: Simulation) -> Bool {
     and @timetables == other.timetables
     and @sounds == other.sounds
     and @watches.map(watch.state_of) == other.watches.map(watch.state_of)
-    and @surveyors.map(survey_state) == other.surveyors.map(survey_state)
-    and @agenda == other.agenda
+    and @roster.surveyors.map(survey_state) == other.roster.surveyors.map(survey_state)
+    and @roster.agenda == other.roster.agenda
     and @gauge == other.gauge
     and @tick == other.tick
 }

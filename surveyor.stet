@@ -61,17 +61,6 @@ pub spec fn Reading.is_judged_by(self, survey: Survey) -> Bool {
       == (is_done and @events > survey.events_allowed)
 }
 
-pub spec fn are_at(
-  surveyors: [Surveyor],
-  ticks_run: Int,
-  plan: Plan,
-  outlets: [List<Outlet>],
-) -> Bool {
-  surveyors.size == plan.surveys.size and every index, each in surveyors {
-    identical(each.survey, plan.surveys[index]) and each.is_at(ticks_run, plan, outlets)
-  }
-}
-
 // Says whether it has a tally for each of the plan's paths, and has counted its period so far.
 pub spec fn Surveyor.is_at(self, ticks_run: Int, plan: Plan, outlets: [List<Outlet>]) -> Bool {
   @is_readable(plan, outlets) and @peaks.ticks == @survey.ticks_within(ticks_run)
@@ -122,6 +111,16 @@ pub spec fn Surveyor.has_listened(
     }
 }
 
+// Says whether it has still heard nothing, if it hadn't `before` and no sound has reached its room.
+pub spec fn Surveyor.stays_silent(
+  self,
+  before: Surveyor,
+  plan: Plan,
+  sounds: [List<Sound>],
+) -> Bool {
+  if before.is_silent() and meter.is_spared_in_all(plan, sounds, @survey.room) { @is_silent() }
+}
+
 pub fn Surveyor.new(survey: Survey, sounds: [List<Sound>]) -> Surveyor {
   claim identical(result.survey, survey) and result.peaks.ticks == 0 and result.is_silent()
   claim identical(result.peaks.event_level, survey.event_level_db)
@@ -150,11 +149,7 @@ pub fn Surveyor.listen(
   claim gauge.is_true_of(plan, sounds)
   claim @has_listened(old self, sounds, meter.loudness(plan, sounds, @survey.room), tick)
   claim identical(@survey, old @survey) and @is_at(tick + 1, plan, outlets)
-  claim if (old self).is_silent()
-      and @peaks.event_level.is_finite()
-      and every band in 0..plan.bands.size { meter.is_spared(sounds, @survey.room, band) } {
-    @is_silent()
-  }
+  claim @stays_silent(old self, plan, sounds)
 
   loudness = gauge.loudness(plan, sounds, @survey.room)
   @heard.add(sounds, gauge.sounding, @survey.room)
