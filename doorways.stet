@@ -1,10 +1,9 @@
-// Eases the ticks just after a door moves. `sounds` and `emissions` are by source and then by band.
-//
-// Energy takes a tick to cross a junction. So just after a move, it would arrive by the door as it
-// was and leave by the door as it is, and the quieter side would jump the wrong way.
+// Keeps track of the doors that have just moved, and applies easing.stet's rules to the parts
+// beside them. `sounds` and `emissions` are by source and then by band.
 
+import ./easing { Easing, Load, Move }
 import ./meter
-import ./network { Easing, Network, loss_factor }
+import ./network { Network, Outlet, Split, absorption, rate_out }
 import ./plan { Energy, Plan }
 import ./sound { Sound, all_fit }
 
@@ -14,14 +13,12 @@ data Side { door: Size, band: Size, part: Size }
 // A side is `behind` if what last left it went by the door's other position.
 pub type Doorways { behind: Set<Side> = Set() }
 
-// How far some doors have moved, for one part. `inward` is the change in the attojoules that they
-// bring in a tick, and `rate_out` is the change in the rate at which they let the part's own out.
-data Change { inward: F64 = 0.0, rate_out: F64 = 0.0 }
-
 pub spec fn Doorways.fits(self, plan: Plan) -> Bool {
-  every side in @behind {
-    side.door < plan.junctions.size and side.band < plan.bands.size
-  }
+  every side in @behind { side.fits(plan) }
+}
+
+spec fn Side.fits(self, plan: Plan) -> Bool {
+  @door < plan.junctions.size and @band < plan.bands.size
 }
 
 pub spec fn Doorways.are_still(self) -> Bool { @behind.is_empty() }
@@ -62,110 +59,115 @@ pub fn Doorways.ease(
 
   if @behind.is_empty() { return none }
 
-  var places = Set<(Size, Size)>()
-  for side in @behind {
-    junction = plan.junctions[side.door]
-    for part in [junction.from, junction.to] { places.add((side.band, part)) }
-  }
+  var eased: Network? = none, still_behind = List<Side>()
+  for (band, part) in @places(plan) {
+    invariant every side in still_behind { side.fits(plan) }
 
-  var eased: Network? = none, still_behind = Set<Side>()
-  for (band, part) in places {
-    easing = @easing_for(plan, network, sounds, emissions, band, part)
-    if easing == Easing {} { continue }
+    moves = @moves_at(plan, network, sounds, band, part)
+    easing = Easing.new(moves, load_of(plan, network, sounds, emissions, band, part))
+    if not easing.is_needed() { continue }
 
-    for door in easing.waits_at { still_behind.add(Side { door, band, part }) }
+    for move in easing.waits_at { still_behind.push(Side { door: move.door, band, part }) }
     var so_far = eased.take() else network
-    so_far.ease(plan, band, part, easing)
+    so_far.set_split(plan, band, part, eased_split(plan, network, band, part, easing))
     eased = so_far
   }
 
-  @behind = still_behind
+  // The set keeps its memory, since making it again would slow a door that moves often.
+  @behind.clear()
+  @behind.extend(still_behind)
   eased
 }
 
-// Where doors widen, a part that stands to gain waits for that to arrive before it lets more out.
-// The gains add up to 0, so some part always goes first. Where doors narrow, as much of what's
-// still crossing into a part is lost as the part would have sent back.
-fn Doorways.easing_for(
+// Returns each band and part that's at either end of a door with a side behind.
+inline fn Doorways.places(self, plan: Plan) -> Set<(Size, Size)> {
+  proved require plan.is_valid() and @fits(plan)
+  claim every (band, part) in result { band < plan.bands.size and part < plan.parts.size }
+
+  var places = Set<(Size, Size)>()
+  for side in @behind {
+    junction = plan.junctions[side.door]
+    places.add((side.band, junction.from))
+    places.add((side.band, junction.to))
+  }
+
+  places
+}
+
+// Returns each of a part's doors that has a side behind.
+fn Doorways.moves_at(
   self,
+  plan: Plan,
+  network: Network,
+  sounds: [List<Sound>],
+  band: Size,
+  part: Size,
+) -> List<Move> {
+  proved require plan.is_valid() and network.follows(plan)
+  proved require band < plan.bands.size and part < plan.parts.size
+  proved require every bands in sounds { all_fit(bands, network) }
+  claim every move in result { move.door < plan.junctions.size }
+
+  var moves = List<Move>()
+  for Outlet { junction: door, to: beyond } in network.outlets[part] {
+    if plan.junctions[door].when_open is none { continue }
+
+    is_open = network.is_open[door]
+    var more_in: F64? = none
+    if @behind.has(Side { door, band, part: beyond }) {
+      rise_in = rate_out(plan, door, is_open, band, beyond)
+        - rate_out(plan, door, not is_open, band, beyond)
+      more_in = rise_in * F64(meter.held_in(sounds, beyond, band))
+    }
+
+    is_behind = @behind.has(Side { door, band, part })
+    if not is_behind and more_in is none { continue }
+
+    rate_now = rate_out(plan, door, is_open, band, part)
+    rate_before = rate_out(plan, door, not is_open, band, part)
+    moves.push(Move { door, rate_now, rate_before, is_behind, more_in })
+  }
+
+  moves
+}
+
+fn load_of(
   plan: Plan,
   network: Network,
   sounds: [List<Sound>],
   emissions: [List<Energy>],
   band: Size,
   part: Size,
-) -> Easing {
+) -> Load {
   proved require plan.is_valid() and network.follows(plan)
   proved require band < plan.bands.size and part < plan.parts.size
   proved require emissions.size == sounds.size and every source, bands in sounds {
     all_fit(bands, network) and emissions[source].size == bands.size
   }
 
-  claim every door in result.waits_at { door < plan.junctions.size }
-
   held = F64(meter.held_in(sounds, part, band))
-  var widened = Change {}, narrowed = Change {}, widening = List<Size>()
-  var all_rates = 1.0 + plan.rate(band, plan.parts[part].losses[band])
-  for outlet in network.outlets[part] {
-    door = outlet.junction
-    (rate_out, more_out) = rate_and_rise(plan, network, door, part, band)
-    all_rates += rate_out
-    if more_out > 0.0 and @behind.has(Side { door, band, part }) {
-      widened.rate_out += more_out
-      widening.push(door)
-    }
-
-    if not @behind.has(Side { door, band, part: outlet.to }) { continue }
-    beyond = F64(meter.held_in(sounds, outlet.to, band))
-    (_, more_in) = rate_and_rise(plan, network, door, outlet.to, band)
-    widened.inward += max(more_in, 0.0) * beyond
-    narrowed.inward += max(-more_in, 0.0) * beyond
-    narrowed.rate_out += max(-more_out, 0.0)
-  }
-
-  // A noise that starts in this tick counts too, or a trace beyond the door could hold it back.
-  due = energy_due(sounds, emissions, band, part)
-  var easing = Easing {}
-  if widened.inward > widened.rate_out * max(held, due / all_rates) {
-    easing.waits_at = widening
-    all_rates -= widened.rate_out
-  }
-
-  // Rounding may have left less crossing than the rates say, and none of what's held is lost.
-  lost = min(narrowed.inward, narrowed.rate_out * held)
-  if lost > 0.0 { easing.extra_rate = all_rates * lost / max(due - lost, held) }
-  easing
-}
-
-// Returns the rate out of a part by a junction, and how much higher that is than with the door in
-// its other position.
-fn rate_and_rise(
-  plan: Plan,
-  network: Network,
-  door: Size,
-  leaving: Size,
-  band: Size,
-) -> (F64, F64) {
-  proved require plan.is_valid() and network.follows(plan)
-  proved require door < plan.junctions.size and band < plan.bands.size
-
-  junction = plan.junctions[door]
-  is_open = network.is_open[door]
-  rate = plan.rate(band, loss_factor(junction, is_open, leaving, band))
-  (rate, rate - plan.rate(band, loss_factor(junction, not is_open, leaving, band)))
-}
-
-// Returns the attojoules that a part has to share out in the next tick.
-fn energy_due(sounds: [List<Sound>], emissions: [List<Energy>], band: Size, part: Size) -> F64 {
-  proved require emissions.size == sounds.size and every source, bands in sounds {
-    band < bands.size and band < emissions[source].size and bands[band].has_part(part)
-  }
-
-  var total = F64(meter.held_in(sounds, part, band))
+  var due = held
   for source, bands in sounds {
-    if bands[band].part == part { total += F64(emissions[source][band]) }
-    for field in bands[band].routes { total += F64(field.cells[part].arriving) }
+    if bands[band].part == part { due += F64(emissions[source][band]) }
+    for field in bands[band].routes { due += F64(field.cells[part].arriving) }
   }
 
-  total
+  var divisor = 1.0 + absorption(plan, band, part)
+  for Outlet { junction, .. } in network.outlets[part] {
+    divisor += rate_out(plan, junction, network.is_open[junction], band, part)
+  }
+
+  Load { held, due, divisor }
+}
+
+fn eased_split(plan: Plan, network: Network, band: Size, part: Size, easing: Easing) -> Split {
+  proved require plan.is_valid() and network.follows(plan)
+  proved require band < plan.bands.size and part < plan.parts.size
+  claim result.follows(plan, network.is_open, band, part, network.outlets[part])
+
+  var kept_and_absorbed = 1.0 + absorption(plan, band, part)
+  if easing.extra_rate > 0.0 { kept_and_absorbed += easing.extra_rate }
+  Split.new(kept_and_absorbed, network.outlets[part], (Outlet { junction, .. }) => {
+    easing.rate_by(junction, rate_out(plan, junction, network.is_open[junction], band, part))
+  })
 }

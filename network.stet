@@ -17,6 +17,9 @@ pub fn share_of(energy: Energy, share: Share) -> Energy {
   Int((i128(energy) * share) >> share_bits)
 }
 
+// What a loss carries off in a tick, for each 1 that the part keeps.
+pub type Rate = F64 where 0.0 <= it < F64.infinity()
+
 // A way out of a part, by a junction to another part.
 pub data Outlet { junction: Size, to: Size }
 
@@ -66,10 +69,6 @@ spec fn rounded_share(energy: Int, share: Share) -> Int {
 
   energy * share / whole
 }
-
-// How a part's split differs just after a door has moved. It lets no more out by the doors in
-// `waits_at` than their narrower position would, and absorbs more by `extra_rate`.
-pub data Easing { waits_at: List<Size> = [], extra_rate: F64 = 0.0 }
 
 // `is_open` is by junction, `outlets` is by part, and `splits` is by band and then by part.
 pub type Network {
@@ -145,7 +144,7 @@ spec fn Outlet.carries(self, plan: Plan, is_open: [Bool], band: Int, part: Int) 
     and plan.junctions[@junction].carries(is_open[@junction], band, part, @to)
 }
 
-spec fn Split.follows(
+pub spec fn Split.follows(
   self,
   plan: Plan,
   is_open: [Bool],
@@ -232,57 +231,72 @@ pub fn Network.set_door(edit self, plan: Plan, door: Size, is_open: Bool) {
   }
 }
 
-pub fn Network.ease(edit self, plan: Plan, band: Size, part: Size, easing: Easing) {
-  proved require plan.is_valid() and @follows(plan)
-  proved require band < plan.bands.size and part < plan.parts.size
+// Replaces the split that the doors give a part in one band.
+pub fn Network.set_split(edit self, plan: Plan, band: Size, part: Size, take split: Split) {
+  proved require @follows(plan) and band < plan.bands.size and part < plan.parts.size
+  proved require split.follows(plan, @is_open, band, part, @outlets[part])
   claim @follows(plan) and @is_laid_out_as(old self)
 
-  @splits[band][part] = split_for(plan, @is_open, band, part, @outlets[part], easing)
+  @splits[band][part] = split
 }
 
-// A part's energy is split so that for each 1 that stays, each loss carries off its rate. That's
-// the implicit Euler step: it's stable, and its steady levels are exact, however long the tick is.
-fn split_for(
-  plan: Plan,
-  is_open: [Bool],
-  band: Size,
-  part: Size,
-  outlets: [Outlet],
-  easing: Easing = Easing {},
-) -> Split {
+fn split_for(plan: Plan, is_open: [Bool], band: Size, part: Size, outlets: [Outlet]) -> Split {
   proved require plan.is_valid() and is_open.size == plan.junctions.size
   proved require band < plan.bands.size and part < plan.parts.size
   proved require every outlet in outlets { outlet.leaves(plan, part) }
   claim result.follows(plan, is_open, band, part, outlets)
 
-  var remaining = 1.0 + plan.rate(band, plan.parts[part].losses[band])
-  if easing.extra_rate > 0.0 { remaining += easing.extra_rate }
-  kept = to_share(1.0 / remaining)
+  Split.new(1.0 + absorption(plan, band, part), outlets, outlet => {
+    rate_out(plan, outlet.junction, is_open[outlet.junction], band, part)
+  })
+}
 
-  var shares = List<Share>.filled(outlets.size, 0)
+// A part's energy is split so that for each 1 that stays, each loss carries off its rate. That's
+// the implicit Euler step: it's stable, and its steady levels are exact, however long the tick is.
+// `kept_and_absorbed` is that 1, plus the rate at which the part absorbs.
+pub fn Split.new(
+  kept_and_absorbed: F64,
+  outlets: [Outlet],
+  rate_of: pure fn(Outlet) -> Rate,
+) -> Split {
+  require kept_and_absorbed >= 1.0
+
+  var remaining = kept_and_absorbed, shares = List<Share>.filled(outlets.size, 0)
   for index, outlet in reverse outlets {
     invariant remaining >= 1.0
 
-    junction = plan.junctions[outlet.junction]
-    var factor = loss_factor(junction, is_open[outlet.junction], part, band)
-    if easing.waits_at.has(outlet.junction) {
-      other = loss_factor(junction, not is_open[outlet.junction], part, band)
-      if other < factor { factor = other }
-    }
+    rate = rate_of(outlet)
+    if rate == 0.0 { continue }
 
-    if factor == 0.0 { continue }
-
-    rate = plan.rate(band, factor)
+    shares[index] = share_for(rate, remaining)
     remaining += rate
-    shares[index] = to_share(rate / remaining)
   }
 
-  Split { shares, kept }
+  Split { shares, kept: to_share(1.0 / kept_and_absorbed) }
 }
 
-pub inline fn loss_factor(junction: Junction, is_open: Bool, leaving: Size, band: Size) -> F64 {
-  coupling = if is_open and junction.when_open is some(open) { open } else { junction.coupling }
-  if leaving == junction.from { coupling.forward[band] } else { coupling.backward[band] }
+// Returns the rate at which a part turns its energy to heat, or loses it to the outside.
+pub fn absorption(plan: Plan, band: Size, part: Size) -> Rate {
+  proved require plan.is_valid() and band < plan.bands.size and part < plan.parts.size
+
+  plan.rate(band, plan.parts[part].losses[band])
+}
+
+// Returns the rate out of a part by a junction, as that is when it's open or when it's closed.
+pub inline fn rate_out(plan: Plan, junction: Size, is_open: Bool, band: Size, part: Size) -> Rate {
+  proved require plan.is_valid() and junction < plan.junctions.size and band < plan.bands.size
+
+  Junction { from, coupling: closed, when_open, .. } = plan.junctions[junction]
+  coupling = if is_open and when_open is some(open) { open } else { closed }
+  factor = if part == from { coupling.forward[band] } else { coupling.backward[band] }
+  if factor == 0.0 { 0.0 } else { plan.rate(band, factor) }
+}
+
+// Returns the share that goes to `rate`, when the other rates add up to `others`.
+fn share_for(rate: Rate, others: F64) -> Share {
+  proved require rate > 0.0 and others >= 1.0
+
+  to_share(rate / (others + rate))
 }
 
 fn to_share(fraction: F64) -> Share {
