@@ -3,8 +3,9 @@
 import ./gauge { Place }
 import ./meter
 import ./network { Outlet, are_in_order }
-import ./plan { Plan, Tally }
+import ./plan { Plan, Tally, add_tallies }
 import ./sound { Sound }
+import ./ties { Tagged, are_in_tie_order }
 
 // What a room has held of one sound. As there, `direct` never left the source's part, and `routes`
 // has an amount for each of that part's outlets.
@@ -12,6 +13,10 @@ pub data Dose { direct: Tally = 0, routes: List<Tally> }
 
 // What a room has held by one path, which is named as in a ranking.
 pub data PathDose { source: Size, first_junction: Size?, by_band: List<Tally> }
+
+PathDose is Tagged {
+  spec fn tag(self) -> (Size, Size?) { (@source, @first_junction) }
+}
 
 // `doses` is by source and then by band, like the sounds that it's taken from.
 pub type Exposure { pub readonly doses: List<List<Dose>> }
@@ -138,20 +143,6 @@ spec fn PathDose.is_true_of(self, doses: [Dose], outlets: [Outlet]) -> Bool {
   }
 }
 
-spec fn are_in_tie_order(paths: [PathDose]) -> Bool {
-  every later in 0..paths.size {
-    every earlier in 0..later { wins_tie(paths[earlier], paths[later]) }
-  }
-}
-
-spec fn wins_tie(a: PathDose, b: PathDose) -> Bool {
-  a.source < b.source or (a.source == b.source and a.junction_or_first() < b.junction_or_first())
-}
-
-spec fn PathDose.junction_or_first(self) -> Int {
-  if @first_junction is some(junction) { junction } else { -1 }
-}
-
 pub fn Exposure.new(sounds: [List<Sound>]) -> Exposure {
   claim result.matches(sounds) and result.is_empty()
 
@@ -271,11 +262,6 @@ fn Exposure.in_band(self, band: Size) -> Tally {
   var total: Tally = 0
   for doses in @doses { total = add_tallies(total, doses[band].total()) }
   total
-}
-
-pub fn add_tallies(a: Tally, b: Tally) -> Tally {
-  // A tick adds under 2^63 for each sound.
-  a.checked_add(b) else panic("no run steps 2^64 sounds")
 }
 
 fn Dose.new(sound: Sound) -> Dose { Dose { routes: List.filled(sound.routes.size, 0) } }

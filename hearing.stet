@@ -1,9 +1,9 @@
 // Ranks the paths into a room by how much of what's heard there came by each.
 
-import ./exposure { Exposure, PathDose, add_tallies }
+import ./exposure { Exposure, PathDose }
 import ./meter
 import ./network { Outlet }
-import ./plan { Plan, Tally }
+import ./plan { Plan, Tally, add_tallies }
 
 // A source and the first junction that its energy crossed, which is none for what a source gave
 // straight to the room that it's in. `average_db` is the loudness that this path alone would give.

@@ -117,6 +117,11 @@ pub const attojoules_per_joule = 1e18
 // Energy that's added up over many ticks or sources.
 pub type Tally = i128 where it >= 0
 
+pub fn add_tallies(a: Tally, b: Tally) -> Tally {
+  // A tick adds under 2^63 for each band of each source.
+  a.checked_add(b) else panic("no run steps 2^64 sounds")
+}
+
 pub fn to_joules(attojoules: Tally) -> F64 { F64(attojoules) / attojoules_per_joule }
 
 // At a higher rate than this, a tick wouldn't leave one attojoule of a joule.

@@ -1,8 +1,9 @@
 // Ranks the paths by which energy has reached a room.
 
 import ./network { Network }
-import ./plan { Tally, to_joules }
+import ./plan { Tally, add_tallies, to_joules }
 import ./sound { Sound, all_fit }
+import ./ties { Tagged, are_in_tie_order, junction_or_first, wins_tie }
 
 // A source and the first junction that its energy crossed, with what it has delivered to a room.
 // `first_junction` is none for what a source gave straight to the room that it's in. `attojoules`
@@ -13,6 +14,10 @@ pub data Path {
   attojoules: Tally,
   joules: F64,
   joules_by_band: List<F64>,
+}
+
+Path is Tagged {
+  spec fn tag(self) -> (Size, Size?) { (@source, @first_junction) }
 }
 
 // Says whether `paths` has just the paths that have delivered anything to the room, with their true
@@ -29,20 +34,6 @@ pub spec fn is_ranking(paths: [Path], sounds: [List<Sound>], network: Network, r
 spec fn outranks(a: Path, b: Path) -> Bool {
   (a.source != b.source or a.first_junction != b.first_junction)
     and (a.attojoules > b.attojoules or (a.attojoules == b.attojoules and wins_tie(a, b)))
-}
-
-spec fn wins_tie(a: Path, b: Path) -> Bool {
-  a.source < b.source or (a.source == b.source and junction_or_first(a) < junction_or_first(b))
-}
-
-spec fn junction_or_first(path: Path) -> Int {
-  if path.first_junction is some(junction) { junction } else { -1 }
-}
-
-spec fn are_in_tie_order(paths: [Path]) -> Bool {
-  every later in 0..paths.size {
-    every earlier in 0..later { wins_tie(paths[earlier], paths[later]) }
-  }
 }
 
 spec fn is_true(path: Path, sounds: [List<Sound>], network: Network, room: Int) -> Bool {
@@ -183,10 +174,7 @@ fn path_of(source: Size, first_junction: Size?, by_band: [Tally]) -> Path {
     and every band, tally in by_band { identical(result.joules_by_band[band], to_joules(tally)) }
 
   var attojoules: Tally = 0
-  for tally in by_band {
-    // A tick adds under 2^63 to a band's tally.
-    attojoules = attojoules.checked_add(tally) else panic("no run steps 2^64 bands")
-  }
+  for tally in by_band { attojoules = add_tallies(attojoules, tally) }
 
   joules_by_band = by_band.map(tally => to_joules(tally))
   Path { source, first_junction, attojoules, joules: to_joules(attojoules), joules_by_band }
