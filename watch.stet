@@ -1,4 +1,8 @@
 // Decides when a room's loudness has become a disturbance.
+//
+// **The rule,** which `is_due` states: a run is an unbroken row of ticks that are each over the
+// limit as it stood at that tick. A run is reported at the first of its ticks at which it's as long
+// as the limit then asks. The lemmas at the end prove what that means for a user.
 
 import ./plan { Limit }
 
@@ -11,19 +15,25 @@ pub data Sample { decibels: F64, limit: Limit }
 
 // `limit` is what the next tick will be judged by. `loud_ticks` is how many ticks in a row, up to
 // now, have been over the limit, and `is_reported` says whether that run has had its report.
-// `history` has every tick so far, and `reported` says of each whether it brought a report.
+// `history` has every tick so far.
 pub type Watch {
   pub readonly limit: Limit,
   loud_ticks: Int = 0,
   is_reported: Bool = false,
   pub readonly history: ProofOnly<List<Sample>> = proof_only([]),
-  reported: ProofOnly<List<Bool>> = proof_only([]),
 }
   claim @limit.ticks >= 1
   claim is_last_run(@history, @run_start())
   claim @is_reported == was_long_enough(@history, @run_start(), @history.size)
-  claim @reported.size == @history.size
-  claim @is_reported == any tick in @run_start()..@history.size { @reported[tick] }
+
+// Says whether the last tick of `history` brings a report.
+spec fn is_due(history: [Sample]) -> Bool {
+  any start in 0..history.size {
+    is_last_run(history, start)
+      and was_long_enough(history, start, history.size)
+      and not was_long_enough(history, start, history.size - 1)
+  }
+}
 
 spec fn Sample.is_over(self) -> Bool { @decibels > @limit.decibels }
 
@@ -43,20 +53,6 @@ spec fn was_long_enough(history: [Sample], start: Int, end: Int) -> Bool {
 
 spec fn Watch.run_start(self) -> Int { @history.size - @loud_ticks }
 
-// Says whether the last tick was the first at which its run was long enough.
-pub spec fn Watch.is_due(self) -> Bool {
-  was_long_enough(@history, @run_start(), @history.size)
-    and not was_long_enough(@history, @run_start(), @history.size - 1)
-}
-
-// Says whether the last `ticks` levels are over `decibels`, and the one before them isn't.
-spec fn ends_with_run(history: [Sample], decibels: F64, ticks: Int) -> Bool {
-  start = history.size - ticks
-  0 <= start <= history.size
-    and (every tick in start..history.size { history[tick].decibels > decibels })
-    and (start == 0 or not history[start - 1].decibels > decibels)
-}
-
 pub spec fn Watch.has_seen(self, before: Watch, decibels: F64) -> Bool {
   identical(@limit, before.limit)
     and identical(@history, before.history + [Sample { decibels, limit: @limit }])
@@ -70,7 +66,6 @@ pub spec fn Watch.is_changed_from(self, before: Watch, decibels: F64, ticks: Int
     and identical(@history, before.history)
     and @loud_ticks == before.loud_ticks
     and @is_reported == before.is_reported
-    and @reported == before.reported
 }
 
 pub fn Watch.new(limit: Limit) -> Watch {
@@ -87,38 +82,10 @@ pub fn Watch.set_limit(edit self, decibels: F64, ticks: Int) {
   @limit = Limit { ..@limit, decibels, ticks }
 }
 
-// Takes the room's loudness after a tick, and returns whether to report a disturbance now. That's
-// once for each unbroken run over the limit.
+// Takes the room's loudness after a tick, and returns whether to report a disturbance now.
 pub fn Watch.observe(edit self, decibels: F64) -> Bool {
   claim @has_seen(old self, decibels)
-  claim result == @is_due()
-
-  // Nobody is blamed while the room is within its limit, or twice running.
-  claim if result { decibels > @limit.decibels and not (old self).is_due() }
-
-  // However the limit changes, nobody is blamed too soon, or again before the room has been within
-  // it, and no run that's long enough goes without a report.
-  spec now = (old @history).size
-  claim @reported == old @reported + [result]
-  claim if result {
-    @limit.ticks <= now + 1
-      and (every tick in now + 1 - @limit.ticks..=now { @history[tick].is_over() })
-      and every earlier in 0..now {
-        not @reported[earlier] or any tick in earlier..now { not @history[tick].is_over() }
-      }
-  }
-
-  claim every start in 0..=now {
-    if is_last_run(@history, start) and now + 1 - start >= @limit.ticks {
-      any tick in start..=now { @reported[tick] }
-    }
-  }
-
-  // If the limit has never changed, a run is reported just when it has lasted exactly its ticks.
-  claim if every sample in @history { identical(sample.limit, @limit) } {
-    result == ends_with_run(@history, @limit.decibels, @limit.ticks)
-      and if result { is_last_run(@history, now + 1 - @limit.ticks) }
-  }
+  claim result == is_due(@history)
 
   @history = proof_only(@history + [Sample { decibels, limit: @limit }])
   if decibels > @limit.decibels {
@@ -129,10 +96,9 @@ pub fn Watch.observe(edit self, decibels: F64) -> Bool {
   }
 
   // A change can lower the number of ticks past a run that's under way.
-  is_due = @loud_ticks >= @limit.ticks and not @is_reported
-  if is_due { @is_reported = true }
-  @reported = proof_only(@reported + [is_due])
-  is_due
+  if @is_reported or @loud_ticks < @limit.ticks { return false }
+  @is_reported = true
+  true
 }
 
 // Says whether `found` has one report for each watch that's due, in order, and no others.
@@ -142,12 +108,12 @@ pub spec fn reports_those_due(found: [Disturbance], watches: [Watch]) -> Bool {
   })
     and (every index in 1..found.size { found[index - 1].limit < found[index].limit })
     and every index, watch in watches {
-      not watch.is_due() or any report in found { report.limit == index }
+      not is_due(watch.history) or any report in found { report.limit == index }
     }
 }
 
 spec fn Watch.justifies(self, report: Disturbance) -> Bool {
-  @is_due()
+  is_due(@history)
     and report.room == @limit.room
     and is_last_run(@history, report.first_tick)
     and @history.last() is some(latest)
@@ -174,4 +140,46 @@ pub fn observe_all(edit watches: [Watch], levels: [F64], ticks_run: Int) -> List
   }
 
   found
+}
+
+// Says whether `tick` brought a report. `observe` returned just this at that tick, and no sample
+// changes once it's in the history.
+spec fn was_reported(history: [Sample], tick: Int) -> Bool {
+  0 <= tick < history.size and is_due(history[..tick + 1])
+}
+
+// Nobody is blamed until the room has been over its limit for as many ticks as the limit now asks.
+pub proof fn is_never_too_soon(history: [Sample]) {
+  require is_due(history)
+  claim history.last() is some(now)
+    and now.decibels > now.limit.decibels
+    and now.limit.ticks <= history.size
+    and every tick in history.size - now.limit.ticks..history.size {
+      history[tick].decibels > history[tick].limit.decibels
+    }
+}
+
+// Nobody is blamed again until the room has been within its limit.
+pub proof fn is_never_repeated(history: [Sample], earlier: Int) {
+  require is_due(history), earlier < history.size - 1, was_reported(history, earlier)
+  claim any tick in earlier + 1..history.size - 1 { not history[tick].is_over() }
+}
+
+// A run that's as long as the limit now asks has had a report.
+pub proof fn is_never_missed(history: [Sample], start: Int) {
+  require is_last_run(history, start), start < history.size
+  require history.size - start >= history[history.size - 1].limit.ticks
+  claim any tick in start..history.size { was_reported(history, tick) }
+}
+
+// If the limit has never changed, a run is reported just when it has lasted exactly its ticks.
+pub proof fn is_exact_for_a_fixed_limit(history: [Sample], limit: Limit) {
+  require limit.ticks >= 1, every sample in history { identical(sample.limit, limit) }
+
+  spec start = history.size - limit.ticks
+  claim is_due(history)
+    == (start >= 0
+      and (every tick in start..history.size { history[tick].decibels > limit.decibels })
+      and (start == 0 or not history[start - 1].decibels > limit.decibels))
+  claim if is_due(history) { is_last_run(history, start) }
 }
