@@ -1,20 +1,7 @@
 // The building that the owner's cases share, for the tests of memory and speed.
-#include <math.h>
-#include <stdio.h>
-#include <stdlib.h>
-#include "noise.h"
-
-#define EXPECT(condition) \
-  do { \
-    if (!(condition)) { \
-      fprintf(stderr, "%s:%d: failed: %s\n", __FILE__, __LINE__, #condition); \
-      exit(1); \
-    } \
-  } while (0)
+#include "helpers.h"
 
 enum { MOST_BANDS = 8 };
-
-static inline bool is_near(double level, double expected) { return fabs(level - expected) <= 0.01; }
 
 // Each array has its 63 Hz number seven times, and then its 1,000 Hz number. A table is its last `bands`.
 #define LOW_AND_HIGH(low, high) {low, low, low, low, low, low, low, high}

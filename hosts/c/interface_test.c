@@ -1,20 +1,7 @@
 // Checks that plans, results and failures cross between C and the library intact.
-#include <math.h>
 #include <pthread.h>
-#include <stdio.h>
-#include <stdlib.h>
 #include <string.h>
-#include "noise.h"
-
-#define EXPECT(condition) \
-  do { \
-    if (!(condition)) { \
-      fprintf(stderr, "%s:%d: failed: %s\n", __FILE__, __LINE__, #condition); \
-      exit(1); \
-    } \
-  } while (0)
-
-#define LIST(array) {(array), sizeof(array) / sizeof(array)[0], 0}
+#include "helpers.h"
 
 enum { STUDIO, BEDROOM, SEALED_ROOM, WALL };
 
@@ -48,49 +35,31 @@ static noise_SimulationOrBadPlan build(int64_t far_side, double watts) {
   return noise_Simulation_new(&plan);
 }
 
-static noise_Simulation start(double watts) {
-  noise_SimulationOrBadPlan made = build(BEDROOM, watts);
-  EXPECT(made.kind == noise_SimulationOrBadPlan_ok);
-  return made.ok;
-}
-
-static void run(noise_Simulation *simulation, int ticks) {
-  for (int i = 0; i < ticks; i++) {
-    noise_DisturbanceListOrTooLoud reports = noise_Simulation_step(simulation);
-    EXPECT(reports.kind == noise_DisturbanceListOrTooLoud_ok);
-    noise_drop_DisturbanceList(&reports.ok);
-  }
-}
-
-static double loudness(const noise_Simulation *simulation, int64_t room) {
-  noise_F64OrNotARoom level = noise_Simulation_loudness(simulation, room);
-  EXPECT(level.kind == noise_F64OrNotARoom_ok);
-  return level.ok;
-}
+static Run start_playing(double watts) { return run_of(build(BEDROOM, watts)); }
 
 static void test_sound_arrives_and_dies_away(void) {
-  noise_Simulation simulation = start(1e-3);
-  run(&simulation, 100);
-  EXPECT(noise_Simulation_ticks_run(&simulation) == 100);
+  Run run = start_playing(1e-3);
+  run_for(&run, 100);
+  EXPECT(noise_Simulation_ticks_run(&run.simulation) == 100);
 
   // Each of the two junctions passes a thousandth of the energy, which is 30 dB.
-  EXPECT(fabs(loudness(&simulation, STUDIO) - loudness(&simulation, BEDROOM) - 60) < 0.1);
-  EXPECT(loudness(&simulation, SEALED_ROOM) == -INFINITY);
+  EXPECT(fabs(loudness(&run, STUDIO) - loudness(&run, BEDROOM) - 60) < 0.1);
+  EXPECT(loudness(&run, SEALED_ROOM) == -INFINITY);
 
-  noise_F64ListOrNotARoom levels = noise_Simulation_band_levels(&simulation, BEDROOM);
+  noise_F64ListOrNotARoom levels = noise_Simulation_band_levels(&run.simulation, BEDROOM);
   EXPECT(levels.kind == noise_F64ListOrNotARoom_ok && levels.ok.size == 1);
-  EXPECT(levels.ok.data[0] - 3 == loudness(&simulation, BEDROOM));
+  EXPECT(levels.ok.data[0] - 3 == loudness(&run, BEDROOM));
   noise_drop_F64List(&levels.ok);
 
-  run(&simulation, 500);
-  EXPECT(noise_Simulation_total_joules(&simulation) == 0);
-  noise_drop_Simulation(&simulation);
+  run_for(&run, 500);
+  EXPECT(noise_Simulation_total_joules(&run.simulation) == 0);
+  noise_drop_Simulation(&run.simulation);
 }
 
 static void test_paths_are_ranked(void) {
-  noise_Simulation simulation = start(1e-3);
-  run(&simulation, 100);
-  noise_PathListOrNotARoom paths = noise_Simulation_ranked_paths(&simulation, STUDIO);
+  Run run = start_playing(1e-3);
+  run_for(&run, 100);
+  noise_PathListOrNotARoom paths = noise_Simulation_ranked_paths(&run.simulation, STUDIO);
   EXPECT(paths.kind == noise_PathListOrNotARoom_ok && paths.ok.size == 2);
 
   const noise_Path *direct = &paths.ok.data[0], *echo = &paths.ok.data[1];
@@ -99,39 +68,34 @@ static void test_paths_are_ranked(void) {
   EXPECT(echo->first_junction.is_some && echo->first_junction.value == 0);
   EXPECT(echo->joules_by_band.size == 1 && echo->joules_by_band.data[0] == echo->joules);
   noise_drop_PathList(&paths.ok);
-  noise_drop_Simulation(&simulation);
+  noise_drop_Simulation(&run.simulation);
 }
 
 static void test_a_disturbance_is_reported(void) {
-  noise_Simulation simulation = start(1e-3);
-  run(&simulation, 149);
-  noise_DisturbanceListOrTooLoud reports = noise_Simulation_step(&simulation);
+  Run run = start_playing(1e-3);
+  run_for(&run, 149);
+  noise_DisturbanceListOrTooLoud reports = noise_Simulation_step(&run.simulation);
   EXPECT(reports.kind == noise_DisturbanceListOrTooLoud_ok && reports.ok.size == 1);
 
   const noise_Disturbance *report = &reports.ok.data[0];
   EXPECT(report->limit == 0 && report->room == STUDIO && report->first_tick == 0);
-  EXPECT(report->decibels == loudness(&simulation, STUDIO));
+  EXPECT(report->decibels == loudness(&run, STUDIO));
   noise_drop_DisturbanceList(&reports.ok);
-  noise_drop_Simulation(&simulation);
+  noise_drop_Simulation(&run.simulation);
 }
 
 // The studio is at about 83 dB for the first 200 ticks.
 static void test_quiet_hours_are_set(void) {
   enum { QUIET_FROM = 60, QUIET_UNTIL = 180 };
-  noise_Simulation simulation = start(1e-3);
-  int count = 0;
+  Run run = start_playing(1e-3);
   for (int tick = 0; tick < 300; tick++) {
     bool is_quiet = tick >= QUIET_FROM && tick < QUIET_UNTIL;
-    EXPECT(noise_Simulation_set_limit(&simulation, 0, is_quiet ? 75 : 90, 100).kind == noise_NothingOrBadChange_ok);
-    noise_DisturbanceListOrTooLoud reports = noise_Simulation_step(&simulation);
-    EXPECT(reports.kind == noise_DisturbanceListOrTooLoud_ok);
-    for (size_t i = 0; i < reports.ok.size; i++, count++) {
-      EXPECT(tick == QUIET_FROM + 99 && reports.ok.data[i].first_tick == QUIET_FROM && reports.ok.data[i].room == STUDIO);
-    }
-    noise_drop_DisturbanceList(&reports.ok);
+    EXPECT(noise_Simulation_set_limit(&run.simulation, 0, is_quiet ? 75 : 90, 100).kind == noise_NothingOrBadChange_ok);
+    run_for(&run, 1);
   }
-  EXPECT(count == 1);
-  noise_drop_Simulation(&simulation);
+  EXPECT(run.report_count == 1 && run.reports[0].tick == QUIET_FROM + 99);
+  EXPECT(run.reports[0].disturbance.first_tick == QUIET_FROM && run.reports[0].disturbance.room == STUDIO);
+  noise_drop_Simulation(&run.simulation);
 }
 
 static bool is_refused(noise_NothingOrBadChange change, noise_BadChange why) {
@@ -139,52 +103,50 @@ static bool is_refused(noise_NothingOrBadChange change, noise_BadChange why) {
 }
 
 static void test_a_bad_change_says_what_is_wrong(void) {
-  noise_Simulation simulation = start(1e-3);
-  EXPECT(is_refused(noise_Simulation_set_limit(&simulation, -1, INFINITY, 0), noise_BadChange_no_such_limit));
-  EXPECT(is_refused(noise_Simulation_set_limit(&simulation, 0, NAN, 0), noise_BadChange_bad_decibels));
-  EXPECT(is_refused(noise_Simulation_set_limit(&simulation, 0, 60, 0), noise_BadChange_bad_ticks));
-  noise_drop_Simulation(&simulation);
-}
-
-static noise_Reading read_survey(const noise_Simulation *simulation, int64_t survey) {
-  noise_ReadingOrNotASurvey reading = noise_Simulation_read_survey(simulation, survey);
-  EXPECT(reading.kind == noise_ReadingOrNotASurvey_ok);
-  return reading.ok;
+  Run run = start_playing(1e-3);
+  EXPECT(is_refused(noise_Simulation_set_limit(&run.simulation, -1, INFINITY, 0), noise_BadChange_no_such_limit));
+  EXPECT(is_refused(noise_Simulation_set_limit(&run.simulation, 0, NAN, 0), noise_BadChange_bad_decibels));
+  EXPECT(is_refused(noise_Simulation_set_limit(&run.simulation, 0, 60, 0), noise_BadChange_bad_ticks));
+  noise_drop_Simulation(&run.simulation);
 }
 
 static void test_surveys_are_read(void) {
-  noise_Simulation simulation = start(1e-3);
-  run(&simulation, 100);
-  noise_Reading loud = read_survey(&simulation, 0);
+  Run run = start_playing(1e-3);
+  run_for(&run, 100);
+  noise_Reading loud = read_survey(&run, 0);
   EXPECT(loud.ticks == 90 && loud.ticks_over == 90 && loud.events == 1 && loud.verdict == noise_Verdict_fails_on_events);
-  EXPECT(loud.peak_db == loudness(&simulation, STUDIO) && loud.peak_db - 0.1 < loud.average_db && loud.average_db < loud.peak_db);
+  EXPECT(loud.peak_db == loudness(&run, STUDIO) && loud.peak_db - 0.1 < loud.average_db && loud.average_db < loud.peak_db);
   EXPECT(loud.band_averages_db.size == 1 && loud.band_averages_db.data[0] - 3 == loud.average_db);
   EXPECT(loud.peak.is_some && loud.peak.value.tick == 99 && !loud.peak.value.first_junction.is_some);
   EXPECT(loud.paths.size == 2 && loud.paths.data[0].share > 0.99 && loud.paths.data[1].first_junction.is_some);
   noise_drop_Reading(&loud);
 
-  noise_Reading silent = read_survey(&simulation, 1);
+  noise_Reading silent = read_survey(&run, 1);
   EXPECT(silent.average_db == -INFINITY && silent.peak_db == -INFINITY && !silent.peak.is_some);
   EXPECT(silent.paths.size == 0 && silent.verdict == noise_Verdict_passes);
   noise_drop_Reading(&silent);
 
-  noise_ReadingOrNotASurvey missing = noise_Simulation_read_survey(&simulation, 3);
+  noise_ReadingOrNotASurvey missing = noise_Simulation_read_survey(&run.simulation, 3);
   EXPECT(missing.kind == noise_ReadingOrNotASurvey_failed && missing.failed.survey == 3);
-  noise_drop_Simulation(&simulation);
+  noise_drop_Simulation(&run.simulation);
 }
 
 // Keeping even one bit for each tick would take more than this heap has.
 static void test_a_night_is_surveyed_in_a_small_heap(void) {
   enum { NIGHT = 8 * 3600 * 100 };
   noise_Heap heap = {.limit = 256 * 1024};
-  static noise_Simulation simulation;
+  static Run run;
   static noise_Reading night;
-  EXPECT(noise_TRY(&heap, simulation = start(1e-3)) == noise_RETURNED);
-  EXPECT(noise_TRY(&heap, run(&simulation, NIGHT)) == noise_RETURNED);
-  EXPECT(noise_TRY(&heap, night = read_survey(&simulation, 2)) == noise_RETURNED);
+  EXPECT(noise_TRY(&heap, run = start_playing(1e-3)) == noise_RETURNED);
+  EXPECT(noise_TRY(&heap, run_for(&run, NIGHT)) == noise_RETURNED);
+
+  // As README.md says, the read has a heap of its own. It gets just what the first has left.
+  EXPECT(heap.size < heap.limit);
+  noise_Heap reading = {.limit = heap.limit - heap.size};
+  EXPECT(noise_TRY(&reading, night = read_survey(&run, 2)) == noise_RETURNED);
   EXPECT(night.ticks == NIGHT && night.events == 1);
-  EXPECT(noise_TRY(&heap, noise_drop_Reading(&night)) == noise_RETURNED);
-  EXPECT(noise_TRY(&heap, noise_drop_Simulation(&simulation)) == noise_RETURNED);
+  EXPECT(noise_TRY(&reading, noise_drop_Reading(&night)) == noise_RETURNED);
+  EXPECT(noise_TRY(&heap, noise_drop_Simulation(&run.simulation)) == noise_RETURNED);
 }
 
 static void test_mistakes_come_back_as_failures(void) {
@@ -198,13 +160,13 @@ static void test_mistakes_come_back_as_failures(void) {
   made = build(BEDROOM, NAN);
   EXPECT(made.kind == noise_SimulationOrBadPlan_failed && made.failed.flaw == noise_Flaw_bad_power);
 
-  noise_Simulation simulation = start(900);
-  EXPECT(noise_Simulation_loudness(&simulation, WALL).kind == noise_F64OrNotARoom_failed);
-  EXPECT(noise_Simulation_set_door(&simulation, 0, true).kind == noise_NothingOrNotADoor_failed);
-  run(&simulation, 1);
-  EXPECT(noise_Simulation_step(&simulation).kind == noise_DisturbanceListOrTooLoud_failed);
-  EXPECT(noise_Simulation_ticks_run(&simulation) == 1);
-  noise_drop_Simulation(&simulation);
+  Run run = start_playing(900);
+  EXPECT(noise_Simulation_loudness(&run.simulation, WALL).kind == noise_F64OrNotARoom_failed);
+  EXPECT(noise_Simulation_set_door(&run.simulation, 0, true).kind == noise_NothingOrNotADoor_failed);
+  run_for(&run, 1);
+  EXPECT(noise_Simulation_step(&run.simulation).kind == noise_DisturbanceListOrTooLoud_failed);
+  EXPECT(noise_Simulation_ticks_run(&run.simulation) == 1);
+  noise_drop_Simulation(&run.simulation);
 }
 
 // A kind that isn't in the enum never reaches the plan's checks, so only noise_TRY can catch it.
@@ -228,39 +190,40 @@ static void test_a_simulation_from_a_try_with_no_heap_takes_plain_calls(void) {
 
   noise_SimulationOrBadPlan made;
   EXPECT(noise_TRY(NULL, made = noise_Simulation_new(&plan)) == noise_RETURNED);
-  EXPECT(made.kind == noise_SimulationOrBadPlan_ok);
-  run(&made.ok, 10);
-  EXPECT(loudness(&made.ok, STUDIO) > 80);
-  noise_drop_Simulation(&made.ok);
+  Run run = run_of(made);
+  run_for(&run, 10);
+  EXPECT(loudness(&run, STUDIO) > 80);
+  noise_drop_Simulation(&run.simulation);
 
   parts[0].shape.kind = 7;
   EXPECT(noise_TRY(NULL, noise_Simulation_new(&plan)) == noise_PANICKED);
 }
 
 // Reads a simulation that other threads are reading too, and runs one of its own to match.
-static void *read_and_run(void *shared) {
-  noise_Simulation own = start(1e-3);
-  run(&own, 100);
+static void *read_and_run(void *argument) {
+  const Run *shared = argument;
+  Run own = start_playing(1e-3);
+  run_for(&own, 100);
   for (int i = 0; i < 10000; i++) {
     EXPECT(loudness(shared, BEDROOM) == loudness(&own, BEDROOM));
-    noise_PathListOrNotARoom paths = noise_Simulation_ranked_paths(shared, STUDIO);
+    noise_PathListOrNotARoom paths = noise_Simulation_ranked_paths(&shared->simulation, STUDIO);
     EXPECT(paths.kind == noise_PathListOrNotARoom_ok && paths.ok.size == 2 && paths.ok.data[0].joules == 1e-3);
     noise_drop_PathList(&paths.ok);
     noise_Reading reading = read_survey(shared, 0);
     EXPECT(reading.ticks == 90 && reading.paths.size == 2 && reading.peak_db == loudness(&own, STUDIO));
     noise_drop_Reading(&reading);
   }
-  noise_drop_Simulation(&own);
+  noise_drop_Simulation(&own.simulation);
   return NULL;
 }
 
 static void test_threads_can_read_one_simulation_at_once(void) {
-  noise_Simulation shared = start(1e-3);
-  run(&shared, 100);
+  Run shared = start_playing(1e-3);
+  run_for(&shared, 100);
   pthread_t threads[4];
   for (int i = 0; i < 4; i++) EXPECT(pthread_create(&threads[i], NULL, read_and_run, &shared) == 0);
   for (int i = 0; i < 4; i++) EXPECT(pthread_join(threads[i], NULL) == 0);
-  noise_drop_Simulation(&shared);
+  noise_drop_Simulation(&shared.simulation);
 }
 
 int main(void) {

@@ -24,32 +24,31 @@ static noise_Plan crowd(size_t count, int64_t ticks) {
   return plan;
 }
 
-static void run(noise_Simulation *simulation, int ticks) {
-  for (int i = 0; i < ticks; i++) {
-    noise_DisturbanceListOrTooLoud reports;
-    EXPECT(noise_try_Simulation_step(&heap, simulation, &reports) == noise_RETURNED);
-    EXPECT(reports.kind == noise_DisturbanceListOrTooLoud_ok);
-    EXPECT(noise_try_drop_DisturbanceList(&heap, &reports.ok) == noise_RETURNED);
-  }
-}
+static void run_in_heap(Run *run, int ticks) { EXPECT(noise_TRY(&heap, run_for(run, ticks)) == noise_RETURNED); }
 
-static noise_Simulation start(const noise_Plan *plan) {
+// Makes a simulation in the heap, and runs it until its levels are steady.
+static Run settle(const noise_Plan *plan) {
   noise_SimulationOrBadPlan made;
-  EXPECT(noise_try_Simulation_new(&heap, plan, &made) == noise_RETURNED && made.kind == noise_SimulationOrBadPlan_ok);
-  run(&made.ok, 200);
-  return made.ok;
+  EXPECT(noise_try_Simulation_new(&heap, plan, &made) == noise_RETURNED);
+  Run run = run_of(made);
+  run_in_heap(&run, 200);
+  return run;
 }
 
 static void test_a_ranking_that_runs_out_of_memory_leaves_the_simulation(void) {
   heap = (noise_Heap){.limit = CAP};
   noise_Plan plan = crowd(MOST_SOURCES, 1000);
-  noise_Simulation simulation = start(&plan);
-  EXPECT(is_near(noise_Simulation_loudness(&simulation, 1).ok, 50.52));
+  Run run = settle(&plan);
+  EXPECT(is_near_db(loudness(&run, 1), 50.52));
 
   noise_PathListOrNotARoom paths;
-  EXPECT(noise_try_Simulation_ranked_paths(heap_for_reading(CAP - heap.size), &simulation, 1, &paths) == noise_OUT_OF_MEMORY);
-  EXPECT(is_near(noise_Simulation_loudness(&simulation, 1).ok, 50.52));
-  run(&simulation, 1);
+  EXPECT(noise_try_Simulation_ranked_paths(heap_for_reading(CAP - heap.size), &run.simulation, 1, &paths) == noise_OUT_OF_MEMORY);
+  EXPECT(is_near_db(loudness(&run, 1), 50.52));
+
+  noise_DisturbanceListOrTooLoud reports;
+  EXPECT(noise_try_Simulation_step(&heap, &run.simulation, &reports) == noise_RETURNED);
+  EXPECT(reports.kind == noise_DisturbanceListOrTooLoud_ok);
+  EXPECT(noise_try_drop_DisturbanceList(&heap, &reports.ok) == noise_RETURNED);
   noise_free_heap(&heap);
 }
 
@@ -57,7 +56,7 @@ enum { LOUDNESS, BAND_LEVELS, RANKED_PATHS, READ_SURVEY, DESCRIBE, KINDS_OF_READ
 
 // Makes one of the calls that need memory and change nothing, and frees what it returns.
 static noise_TryStatus try_to_read(noise_Heap *reading, const noise_Simulation *simulation, int kind) {
-  noise_F64OrNotARoom loudness;
+  noise_F64OrNotARoom level;
   noise_F64ListOrNotARoom levels;
   noise_PathListOrNotARoom paths;
   noise_ReadingOrNotASurvey survey;
@@ -65,7 +64,7 @@ static noise_TryStatus try_to_read(noise_Heap *reading, const noise_Simulation *
   noise_TryStatus status;
   switch (kind) {
     case LOUDNESS:
-      return noise_try_Simulation_loudness(reading, simulation, 1, &loudness);
+      return noise_try_Simulation_loudness(reading, simulation, 1, &level);
     case BAND_LEVELS:
       status = noise_try_Simulation_band_levels(reading, simulation, 1, &levels);
       return status == noise_RETURNED ? noise_try_drop_F64List(reading, &levels.ok) : status;
@@ -86,17 +85,17 @@ static void test_no_read_that_stops_loses_any_simulation(void) {
   heap = (noise_Heap){.limit = CAP};
   noise_Plan plan = crowd(50, INT64_MAX);
   plan.surveys = (noise_SurveyList){&(noise_Survey){.room = 1, .ticks = INT64_MAX}, 1, 0};
-  noise_Simulation asked = start(&plan), other = start(&plan);
-  double level = noise_Simulation_loudness(&asked, 1).ok;
+  Run asked = settle(&plan), other = settle(&plan);
+  double level = loudness(&asked, 1);
 
   for (int kind = 0; kind < KINDS_OF_READ; kind++) {
     noise_TryStatus status = noise_OUT_OF_MEMORY;
     for (size_t bytes = 1; status == noise_OUT_OF_MEMORY; bytes += 64) {
-      status = try_to_read(heap_for_reading(bytes), &asked, kind);
-      run(&asked, 1);
-      run(&other, 1);
-      EXPECT(is_near(noise_Simulation_loudness(&asked, 1).ok, level));
-      EXPECT(noise_Simulation_loudness(&other, 1).ok == noise_Simulation_loudness(&asked, 1).ok);
+      status = try_to_read(heap_for_reading(bytes), &asked.simulation, kind);
+      run_in_heap(&asked, 1);
+      run_in_heap(&other, 1);
+      EXPECT(is_near_db(loudness(&asked, 1), level));
+      EXPECT(loudness(&other, 1) == loudness(&asked, 1));
     }
     EXPECT(status == noise_RETURNED);
   }
@@ -110,13 +109,13 @@ static void test_a_design_that_is_too_big_loses_just_the_others_on_its_heap(void
   noise_SimulationOrBadPlan lost, too_big;
   EXPECT(noise_try_Simulation_new(&shared, &small, &lost) == noise_RETURNED);
   heap = (noise_Heap){.limit = CAP};
-  noise_Simulation kept = start(&small);
+  Run kept = settle(&small);
 
   noise_Plan large = crowd(MOST_SOURCES, 1000);
   EXPECT(noise_try_Simulation_new(&shared, &large, &too_big) == noise_OUT_OF_MEMORY && shared.size == 0);
   EXPECT(noise_try_Simulation_restart_ranking(&shared, &lost.ok) == noise_HEAP_LOST);
-  run(&kept, 1);
-  EXPECT(is_near(noise_Simulation_loudness(&kept, 1).ok, 20.52));
+  run_in_heap(&kept, 1);
+  EXPECT(is_near_db(loudness(&kept, 1), 20.52));
   noise_free_heap(&heap);
 }
 

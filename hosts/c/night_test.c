@@ -1,18 +1,10 @@
 // Checks that a long run doesn't slow down because it has many surveys or limits. Each run is timed
 // against one with a single survey or limit, so the speed of the machine doesn't matter.
-#include <time.h>
 #include "cases.h"
 
 enum { SECOND = 100, NIGHT = 8 * 3600 * SECOND, MOST_LIMITS = 61, MOST_TIMES_SLOWER = 3 };
 
 static noise_Survey surveys[NIGHT / SECOND];
-
-typedef struct {
-  noise_Simulation simulation;
-  double seconds;
-  size_t report_count;
-  struct { int64_t tick; noise_Disturbance disturbance; } reports[MOST_LIMITS];  // These are the first.
-} Run;
 
 // The music plays all night in room 0.
 static noise_Plan music(size_t bands) {
@@ -23,27 +15,6 @@ static noise_Plan music(size_t bands) {
   noise_Plan plan = two_rooms(bands);
   plan.sources = (noise_SourceList){&source, 1, 0};
   return plan;
-}
-
-static Run start(const noise_Plan *plan) {
-  noise_SimulationOrBadPlan made = noise_Simulation_new(plan);
-  EXPECT(made.kind == noise_SimulationOrBadPlan_ok);
-  return (Run){.simulation = made.ok};
-}
-
-static void run_for(Run *run, int ticks) {
-  clock_t began = clock();
-  for (int i = 0; i < ticks; i++) {
-    noise_DisturbanceListOrTooLoud reports = noise_Simulation_step(&run->simulation);
-    EXPECT(reports.kind == noise_DisturbanceListOrTooLoud_ok);
-    for (size_t j = 0; j < reports.ok.size; j++, run->report_count++) {
-      if (run->report_count >= MOST_LIMITS) continue;
-      run->reports[run->report_count].tick = noise_Simulation_ticks_run(&run->simulation) - 1;
-      run->reports[run->report_count].disturbance = reports.ok.data[j];
-    }
-    noise_drop_DisturbanceList(&reports.ok);
-  }
-  run->seconds += (double)(clock() - began) / CLOCKS_PER_SEC;
 }
 
 // They take turns, so that a busy machine slows both alike. It gives up on one that's far behind.
@@ -80,9 +51,9 @@ static void test_a_night_is_surveyed_second_by_second(bool is_reversed) {
   Run log = race_surveys(is_reversed ? "a one-second log in reverse" : "a one-second log", COUNT, NIGHT);
 
   for (int i = 0; i < COUNT; i++) {
-    noise_Reading reading = noise_Simulation_read_survey(&log.simulation, i).ok;
+    noise_Reading reading = read_survey(&log, i);
     EXPECT(reading.ticks == SECOND && reading.verdict == noise_Verdict_fails_on_average);
-    EXPECT(is_near(reading.average_db, surveys[i].start == 0 ? 50.15 : 50.52));
+    EXPECT(is_near_db(reading.average_db, surveys[i].start == 0 ? 50.15 : 50.52));
     noise_drop_Reading(&reading);
   }
   noise_drop_Simulation(&log.simulation);
@@ -98,20 +69,13 @@ static void test_a_room_has_many_limits(void) {
   Run many = start(&plan);
   race("61 limits", &one, &many, NIGHT);
 
-  EXPECT(is_near(noise_Simulation_loudness(&many.simulation, 1).ok, 53.03) && many.report_count == 34);
+  EXPECT(is_near_db(loudness(&many, 1), 53.03) && many.report_count == 34);
   for (int i = 0; i < 34; i++) {
     EXPECT(many.reports[i].disturbance.limit == i);
     if (i < 20) EXPECT(many.reports[i].tick == 100 && many.reports[i].disturbance.first_tick == 1);
   }
   EXPECT(many.reports[33].tick == 128 && many.reports[33].disturbance.first_tick == 29);
   noise_drop_Simulation(&many.simulation);
-}
-
-// This is a fixed sequence, so every run draws the same plans.
-static int64_t draw_below(int64_t limit) {
-  static uint64_t state = 1;
-  state = state * 6364136223846793005u + 1442695040888963407u;
-  return (int64_t)(state >> 33) % limit;
 }
 
 // The surveys are in no order, and on average a tick is in at most one. They end early in the run,

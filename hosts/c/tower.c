@@ -1,11 +1,7 @@
 // Times a tower of 400 rooms, 1,200 panels and 5,400 junctions, with 20 sources in 8 bands and a
 // limit on every room. It also checks that the energy never rises once the sources have stopped,
 // that the limits at most triple the time, and that a survey in every room at most doubles it.
-#include <math.h>
-#include <stdio.h>
-#include <stdlib.h>
-#include <time.h>
-#include "noise.h"
+#include "helpers.h"
 
 // Each cell of the tower has a room, the floor under it, and two of its walls.
 enum { WIDTH = 5, DEPTH = 4, STORIES = 20, CELLS = WIDTH * DEPTH * STORIES };
@@ -17,12 +13,10 @@ static noise_Junction junctions[CELLS * 15];
 static size_t junction_count;
 static double absorption[BANDS], damping[BANDS], excitation[BANDS], radiation[BANDS], bending[BANDS], watts[BANDS];
 
-static noise_F64List table(double *numbers) { return (noise_F64List){numbers, BANDS, 0}; }
-
 static void join(int from, int to) {
   bool is_room = from % PARTS_PER_CELL == ROOM;
-  noise_Coupling coupling = {table(is_room ? excitation : bending), table(is_room ? radiation : bending)};
-  junctions[junction_count++] = (noise_Junction){.from = from, .to = to, .coupling = coupling};
+  noise_Coupling from_room = {LIST(excitation), LIST(radiation)}, from_panel = {LIST(bending), LIST(bending)};
+  junctions[junction_count++] = (noise_Junction){.from = from, .to = to, .coupling = is_room ? from_room : from_panel};
 }
 
 static void join_across(int cell, int neighbor, int shared) {
@@ -33,9 +27,9 @@ static void join_across(int cell, int neighbor, int shared) {
 
 static void add_cell(int cell) {
   int first = cell * PARTS_PER_CELL;
-  parts[first] = (noise_Part){.shape = {.kind = noise_Shape_room, .room = 40}, .losses = table(absorption)};
+  parts[first] = (noise_Part){.shape = {.kind = noise_Shape_room, .room = 40}, .losses = LIST(absorption)};
   for (int part = FLOOR; part < PARTS_PER_CELL; part++) {
-    parts[first + part] = (noise_Part){.shape = {.kind = noise_Shape_panel}, .losses = table(damping)};
+    parts[first + part] = (noise_Part){.shape = {.kind = noise_Shape_panel}, .losses = LIST(damping)};
     for (int other = 0; other < part; other++) join(first + other, first + part);
   }
 
@@ -44,47 +38,26 @@ static void add_cell(int cell) {
   if (cell >= WIDTH * DEPTH) join_across(cell, cell - WIDTH * DEPTH, FLOOR);
 }
 
-static void expect(bool is_true, const char *what) {
-  if (is_true) return;
-  fprintf(stderr, "failed: %s\n", what);
-  exit(1);
-}
-
-typedef struct {
-  noise_Simulation simulation;
-  size_t disturbances;
-  double seconds;
-} Run;
-
-static Run start(const noise_Plan *plan) {
-  noise_SimulationOrBadPlan made = noise_Simulation_new(plan);
-  expect(made.kind == noise_SimulationOrBadPlan_ok, "the plan is accepted");
-  return (Run){.simulation = made.ok};
-}
-
+// Runs a tick. Once the sources have stopped, the energy mustn't rise.
 static void step(Run *run, int tick) {
   double before = noise_Simulation_total_joules(&run->simulation);
-  clock_t began = clock();
-  noise_DisturbanceListOrTooLoud reports = noise_Simulation_step(&run->simulation);
-  run->seconds += (double)(clock() - began) / CLOCKS_PER_SEC;
-  expect(reports.kind == noise_DisturbanceListOrTooLoud_ok, "the tick runs");
-  expect(tick < LOUD_TICKS || noise_Simulation_total_joules(&run->simulation) <= before, "the energy doesn't rise");
-  run->disturbances += reports.ok.size;
-  noise_drop_DisturbanceList(&reports.ok);
+  run_for(run, 1);
+  EXPECT(tick < LOUD_TICKS || noise_Simulation_total_joules(&run->simulation) <= before);
 }
 
 // Returns how many rooms pass.
-static int check_readings(const noise_Simulation *simulation) {
+static int check_readings(const Run *run) {
   int passes = 0;
   for (int cell = 0; cell < CELLS; cell++) {
-    noise_ReadingOrNotASurvey reading = noise_Simulation_read_survey(simulation, cell);
-    expect(reading.kind == noise_ReadingOrNotASurvey_ok && reading.ok.verdict != noise_Verdict_pending, "each survey ends");
-    passes += reading.ok.verdict == noise_Verdict_passes;
+    noise_Reading reading = read_survey(run, cell);
+    EXPECT(reading.verdict != noise_Verdict_pending);
+    passes += reading.verdict == noise_Verdict_passes;
 
     double shares = 0;
-    for (size_t i = 0; i < reading.ok.paths.size; i++) shares += reading.ok.paths.data[i].share;
-    expect(fabs(shares - reading.ok.peak.is_some) < 1e-12, "the shares add up to 1, unless the room was silent");
-    noise_drop_Reading(&reading.ok);
+    for (size_t i = 0; i < reading.paths.size; i++) shares += reading.paths.data[i].share;
+    // The shares add up to 1, unless the room was silent.
+    EXPECT(fabs(shares - reading.peak.is_some) < 1e-12);
+    noise_drop_Reading(&reading);
   }
   return passes;
 }
@@ -92,15 +65,16 @@ static int check_readings(const noise_Simulation *simulation) {
 enum { BARE, LIMITED = 1, SURVEYED = 2, BOTH = LIMITED | SURVEYED };
 
 static void check_times(const char *title, const Run runs[], int ticks) {
-  size_t disturbances = runs[LIMITED].disturbances;
+  size_t disturbances = runs[LIMITED].report_count;
   printf("%s: %zu disturbances, %.3f ms a tick, %.3f with limits, %.3f with surveys, %.3f with both\n", title, disturbances,
          1000 * runs[BARE].seconds / ticks, 1000 * runs[LIMITED].seconds / ticks, 1000 * runs[SURVEYED].seconds / ticks,
          1000 * runs[BOTH].seconds / ticks);
-  expect(runs[BOTH].disturbances == disturbances, "surveys change no report");
-  expect(runs[LIMITED].seconds <= 3 * runs[BARE].seconds && runs[BOTH].seconds <= 3 * runs[SURVEYED].seconds,
-         "a limit in each room at most triples the time");
-  expect(runs[SURVEYED].seconds <= 2 * runs[BARE].seconds && runs[BOTH].seconds <= 2 * runs[LIMITED].seconds,
-         "a survey in each room at most doubles the time");
+  // Surveys change no report.
+  EXPECT(runs[BOTH].report_count == disturbances);
+  // A limit in each room at most triples the time.
+  EXPECT(runs[LIMITED].seconds <= 3 * runs[BARE].seconds && runs[BOTH].seconds <= 3 * runs[SURVEYED].seconds);
+  // A survey in each room at most doubles the time.
+  EXPECT(runs[SURVEYED].seconds <= 2 * runs[BARE].seconds && runs[BOTH].seconds <= 2 * runs[LIMITED].seconds);
 }
 
 // Times a plan with and without its limits, each with and without the surveys, which it makes last
@@ -118,13 +92,14 @@ static size_t compare(const char *title, noise_Plan plan, noise_SurveyList surve
   // They take turns, so that a busy machine slows all alike.
   for (int tick = 0; tick < ticks; tick++) {
     for (int kind = BARE; kind <= BOTH; kind++) step(&runs[kind], tick);
-    if (tick + 1 == 2 * LOUD_TICKS && runs[LIMITED].disturbances > 0) check_times("  the loud start", runs, tick + 1);
+    if (tick + 1 == 2 * LOUD_TICKS && runs[LIMITED].report_count > 0) check_times("  the loud start", runs, tick + 1);
   }
 
   check_times(title, runs, ticks);
-  size_t disturbances = runs[LIMITED].disturbances;
-  int passes = check_readings(&runs[BOTH].simulation);
-  expect(passes > 0 && (passes < CELLS) == (disturbances > 0), "some rooms pass, and all do just in silence");
+  size_t disturbances = runs[LIMITED].report_count;
+  int passes = check_readings(&runs[BOTH]);
+  // Some rooms pass, and all do just in silence.
+  EXPECT(passes > 0 && (passes < CELLS) == (disturbances > 0));
   for (int kind = BARE; kind <= BOTH; kind++) noise_drop_Simulation(&runs[kind].simulation);
   return disturbances;
 }
@@ -150,7 +125,7 @@ int main(void) {
     surveys[cell] = (noise_Survey){.room = cell * PARTS_PER_CELL, .average_limit_db = 40, .event_level_db = 45};
   }
 
-  noise_Noise music = {.start = 0, .ticks = LOUD_TICKS, .watts = table(watts)};
+  noise_Noise music = {.start = 0, .ticks = LOUD_TICKS, .watts = LIST(watts)};
   noise_Source sources[SOURCES];
   for (int i = 0; i < SOURCES; i++) sources[i] = (noise_Source){.part = i * 21 * PARTS_PER_CELL, .noises = {&music, 1, 0}};
 
@@ -163,7 +138,7 @@ int main(void) {
     .limits = {limits, CELLS, 0},
   };
   noise_SurveyList each_room = {surveys, CELLS, 0};
-  expect(compare("a quiet minute", plan, each_room, MINUTE) == 202, "the minute has 202 disturbances");
+  EXPECT(compare("a quiet minute", plan, each_room, MINUTE) == 202);
 
   // However few of the sources are playing, listening doesn't cost much more than their sound does.
   for (int playing = 6; playing >= 0; playing -= 3) {
@@ -171,6 +146,7 @@ int main(void) {
     char title[40];
     snprintf(title, sizeof title, "%d playing", playing);
     size_t disturbances = compare(title, plan, each_room, playing > 0 ? 4 * LOUD_TICKS : MINUTE);
-    expect((disturbances > 0) == (playing > 0), "neighbors are disturbed unless it's silent");
+    // Neighbors are disturbed unless it's silent.
+    EXPECT((disturbances > 0) == (playing > 0));
   }
 }
