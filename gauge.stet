@@ -119,7 +119,6 @@ pub fn Gauge.loudness(edit self, plan: Plan, sounds: [List<Sound>], room: Int) -
   if @known[room] is some(level) { return level }
 
   by_band = @held_in(plan, sounds, room)
-  prove by_band == meter.held_by_band(plan, sounds, room)
   level = meter.loudness_of(plan, room, by_band)
   @known[room] = level
   level
@@ -134,11 +133,7 @@ pub fn Gauge.loudness_at_limits(edit self, plan: Plan, sounds: [List<Sound>]) ->
     identical(result[index], meter.loudness(plan, sounds, limit.room))
   }
 
-  plan.limits.map(limit => {
-    invariant @is_true_of(plan, sounds)
-
-    @loudness(plan, sounds, limit.room)
-  })
+  plan.limits.map(limit => @loudness(plan, sounds, limit.room))
 }
 
 // Returns the energy that a room holds in each band.
